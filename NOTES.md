@@ -1,0 +1,18 @@
+# Notes
+
+## Open questions
+- SPEC.md gives no trace format, so README.md defines one. Is there an existing one to match?
+- Do "the single stores that killed the most bytes" include changes to roots? The report ranks the
+  two apart, so that it answers either reading.
+- Is it a use of a dead object to allocate its number again? Here it isn't: the number names a new
+  object, since real traces name objects by their addresses.
+
+## Rules that must always hold
+1. An object dies at the first event after which no root leads to it, just as tracing after every
+   event would find.
+2. How often the command collects changes nothing that it writes.
+3. Objects that all reach one another die at the same event.
+4. A trace is rejected at the first line that uses a dead object, even if no collection has noticed
+   the death yet. A trace that uses only live objects is never rejected for that.
+5. Every object is counted once: it dies once, or it's still reachable at the end.
+6. Memory follows the live heap, and not the length of the trace.

@@ -1,0 +1,99 @@
+// The slow and obvious way to find death times, which is to trace the whole heap after every event.
+// It's written from the spec, and shares only types with the program.
+import random
+import ./heap { Time }
+import ./trace { Allocation, Event, RootChange, Store }
+import ./tracker { Death }
+
+data ModelObject { id: u64, bytes: Int, birth: Time, fields: Map<u64, u64> = Map() }
+
+pub type Model {
+  pub readonly deaths: List<Death> = [],
+  now: Time = Time {},
+  live: List<ModelObject> = [],
+  roots: Map<u64, u64> = Map(),
+}
+
+pub fn Model.new() -> Model { Model {} }
+
+pub fn Model.live_ids(self) -> List<u64> { @live.map(object => object.id) }
+
+pub fn Model.apply(edit self, event: Event) {
+  @now.events += 1
+  match event {
+    :alloc(new) => {
+      @now.bytes += new.bytes
+      @live.push(ModelObject { id: new.object, bytes: new.bytes, birth: @now })
+      @roots[new.root] = new.object
+    }
+    :store(store) => for edit object in @live {
+      if object.id == store.object { write(edit object.fields, store.field, store.target) }
+    }
+    :root(change) => write(edit @roots, change.root, change.target)
+  }
+
+  reachable = @reachable_from(@roots.values())
+  for object in @live {
+    if not reachable.has(object.id) {
+      @deaths.push(Death {
+        object: object.id,
+        bytes: object.bytes,
+        birth: object.birth,
+        time: @now,
+      })
+    }
+  }
+
+  @live.retain(object => reachable.has(object.id))
+}
+
+fn write(edit references: Map<u64, u64>, key: u64, target: u64?) {
+  if target is some(id) { references[key] = id } else { references.swap_remove(key) }
+}
+
+pub fn Model.reachable_from(self, starts: [u64]) -> Set<u64> {
+  var reached = Set.of(starts)
+  loop {
+    size_before = reached.size
+    for object in @live {
+      if reached.has(object.id) { reached.extend(object.fields.values()) }
+    }
+
+    if reached.size == size_before { return reached }
+  }
+}
+
+// Makes a trace that only uses live objects. The seed also picks its style, from a few objects that
+// die at once to twenty in a tangle. Most new objects are linked in, or the heap would stay tiny.
+pub fn random_trace(seed: u64, length: Int) -> List<Event> {
+  var rng = random.new(seed), model = Model(), events = List<Event>()
+  roots = rng.between(2, 5)
+  fields = rng.choice([1, 2, 3, 4, 12]) else panic("there are choices")
+  stores_per_allocation = rng.between(1, 6)
+  for _ in 0..length {
+    live = model.live_ids()
+    root = u64(rng.below(roots))
+    field = u64(rng.below(fields))
+    target = if rng.chance(0.1) { none } else { rng.choice(live) }
+    event: Event = if rng.choice(live) is some(object)
+        and rng.below(stores_per_allocation + 1) > 0 {
+      if events.last() is some(:alloc(new)) {
+        :store(Store { object, field, target: new.object })
+      } else if rng.chance(0.15) {
+        :root(RootChange { root, target })
+      } else {
+        :store(Store { object, field, target })
+      }
+    } else {
+      // Like an address, an id is used again soon after its object dies.
+      var id = u64(rng.below(8))
+      while live.has(id) { id += 1 }
+      :alloc(Allocation { object: id, bytes: rng.below(100), root })
+    }
+
+    model.apply(event)
+    events.push(event)
+  }
+
+  events
+}

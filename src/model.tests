@@ -3,7 +3,7 @@
 import random
 import ./heap { Time }
 import ./trace { Allocation, Event, RootChange, Store }
-import ./tracker { Death }
+import ./tracker { Death, Misuse }
 
 data ModelObject { id: u64, bytes: Int, birth: Time, fields: Map<u64, u64> = Map() }
 
@@ -17,6 +17,22 @@ pub type Model {
 pub fn Model.new() -> Model { Model {} }
 
 pub fn Model.live_ids(self) -> List<u64> { @live.map(object => object.id) }
+
+// Says why this event can't come next, if it can't.
+pub fn Model.misuse(self, event: Event) -> Misuse? {
+  live = @live_ids()
+  used: List<u64?> = match event {
+    :alloc(new) => return if live.has(new.object) { :still_alive(new.object) } else { none }
+    :store(store) => [store.object, store.target]
+    :root(change) => [change.target]
+  }
+
+  for target in used {
+    if target is some(id) and not live.has(id) { return :not_alive(id) }
+  }
+
+  none
+}
 
 pub fn Model.apply(edit self, event: Event) {
   @now.events += 1
@@ -51,7 +67,7 @@ fn write(edit references: Map<u64, u64>, key: u64, target: u64?) {
   if target is some(id) { references[key] = id } else { references.swap_remove(key) }
 }
 
-pub fn Model.reachable_from(self, starts: [u64]) -> Set<u64> {
+fn Model.reachable_from(self, starts: [u64]) -> Set<u64> {
   var reached = Set.of(starts)
   loop {
     size_before = reached.size

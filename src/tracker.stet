@@ -1,18 +1,20 @@
 // Replays a trace's events on a heap, and reports the deaths whenever it's asked to collect.
 import ./heap { Heap, ObjectRef, Time }
+import ./liveness { Liveness }
 import ./merlin { Collector }
-import ./trace { Allocation, ByteCount, Event, ObjectId, Store }
+import ./trace { Allocation, ByteCount, Event, ObjectId, RootId, Store }
 
 // Both times are just after their events. So a death that an allocation causes, by replacing what a
 // root held, comes after that allocation's bytes.
 pub data Death { object: ObjectId, bytes: ByteCount, birth: Time, time: Time }
 
 // A dead object is forgotten once it's collected, so not_alive can't say whether it ever existed.
-pub type Misuse = not_alive(ObjectId) | too_many_bytes
+pub type Misuse = not_alive(ObjectId) | still_alive(ObjectId) | too_many_bytes
 
 pub fn Misuse.message(self) -> Text {
   match self {
     :not_alive(object) => "object {object} is dead, or was never allocated"
+    :still_alive(object) => "object {object} is allocated again while it's still alive"
     :too_many_bytes => "the allocations add up to more than {Int.max_value()} bytes"
   }
 }
@@ -20,6 +22,7 @@ pub fn Misuse.message(self) -> Text {
 pub type Tracker {
   pub readonly now: Time = Time {},
   heap: Heap = Heap(),
+  liveness: Liveness = Liveness(),
   collector: Collector = Collector(),
 
   // The bytes that had been allocated after each event since the last collection.
@@ -34,7 +37,7 @@ pub fn Tracker.apply(edit self, event: Event) fails Misuse {
   match event {
     :alloc(allocation) => @allocate(allocation, number)
     :store(store) => @store(store, number)
-    :root(change) => @heap.set_root(change.root, @use_target(change.target), number)
+    :root(change) => @set_root(change.root, @use_target(change.target), number)
   }
 
   @now.events = number
@@ -42,22 +45,38 @@ pub fn Tracker.apply(edit self, event: Event) fails Misuse {
 }
 
 fn Tracker.allocate(edit self, allocation: Allocation, event: Int) {
+  if @find_alive(allocation.object) is not none { fail Misuse.still_alive(allocation.object) }
   @now.bytes = @now.bytes.checked_add(allocation.bytes) else fail Misuse.too_many_bytes
   birth = Time { events: event, bytes: @now.bytes }
   object = @heap.allocate(allocation.object, allocation.bytes, birth)
-  @heap.set_root(allocation.root, object, event)
+  @liveness.add_object(object)
+  @set_root(allocation.root, object, event)
 }
 
 fn Tracker.store(edit self, store: Store, event: Int) {
   owner = @use(store.object)
   target = @use_target(store.target)
   field = @heap.field(owner, store.field)
+  if @heap.fields[field].target is some(loser) { @liveness.remove_reference(field, loser) }
+  if target is some(object) { @liveness.add_reference(owner, field, object) }
   @heap.set_field(field, target, event)
 }
 
-fn Tracker.use(self, id: ObjectId) -> ObjectRef { @heap.find(id) else fail Misuse.not_alive(id) }
+fn Tracker.set_root(edit self, root: RootId, target: ObjectRef?, event: Int) {
+  if target is some(object) { @liveness.add_root(object) }
+  @heap.set_root(root, target, event)
+}
 
-fn Tracker.use_target(self, target: ObjectId?) -> ObjectRef? { @use(try target) }
+fn Tracker.find_alive(edit self, id: ObjectId) -> ObjectRef? {
+  object = try @heap.find(id)
+  if @liveness.is_alive(@heap, object) { object } else { none }
+}
+
+fn Tracker.use(edit self, id: ObjectId) -> ObjectRef {
+  @find_alive(id) else fail Misuse.not_alive(id)
+}
+
+fn Tracker.use_target(edit self, target: ObjectId?) -> ObjectRef? { @use(try target) }
 
 // Returns every death since the last collection, earliest first. The objects that died at the same
 // event are in the order that they were allocated.
@@ -66,6 +85,7 @@ pub fn Tracker.collect(edit self) -> List<Death> {
   first_event = @now.events - @recent_bytes.size + 1
   var deaths = List<Death>()
   for each in reverse dead {
+    @liveness.retire(@heap, each.object)
     object = @heap.objects[each.object]
     time = Time { events: each.event, bytes: @recent_bytes[each.event - first_event] }
     deaths.push(Death { object: object.id, bytes: object.bytes, birth: object.birth, time })

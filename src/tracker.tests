@@ -75,3 +75,98 @@ test "the members of a ring die at the same event" (seed: u64) {
   deaths = deaths_of(events, rng.between(1, 100))
   expect deaths.size == size and deaths.all(death => death.time.events == events.size)
 }
+
+// Checks that the last event is the first to be refused, at several intervals.
+fn expect_refused(lines: Str, misuse: Misuse) {
+  events = events_of(lines)
+  interval = each(1, 2, 3, 1000)
+  expect deaths_of(events[..events.size - 1], interval) succeeds
+  _ = deaths_of(events, interval) catch refusal {
+    expect refusal == misuse
+    return
+  }
+
+  panic("the trace was accepted")
+}
+
+test "a dead object can't be written to, stored or put in a root" {
+  use = each("store 1 0 null", "store 2 0 1", "root r1 1")
+  expect_refused("alloc 1 8 r0; alloc 2 8 r0; {use}", :not_alive(1))
+}
+
+test "an object that was never allocated can't be used" {
+  expect_refused("alloc 1 8 r0; store 1 0 2", :not_alive(2))
+}
+
+test "a member of a dead cycle can't be brought back, though it still has a reference" {
+  cycle = "alloc 1 8 r0; alloc 2 8 r1; store 1 0 2; store 2 0 1"
+  expect_refused("{cycle}; root r0 null; root r1 null; root r0 1", :not_alive(1))
+}
+
+test "an object that was alive at its last use dies with its holder" {
+  held = "alloc 1 8 r0; alloc 2 8 r1; store 1 0 2; root r1 null; store 2 0 null"
+  expect_refused("{held}; root r0 null; store 2 0 null", :not_alive(2))
+}
+
+test "an id can be allocated again once its object is dead, and not before" {
+  expect death_times("alloc 1 8 r0; root r0 null; alloc 1 8 r0; root r1 1; root r0 null") == "1@2"
+  expect_refused("alloc 1 8 r0; alloc 1 8 r0", :still_alive(1))
+  expect_refused(
+    "alloc 1 8 r0; alloc 2 8 r1; store 2 0 1; root r0 2; alloc 1 8 r0",
+    :still_alive(1),
+  )
+}
+
+// Asking about an object changes the forest, so the seed also picks how often this asks.
+test "every object is alive exactly when tracing finds it" (seed: u64) {
+  var rng = random.new(seed), tracker = Tracker(), model = Model()
+  interval = rng.choice([3, 40, 1000]) else panic("there are choices")
+  questions_in_100 = rng.choice([1, 10, 100]) else panic("there are choices")
+  for index, event in random_trace(seed, 200) {
+    tracker.apply(event)
+    model.apply(event)
+    if index % interval == 0 { _ = tracker.collect() }
+    live = model.live_ids()
+    for id in 0..30 {
+      if rng.below(100) < questions_in_100 {
+        expect (tracker.find_alive(u64(id)) is not none) == live.has(u64(id))
+      }
+    }
+  }
+}
+
+// Tries every sequence of these events up to a length, including those that have to be refused.
+fn explore(tracker: Tracker, model: Model, events: [Event], depth: Int) {
+  var collected = copy tracker
+  expect collected.collect() == model.deaths
+  if depth == 0 { return }
+  for event in events {
+    var next = copy tracker
+    next.apply(event) catch refusal {
+      expect refusal == model.misuse(event)
+      continue
+    }
+
+    expect model.misuse(event) is none
+    var next_model = copy model
+    next_model.apply(event)
+    explore(next, next_model, events, depth - 1)
+  }
+}
+
+test "every three events after a ring is built agree with the model" {
+  var events = List<Event>(), tracker = Tracker(), model = Model()
+  for target in ["1", "2", "3", "null"] {
+    events.append(events_of("root r0 {target}; root r1 {target}; store 1 1 {target}"))
+    for object in 1..=3 { events.append(events_of("store {object} 0 {target}")) }
+  }
+
+  events.append(events_of("alloc 2 8 r0"))
+  ring = "alloc 1 8 r0; alloc 2 8 r1; store 1 0 2; alloc 3 8 r1; store 2 0 3; store 3 0 1"
+  for event in events_of(ring) {
+    tracker.apply(event)
+    model.apply(event)
+  }
+
+  explore(tracker, model, events, 3)
+}

@@ -44,6 +44,9 @@ pub type Heap {
 
 pub fn Heap.new() -> Heap { Heap {} }
 
+// Counts the objects and fields that haven't been freed.
+pub fn Heap.size(self) -> Int { @in_use.size + @fields.size - @free_fields.size }
+
 // Returns the newest object with this id, unless it has been freed.
 pub fn Heap.find(self, id: ObjectId) -> ObjectRef? { try @by_id.get(id) }
 

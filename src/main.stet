@@ -2,14 +2,32 @@
 import cli
 import io
 import system
-import ./trace
+import ./analyzer { Analyzer, Interval, Rejection, Settings }
 
 // Finds the event at which each object in a heap trace became unreachable.
 data Options {
   trace: cli.FileOrDash?,  // the trace to read, instead of standard input
+  interval: Interval?,     // collect after every N lines, which only affects time and memory
 }
 
-Options is cli.Cli { trace as "TRACE" }
+Options is cli.Cli { trace as "TRACE", interval as "--every N" }
+
+// Reads the whole trace, and returns the report.
+fn analyze(take input: io.Reader, settings: Settings) -> Text {
+  var analyzer = Analyzer(settings)
+  input.each_line(line => {
+    analyzer.read_line(line)
+    if analyzer.is_collection_due() { analyzer.collect() }
+  })
+
+  analyzer.collect()
+  analyzer.report.text()
+}
+
+fn run(options: Options) {
+  input = io.reader_or_stdin(options.trace?.path())
+  io.write_stdout(analyze(input, Settings { interval: options.interval }))
+}
 
 fn report_error(exit_code: u8, message: Str) -> u8 {
   io.report(exit_code, "merlin: {system.unquoted_line(message)}")
@@ -17,17 +35,12 @@ fn report_error(exit_code: u8, message: Str) -> u8 {
 
 fn main() -> u8 {
   options = cli.read<Options>("merlin") catch e { return cli.report(e) }
-  var lines = 0, events = 0
-  io.reader_or_stdin(options.trace?.path()).each_line(line => {
-    lines += 1
-    if trace.parse(line) is not none { events += 1 }
-  }) catch e {
+  run(options) catch e {
     return match e {
-      trace.SyntaxError(mistake) => report_error(1, "line {lines}: {mistake.message}")
+      Rejection(rejection) => report_error(1, "line {rejection.line}: {rejection.reason}")
       io.Error(error) => report_error(2, "{error}")
     }
   }
 
-  Console.print(events.with_noun("event", "events"))
   0
 }

@@ -1,7 +1,30 @@
 // These tests run the real main on a simulated machine.
 import server/scenarios { CommandResult, run_command }
 
-const sample = "# one object\nalloc 1 8 r0\nroot r0 null\n"
+const sample = """
+  # A holder, and a cycle that it lets go of.
+  alloc 1 16 r0
+  alloc 2 1000 r1
+  store 1 0 2
+  alloc 3 24 r1
+  store 2 0 3
+  store 3 0 2
+  root r1 null
+
+  store 1 0 null  # cache.clear()
+  alloc 4 8 r1
+  alloc 5 8 r1
+  """
+
+const sample_report = """
+  10 events: 5 allocations, 4 stores, 1 root change
+
+                    objects  bytes
+  allocated               5  1,056
+  died                    3  1,032
+  alive at the end        2     24
+
+  """
 
 fn with_tool(scene: fn()) {
   scenarios.run(main, autostart: false, files: [("in", sample)], scene)
@@ -9,9 +32,29 @@ fn with_tool(scene: fn()) {
 
 test "the trace comes from a file or standard input" with scenarios {
   with_tool(() => {
-    expect run_command("in") == CommandResult { stdout: "2 events\n" }
+    expect run_command("in") == CommandResult { stdout: sample_report }
     expect run_command("", input: sample) == run_command("in")
     expect run_command("-", input: sample) == run_command("in")
+  })
+}
+
+test "the report is the same however often it collects" with scenarios {
+  with_tool(() => {
+    for interval in 1..=13 {
+      expect run_command("in --every {interval}") == CommandResult { stdout: sample_report }
+    }
+
+    expect run_command("in --every 0").exit_code == 2
+  })
+}
+
+test "a dead object is rejected at the line that uses it" with scenarios {
+  with_tool(() => {
+    input = "{sample}\nstore 1 0 3\nnonsense\n"
+    stderr = "merlin: line 13: object 3 is dead, or was never allocated\n"
+    for options in ["", "--every 1", "--every 5"] {
+      expect run_command(options, input: input) == CommandResult { exit_code: 1, stderr }
+    }
   })
 }
 

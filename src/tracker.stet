@@ -96,3 +96,5 @@ pub fn Tracker.collect(edit self) -> List<Death> {
   @recent_bytes.clear()
   deaths
 }
+
+pub fn Tracker.heap_size(self) -> Int { @heap.size() }

@@ -1,0 +1,57 @@
+// Takes a trace a line at a time, and decides when to collect.
+import ./report { Report }
+import ./trace { SyntaxError }
+import ./tracker { Misuse, Tracker }
+
+// Below this, a collection's fixed costs would start to show.
+const min_interval = 16_384
+
+pub type Interval = Int where it >= 1, "has to be at least 1"
+
+pub data Settings { interval: Interval? = none }
+pub data Rejection { line: Int, reason: Text }
+
+pub type Analyzer {
+  settings: Settings,
+  tracker: Tracker = Tracker(),
+  pub readonly report: Report = Report(),
+  lines: Int = 0,
+  lines_until_due: Int,
+}
+
+pub fn Analyzer.new(settings: Settings) -> Analyzer {
+  Analyzer { settings, lines_until_due: next_interval(settings, 0) }
+}
+
+// A collection takes time in proportion to the heap. So by default we wait for as many lines as the
+// heap has objects and fields, which keeps the cost of each line constant.
+fn next_interval(settings: Settings, heap_size: Int) -> Int {
+  settings.interval else max(min_interval, heap_size)
+}
+
+pub fn Analyzer.read_line(edit self, line: [u8]) fails Rejection {
+  @lines += 1
+  @lines_until_due -= 1
+  @apply(line) catch e {
+    reason: Text = match e {
+      SyntaxError(mistake) => mistake.message
+      Misuse(misuse) => misuse.message()
+    }
+
+    fail Rejection { line: @lines, reason }
+  }
+}
+
+fn Analyzer.apply(edit self, line: [u8]) {
+  event = trace.parse(line) else return
+  @tracker.apply(event)
+  @report.add_event(event)
+}
+
+pub fn Analyzer.is_collection_due(self) -> Bool { @lines_until_due <= 0 }
+
+// Brings the report up to date with every line so far.
+pub fn Analyzer.collect(edit self) {
+  @report.add_deaths(@tracker.collect())
+  @lines_until_due = next_interval(@settings, @tracker.heap_size())
+}

@@ -2,18 +2,20 @@
 import ./report { Report }
 import ./trace { SyntaxError }
 import ./tracker { Misuse, Tracker }
+import ./window { Window }
 
 // Below this, a collection's fixed costs would start to show.
 const min_interval = 16_384
 
 pub type Interval = Int where it >= 1, "has to be at least 1"
 
-pub data Settings { interval: Interval? = none }
+pub data Settings { interval: Interval? = none, annotates: Bool = false }
 pub data Rejection { line: Int, reason: Text }
 
 pub type Analyzer {
   settings: Settings,
   tracker: Tracker = Tracker(),
+  window: Window = Window(),
   pub readonly report: Report = Report(),
   lines: Int = 0,
   lines_until_due: Int,
@@ -43,15 +45,21 @@ pub fn Analyzer.read_line(edit self, line: [u8]) fails Rejection {
 }
 
 fn Analyzer.apply(edit self, line: [u8]) {
-  event = trace.parse(line) else return
+  event = trace.parse(line) else return @window.add_filler(line)
   @tracker.apply(event)
+  @window.add_event(line)
   @report.add_event(event)
 }
 
 pub fn Analyzer.is_collection_due(self) -> Bool { @lines_until_due <= 0 }
 
-// Brings the report up to date with every line so far.
-pub fn Analyzer.collect(edit self) {
-  @report.add_deaths(@tracker.collect())
+// Brings the report up to date with every line so far, and returns the next part of the annotated
+// trace, which is empty unless the settings ask for it.
+pub fn Analyzer.collect(edit self) -> List<u8> {
+  deaths = @tracker.collect()
+  @report.add_deaths(deaths)
+  annotated = if @settings.annotates { @window.annotated(deaths) } else { [] }
+  @window.clear()
   @lines_until_due = next_interval(@settings, @tracker.heap_size())
+  annotated
 }

@@ -5,7 +5,7 @@ fn lines_until_collection(edit analyzer: Analyzer, line: fn(Int) -> Text) -> Int
     count += 1
   }
 
-  analyzer.collect()
+  _ = analyzer.collect()
   count
 }
 

@@ -6,27 +6,47 @@ import ./analyzer { Analyzer, Interval, Rejection, Settings }
 
 // Finds the event at which each object in a heap trace became unreachable.
 data Options {
-  trace: cli.FileOrDash?,  // the trace to read, instead of standard input
-  interval: Interval?,     // collect after every N lines, which only affects time and memory
+  trace: cli.FileOrDash?,      // the trace to read, instead of standard input
+  annotated: cli.FileOrDash?,  // save the trace with its deaths, or with -, print only that
+  interval: Interval?,         // collect after every N lines, which only affects time and memory
 }
 
-Options is cli.Cli { trace as "TRACE", interval as "--every N" }
+Options is cli.Cli {
+  trace as "TRACE", annotated as "-a --annotate FILE", interval as "--every N"
+}
 
-// Reads the whole trace, and returns the report.
-fn analyze(take input: io.Reader, settings: Settings) -> Text {
+data OverwritesTrace {}
+
+// Reads the whole trace, passes on the annotated trace in pieces, and returns the report.
+fn analyze(trace_path: Path?, settings: Settings, write: fn([u8]) fails io.Error) -> Text {
   var analyzer = Analyzer(settings)
-  input.each_line(line => {
-    analyzer.read_line(line)
-    if analyzer.is_collection_due() { analyzer.collect() }
+  io.reader_or_stdin(trace_path).each_line(line => {
+    analyzer.read_line(line) catch rejection {
+      // Otherwise, how much had been written would depend on when we last collected.
+      write(analyzer.collect())
+      fail rejection
+    }
+
+    if analyzer.is_collection_due() { write(analyzer.collect()) }
   })
 
-  analyzer.collect()
+  write(analyzer.collect())
   analyzer.report.text()
 }
 
 fn run(options: Options) {
-  input = io.reader_or_stdin(options.trace?.path())
-  io.write_stdout(analyze(input, Settings { interval: options.interval }))
+  trace_path = options.trace?.path()
+  settings = Settings { interval: options.interval, annotates: options.annotated is not none }
+  annotated = options.annotated else return io.write_stdout(analyze(trace_path, settings, _ => {}))
+
+  annotated_path = annotated.path()
+  if trace_path is some(from) and annotated_path is some(to) and io.is_same_file(from, to) {
+    fail OverwritesTrace {}
+  }
+
+  var report = ""
+  io.save_or_print(annotated_path, write => { report = analyze(trace_path, settings, write) })
+  if annotated_path is not none { io.write_stdout(report) }
 }
 
 fn report_error(exit_code: u8, message: Str) -> u8 {
@@ -38,6 +58,7 @@ fn main() -> u8 {
   run(options) catch e {
     return match e {
       Rejection(rejection) => report_error(1, "line {rejection.line}: {rejection.reason}")
+      OverwritesTrace(_) => report_error(2, "--annotate names the trace itself")
       io.Error(error) => report_error(2, "{error}")
     }
   }

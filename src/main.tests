@@ -1,5 +1,5 @@
 // These tests run the real main on a simulated machine.
-import server/scenarios { CommandResult, run_command }
+import server/scenarios { CommandResult, check_all_or_nothing, read_file, run_command }
 
 const sample = """
   # A holder, and a cycle that it lets go of.
@@ -14,6 +14,22 @@ const sample = """
   store 1 0 null  # cache.clear()
   alloc 4 8 r1
   alloc 5 8 r1
+  """
+
+const sample_annotated = """
+  # A holder, and a cycle that it lets go of.
+  alloc 1 16 r0
+  alloc 2 1000 r1
+  store 1 0 2
+  alloc 3 24 r1
+  store 2 0 3
+  store 3 0 2
+  root r1 null
+
+  store 1 0 null  # cache.clear() # dead: 2 3
+  alloc 4 8 r1
+  alloc 5 8 r1 # dead: 4
+
   """
 
 const sample_report = """
@@ -38,10 +54,11 @@ test "the trace comes from a file or standard input" with scenarios {
   })
 }
 
-test "the report is the same however often it collects" with scenarios {
+test "the output is the same however often it collects" with scenarios {
   with_tool(() => {
     for interval in 1..=13 {
-      expect run_command("in --every {interval}") == CommandResult { stdout: sample_report }
+      expect run_command("in --every {interval} -a out") == CommandResult { stdout: sample_report }
+      expect read_file("out") == sample_annotated
     }
 
     expect run_command("in --every 0").exit_code == 2
@@ -70,4 +87,36 @@ test "a trace that can't be read" with scenarios {
     expect run_command("x")
       == CommandResult { exit_code: 2, stderr: "merlin: \"x\": no such file or folder\n" }
   })
+}
+
+test "the annotated trace can be printed, and read again" with scenarios {
+  with_tool(() => {
+    expect run_command("in -a -") == CommandResult { stdout: sample_annotated }
+    expect run_command("-a -", input: sample_annotated) == run_command("in -a -")
+    expect run_command("", input: sample_annotated) == run_command("in")
+  })
+}
+
+test "a rejected trace is printed up to that line, and isn't saved" with scenarios {
+  with_tool(() => {
+    input = "{sample}\nstore 1 0 3\nalloc 6 8 r0\n"
+    for options in ["", "--every 1", "--every 5"] {
+      printed = run_command("-a - {options}", input: input)
+      expect printed.exit_code == 1 and printed.stdout == sample_annotated
+      expect run_command("-a out {options}", input: input).exit_code == 1
+      expect read_file("out") is none
+    }
+  })
+}
+
+test "the trace is never overwritten" with scenarios {
+  with_tool(() => {
+    expect run_command("in -a ./in")
+      == CommandResult { exit_code: 2, stderr: "merlin: --annotate names the trace itself\n" }
+    expect read_file("in") == sample
+  })
+}
+
+test "whatever fails, the annotated trace is saved whole or not at all" with scenarios {
+  with_tool(() => check_all_or_nothing("in -a out --every 5"))
 }

@@ -40,6 +40,21 @@ const sample_report = """
   died                    3  1,032
   alive at the end        2     24
 
+  Lifetimes in events
+  from  to  objects  bytes  so far
+     1   1        1      8   33.3%  ###############
+     2   3        0      0   33.3%
+     4   7        2  1,024  100.0%  ##############################
+
+  Lifetimes in bytes allocated
+  from  to  objects  bytes  so far
+     0   0        1     24   33.3%  ##############################
+     1   1        0      0   33.3%
+     2   3        0      0   33.3%
+     4   7        0      0   33.3%
+     8  15        1      8   66.6%  ##############################
+    16  31        1  1,000  100.0%  ##############################
+
   """
 
 fn with_tool(scene: fn()) {

@@ -1,21 +1,16 @@
 // Adds up a trace's events and deaths, and writes the report that a person reads.
 import unicode
-import ./trace { ByteCount, Event }
+import ./histogram { Histogram, Tally }
+import ./trace { Event }
 import ./tracker { Death }
-
-// No sum of bytes can overflow, because the tracker refuses a trace whose allocations would.
-data Tally { objects: Int = 0, bytes: ByteCount = 0 }
-
-fn Tally.add(edit self, bytes: ByteCount) {
-  @objects += 1
-  @bytes += bytes
-}
 
 pub type Report {
   allocated: Tally = Tally {},
   stores: Int = 0,
   root_changes: Int = 0,
   died: Tally = Tally {},
+  by_events: Histogram = Histogram(),
+  by_bytes: Histogram = Histogram(),
 }
 
 pub fn Report.new() -> Report { Report {} }
@@ -29,10 +24,24 @@ pub fn Report.add_event(edit self, event: Event) {
 }
 
 pub fn Report.add_deaths(edit self, deaths: [Death]) {
-  for death in deaths { @died.add(death.bytes) }
+  for death in deaths {
+    @died.add(death.bytes)
+    @by_events.add(death.time.events - death.birth.events, death.bytes)
+    @by_bytes.add(death.time.bytes - death.birth.bytes, death.bytes)
+  }
 }
 
 pub fn Report.text(self) -> Text {
+  sections = [
+    @totals(),
+    @by_events.text("Lifetimes in events"),
+    @by_bytes.text("Lifetimes in bytes allocated"),
+  ]
+
+  sections.join("\n")
+}
+
+fn Report.totals(self) -> Text {
   events = @allocated.objects + @stores + @root_changes
   kinds = [
     counted(@allocated.objects, "allocation"),

@@ -1,4 +1,5 @@
 // Takes a trace a line at a time, and decides when to collect.
+import ./ranking { Limit }
 import ./report { Report }
 import ./trace { SyntaxError }
 import ./tracker { Misuse, Tracker }
@@ -7,22 +8,24 @@ import ./window { Window }
 // Below this, a collection's fixed costs would start to show.
 const min_interval = 16_384
 
+pub const default_top = 10
+
 pub type Interval = Int where it >= 1, "has to be at least 1"
 
-pub data Settings { interval: Interval? = none, annotates: Bool = false }
+pub data Settings { interval: Interval? = none, annotates: Bool = false, top: Limit = default_top }
 pub data Rejection { line: Int, reason: Text }
 
 pub type Analyzer {
   settings: Settings,
   tracker: Tracker = Tracker(),
   window: Window = Window(),
-  pub readonly report: Report = Report(),
+  pub readonly report: Report,
   lines: Int = 0,
   lines_until_due: Int,
 }
 
 pub fn Analyzer.new(settings: Settings) -> Analyzer {
-  Analyzer { settings, lines_until_due: next_interval(settings, 0) }
+  Analyzer { settings, report: Report(settings.top), lines_until_due: next_interval(settings, 0) }
 }
 
 // A collection takes time in proportion to the heap. So by default we wait for as many lines as the
@@ -47,7 +50,7 @@ pub fn Analyzer.read_line(edit self, line: [u8]) fails Rejection {
 fn Analyzer.apply(edit self, line: [u8]) {
   event = trace.parse(line) else return @window.add_filler(line)
   @tracker.apply(event)
-  @window.add_event(line)
+  @window.add_event(@lines, event is :store(_), line)
   @report.add_event(event)
 }
 
@@ -57,7 +60,7 @@ pub fn Analyzer.is_collection_due(self) -> Bool { @lines_until_due <= 0 }
 // trace, which is empty unless the settings ask for it.
 pub fn Analyzer.collect(edit self) -> List<u8> {
   deaths = @tracker.collect()
-  @report.add_deaths(deaths)
+  @report.add_deaths(deaths, @window)
   annotated = if @settings.annotates { @window.annotated(deaths) } else { [] }
   @window.clear()
   @lines_until_due = next_interval(@settings, @tracker.heap_size())

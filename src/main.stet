@@ -2,17 +2,19 @@
 import cli
 import io
 import system
-import ./analyzer { Analyzer, Interval, Rejection, Settings }
+import ./analyzer { Analyzer, Interval, Rejection, Settings, default_top }
+import ./ranking { Limit }
 
 // Finds the event at which each object in a heap trace became unreachable.
 data Options {
   trace: cli.FileOrDash?,      // the trace to read, instead of standard input
   annotated: cli.FileOrDash?,  // save the trace with its deaths, or with -, print only that
+  top: Limit = default_top,    // list this many stores, and this many root changes
   interval: Interval?,         // collect after every N lines, which only affects time and memory
 }
 
 Options is cli.Cli {
-  trace as "TRACE", annotated as "-a --annotate FILE", interval as "--every N"
+  trace as "TRACE", annotated as "-a --annotate FILE", top as "--top N", interval as "--every N"
 }
 
 data OverwritesTrace {}
@@ -36,7 +38,12 @@ fn analyze(trace_path: Path?, settings: Settings, write: fn([u8]) fails io.Error
 
 fn run(options: Options) {
   trace_path = options.trace?.path()
-  settings = Settings { interval: options.interval, annotates: options.annotated is not none }
+  settings = Settings {
+    interval: options.interval,
+    annotates: options.annotated is not none,
+    top: options.top,
+  }
+
   annotated = options.annotated else return io.write_stdout(analyze(trace_path, settings, _ => {}))
 
   annotated_path = annotated.path()

@@ -55,6 +55,14 @@ const sample_report = """
      8  15        1      8   66.6%  ##############################
     16  31        1  1,000  100.0%  ##############################
 
+  Stores that killed the most bytes
+  line  objects  bytes  event
+    10        2  1,024  store 1 0 null # cache.clear()
+
+  Root changes that killed the most bytes
+  line  objects  bytes  event
+    12        1      8  alloc 5 8 r1
+
   """
 
 fn with_tool(scene: fn()) {
@@ -134,4 +142,26 @@ test "the trace is never overwritten" with scenarios {
 
 test "whatever fails, the annotated trace is saved whole or not at all" with scenarios {
   with_tool(() => check_all_or_nothing("in -a out --every 5"))
+}
+
+test "--top keeps the lines that killed the most" with scenarios {
+  with_tool(() => {
+    input = "alloc 1 8 r0\nalloc 2 99 r0\nalloc 3 99 r0\nroot r0 null\n"
+    expect run_command("--top 1", input: input).stdout.ends_with("""
+      Stores that killed the most bytes: none
+
+      Root changes that killed the most bytes
+      line  objects  bytes  event
+         3        1     99  alloc 3 99 r0
+
+      """)
+    expect run_command("in --top 0").exit_code == 2
+  })
+}
+
+test "an empty trace has a report" with scenarios {
+  with_tool(() => {
+    result = run_command("", input: "")
+    expect result.exit_code == 0 and result.stdout.starts_with("0 events: 0 allocations")
+  })
 }

@@ -1,8 +1,10 @@
 // Adds up a trace's events and deaths, and writes the report that a person reads.
 import unicode
 import ./histogram { Histogram, Tally }
+import ./ranking { Limit, Ranking }
 import ./trace { Event }
 import ./tracker { Death }
+import ./window { Window }
 
 pub type Report {
   allocated: Tally = Tally {},
@@ -11,9 +13,15 @@ pub type Report {
   died: Tally = Tally {},
   by_events: Histogram = Histogram(),
   by_bytes: Histogram = Histogram(),
+  top_stores: Ranking,
+
+  // These include allocations, which kill by replacing what a root held.
+  top_root_changes: Ranking,
 }
 
-pub fn Report.new() -> Report { Report {} }
+pub fn Report.new(top: Limit) -> Report {
+  Report { top_stores: Ranking(top), top_root_changes: Ranking(top) }
+}
 
 pub fn Report.add_event(edit self, event: Event) {
   match event {
@@ -23,11 +31,20 @@ pub fn Report.add_event(edit self, event: Event) {
   }
 }
 
-pub fn Report.add_deaths(edit self, deaths: [Death]) {
-  for death in deaths {
-    @died.add(death.bytes)
-    @by_events.add(death.time.events - death.birth.events, death.bytes)
-    @by_bytes.add(death.time.bytes - death.birth.bytes, death.bytes)
+// The deaths have to be in order, and their events in the window.
+pub fn Report.add_deaths(edit self, deaths: [Death], window: Window) {
+  for together in deaths.chunks_by(death => death.time.events) {
+    var killed = Tally {}
+    for death in together {
+      killed.add(death.bytes)
+      @died.add(death.bytes)
+      @by_events.add(death.time.events - death.birth.events, death.bytes)
+      @by_bytes.add(death.time.bytes - death.birth.bytes, death.bytes)
+    }
+
+    line = window.line_of(together[0].time.events)
+    edit ranking = if line.is_store { @top_stores } else { @top_root_changes }
+    ranking.offer(line.number, killed, window.text_of(line))
   }
 }
 
@@ -36,6 +53,8 @@ pub fn Report.text(self) -> Text {
     @totals(),
     @by_events.text("Lifetimes in events"),
     @by_bytes.text("Lifetimes in bytes allocated"),
+    @top_stores.text("Stores that killed the most bytes"),
+    @top_root_changes.text("Root changes that killed the most bytes"),
   ]
 
   sections.join("\n")

@@ -7,8 +7,8 @@ import ./tracker { Death }
 const marker = " # dead:"
 const id_list = ascii_set(" 0123456789")
 
-// Where an event's line ends in the window's text, just before the line break.
-data EventLine { end: Size }
+// An event's line is text[start..end] in its window, without the line break.
+pub data EventLine { number: Int, is_store: Bool, start: Size, end: Size }
 
 pub type Window { text: List<u8> = [], events: List<EventLine> = [], first_event: Int = 1 }
 
@@ -20,11 +20,16 @@ pub fn Window.add_filler(edit self, line: [u8]) {
   @text.push('\n')
 }
 
-pub fn Window.add_event(edit self, line: [u8]) {
+pub fn Window.add_event(edit self, number: Int, is_store: Bool, line: [u8]) {
+  start = @text.size
   @text.extend(without_annotation(line))
-  @events.push(EventLine { end: @text.size })
+  @events.push(EventLine { number, is_store, start, end: @text.size })
   @text.push('\n')
 }
+
+pub fn Window.line_of(self, event: Int) -> EventLine { @events[event - @first_event] }
+
+pub fn Window.text_of(self, line: EventLine) -> [u8] { @text[line.start..line.end] }
 
 // An annotated trace can be edited and read again, and its old annotations may no longer be true.
 fn without_annotation(line: [u8]) -> [u8] {
@@ -38,7 +43,7 @@ fn without_annotation(line: [u8]) -> [u8] {
 pub fn Window.annotated(self, deaths: [Death]) -> List<u8> {
   var output = List<u8>(), copied = 0
   for death in deaths {
-    end = @events[death.time.events - @first_event].end
+    end = @line_of(death.time.events).end
     if end != copied {
       output.extend(@text[copied..end])
       output.extend(marker)

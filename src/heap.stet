@@ -22,12 +22,12 @@ pub type Object {
   pub readonly stamp: Int = 0,
   root_count: u32 = 0,
   field_count: u32 = 0,
-  first_field: FieldRef? = none,
+  pub readonly first_field: FieldRef? = none,
   is_freed: Bool = false,
 }
 
 // A field exists from the first store to it, so the unused parts of an array cost nothing.
-pub type Field { id: FieldId, pub readonly target: ObjectRef? = none, next: FieldRef? }
+pub type Field { id: FieldId, pub readonly target: ObjectRef? = none, pub readonly next: FieldRef? }
 
 pub type Heap {
   pub readonly objects: List<Object> = [],
@@ -38,7 +38,7 @@ pub type Heap {
   free_objects: List<ObjectRef> = [],
   free_fields: List<FieldRef> = [],
   by_id: Map<ObjectId, ObjectRef> = Map(),
-  roots: Map<RootId, ObjectRef> = Map(),
+  pub readonly roots: Map<RootId, ObjectRef> = Map(),
   hashed_fields: Map<(ObjectRef, FieldId), FieldRef> = Map(),
 }
 

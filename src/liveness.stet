@@ -21,27 +21,42 @@ data Link { source: ObjectRef, next: FieldRef, previous: FieldRef }
 type Entry {
   first_incoming: FieldRef? = none,
 
-  // While a search has this object queued, its field that leads toward where the search began.
+  // While a search has this object queued, the field by which the search came to it.
   route: FieldRef? = none,
   is_retired: Bool = false,
 }
 
+type Outcome = way_in(FieldRef) | no_way_in | gave_up
+
+pub type Budget = Int where it >= 1
+
 pub type Liveness {
+  first_budget: Budget,
   forest: Forest = Forest(),
   entries: SideTable<ObjectRef, Entry> = SideTable.new(),
   links: SideTable<FieldRef, Link> = SideTable.new(),
   queue: List<ObjectRef> = [],
 }
 
-pub fn Liveness.new() -> Liveness { Liveness {} }
+// The budget only affects speed. Tests make it small, so that a small heap takes every path.
+pub fn Liveness.new(first_budget: Budget = 32) -> Liveness { Liveness { first_budget } }
 
 pub fn Liveness.is_alive(edit self, heap: Heap, object: ObjectRef) -> Bool {
-  // Each pass joins two trees or retires an object, so this ends.
+  // This ends, because each pass joins two trees, retires an object or doubles the budget.
+  var budget: Int = @first_budget, steps_left = budget
   loop {
     top = @forest.top(object)
     if heap.is_rooted(top) { return true }
     if @entries[top].is_retired { return false }
-    @mend(heap, top)
+    if @mend(heap, top, top, edit steps_left) { continue }
+
+    // Mending the top helps the whole tree, but its way in can be far off, as when the only root of
+    // a large graph has moved. So we spend as much on the roots, and on the object's own way in.
+    @spread_from_roots(heap, budget)
+    steps_left = budget
+    if @forest.top(object) == top { _ = @mend(heap, object, top, edit steps_left) }
+    budget *= 2
+    steps_left = budget
   }
 }
 
@@ -86,21 +101,29 @@ pub fn Liveness.retire(edit self, heap: Heap, object: ObjectRef) {
   heap.each_reference(object, (field, target) => @remove_reference(field, target))
 }
 
-// Joins the top of a tree to another tree, or else retires it with all that leads to it.
-fn Liveness.mend(edit self, heap: Heap, top: ObjectRef) {
-  if @find_way_in(top) is some(way_in) {
-    @follow_route(heap, way_in)
-  } else {
-    for index in 0..@queue.size { @retire(heap, @queue[index]) }
+// Joins an object to another tree than top's, or else retires it with all that leads to it. Returns
+// false if it ran out of steps first.
+fn Liveness.mend(edit self, heap: Heap, start: ObjectRef, top: ObjectRef, edit steps: Int) -> Bool {
+  outcome = @search_backward(start, top, edit steps)
+  match outcome {
+    :way_in(field) => @follow_route(heap, field)
+    :no_way_in => for index in 0..@queue.size { @retire(heap, @queue[index]) }
+    :gave_up => {}
   }
 
-  while @queue.pop() is some(object) { @entries[object].route = none }
+  @clear_queue()
+  outcome is not :gave_up
 }
 
-// Searches backward from the top of a tree, breadth first, for a reference from another tree. It
-// leaves the objects that it met in the queue.
-fn Liveness.find_way_in(edit self, top: ObjectRef) -> FieldRef? {
-  @queue.push(top)
+// Searches breadth first for a reference from outside top's tree, and uses up a step for each one
+// that it looks at. It leaves the objects that it met in the queue.
+fn Liveness.search_backward(
+  edit self,
+  start: ObjectRef,
+  top: ObjectRef,
+  edit steps: Int,
+) -> Outcome {
+  @queue.push(start)
   var searched = 0
   while searched < @queue.size {
     object = @queue[searched]
@@ -108,9 +131,11 @@ fn Liveness.find_way_in(edit self, top: ObjectRef) -> FieldRef? {
     first = @entries[object].first_incoming else continue
     var field = first
     loop {
+      if steps == 0 { return :gave_up }
+      steps -= 1
       source = @links[field].source
-      if source != top and @entries[source].route is none {
-        if @forest.top(source) != top { return field }
+      if source != start and @entries[source].route is none {
+        if @forest.top(source) != top { return :way_in(field) }
         @entries[source].route = field
         @queue.push(source)
       }
@@ -120,18 +145,49 @@ fn Liveness.find_way_in(edit self, top: ObjectRef) -> FieldRef? {
     }
   }
 
-  none
+  :no_way_in
 }
 
-// Makes each reference on the way to the search's start into its target's parent. That also turns
-// the ring, so the references that were no use this time are tried last the next time.
+// Moves each object on the way to the search's start under the one before it.
 fn Liveness.follow_route(edit self, heap: Heap, way_in: FieldRef) {
   var next: FieldRef? = way_in
   while next is some(field) {
     target = heap.fields[field].target else panic("a field in a ring isn't null")
-    @forest.cut(target)
-    @forest.link(target, @links[field].source)
-    @entries[target].first_incoming = field
+    @adopt(field, target)
     next = @entries[target].route
   }
+}
+
+// Moves the objects that are nearest the roots into the roots' trees, for a backward search to
+// meet.
+fn Liveness.spread_from_roots(edit self, heap: Heap, budget: Int) {
+  for index in 0..min(budget, heap.roots.size) { @queue.push(heap.roots.value_at(index)) }
+  var searched = 0, spent = 0
+  while searched < @queue.size and spent < budget {
+    var next = heap.objects[@queue[searched]].first_field
+    searched += 1
+    while next is some(field) and spent < budget {
+      spent += 1
+      next = heap.fields[field].next
+      target = heap.fields[field].target else continue
+      if heap.is_rooted(target) or @entries[target].route is not none { continue }
+      @adopt(field, target)
+      @entries[target].route = field
+      @queue.push(target)
+    }
+  }
+
+  @clear_queue()
+}
+
+// Makes a reference's source the parent of its target. That also turns the ring, so the references
+// that were no use to this search are tried last by the next.
+fn Liveness.adopt(edit self, field: FieldRef, target: ObjectRef) {
+  @forest.cut(target)
+  @forest.link(target, @links[field].source)
+  @entries[target].first_incoming = field
+}
+
+fn Liveness.clear_queue(edit self) {
+  while @queue.pop() is some(object) { @entries[object].route = none }
 }

@@ -119,7 +119,8 @@ test "an id can be allocated again once its object is dead, and not before" {
 
 // Asking about an object changes the forest, so the seed also picks how often this asks.
 test "every object is alive exactly when tracing finds it" (seed: u64) {
-  var rng = random.new(seed), tracker = Tracker(), model = Model()
+  var rng = random.new(seed), model = Model()
+  var tracker = Tracker { liveness: Liveness(first_budget: 1 << rng.below(6)) }
   interval = rng.choice([3, 40, 1000]) else panic("there are choices")
   questions_in_100 = rng.choice([1, 10, 100]) else panic("there are choices")
   for index, event in random_trace(seed, 200) {
@@ -155,7 +156,8 @@ fn explore(tracker: Tracker, model: Model, events: [Event], depth: Int) {
 }
 
 test "every three events after a ring is built agree with the model" {
-  var events = List<Event>(), tracker = Tracker(), model = Model()
+  var events = List<Event>(), model = Model()
+  var tracker = Tracker { liveness: Liveness(first_budget: each(1, 32)) }
   for target in ["1", "2", "3", "null"] {
     events.append(events_of("root r0 {target}; root r1 {target}; store 1 1 {target}"))
     for object in 1..=3 { events.append(events_of("store {object} 0 {target}")) }

@@ -127,7 +127,36 @@ def document(n):
             yield f"store {parent[cut]} {cut} null" + dead(sorted(subtree))
 
 
-SHAPES = [long_list, queue, round_robin, wide_array, temporaries, lru_cache, document]
+def graph_walk(n):
+    """A random graph's only root moves along its references."""
+    rng, size = random.Random(5), n // 10
+    yield from chain(size)
+    yield f"store {size} 0 1"
+    jumps = {i: rng.randint(1, size) for i in range(1, size + 1)}
+    for owner, target in jumps.items():
+        yield f"store {owner} 1 {target}"
+    yield "root r0 1" + dead([0])
+    at = 1
+    for _ in range(n):
+        at = rng.choice([at % size + 1, jumps[at]])
+        yield f"root r0 {at}"
+    yield "root r0 null" + dead(range(1, size + 1))
+
+
+def tangle(n):
+    """Random stores in a ring, whose only way in sometimes jumps to a random place."""
+    rng, size = random.Random(4), n // 10
+    yield from chain(size)
+    yield f"store {size} 0 1"
+    for _ in range(n):
+        owner = rng.randint(1, size) if rng.random() < 0.99 else 0
+        yield f"store {owner} {rng.randint(1, 2) if owner else 0} {rng.randint(1, size)}"
+    yield "root r0 null" + dead(range(size + 1))
+
+
+SHAPES = [
+    long_list, queue, round_robin, wide_array, temporaries, lru_cache, document, graph_walk, tangle
+]
 
 if __name__ == "__main__":
     shape = {shape.__name__: shape for shape in SHAPES}[sys.argv[1]]

@@ -1,3 +1,7 @@
+import random
+import ./model { Model, random_trace }
+import ./trace { Event }
+
 fn lines_until_collection(edit analyzer: Analyzer, line: fn(Int) -> Text) -> Int {
   var count = 0
   while not analyzer.is_collection_due() {
@@ -29,4 +33,74 @@ test "garbage doesn't pile up" {
     expect lines_until_collection(edit analyzer, n => "alloc {n} 8 r0") == min_interval
     expect analyzer.tracker.heap_size() == 1
   }
+}
+
+fn target_text(target: u64?) -> Text {
+  if target is some(id) { "{id}" } else { "null" }
+}
+
+fn line_for(event: Event) -> Text {
+  match event {
+    :alloc(new) => "alloc {new.object} {new.bytes} r{new.root}"
+    :store(store) => "store {store.object} {store.field} {target_text(store.target)}"
+    :root(change) => "root r{change.root} {target_text(change.target)}"
+  }
+}
+
+// Returns the annotated trace and the report.
+fn analyze(lines: [Text], interval: Interval) -> (Text, Text) {
+  var analyzer = Analyzer(Settings { interval, annotates: true }), annotated = List<u8>()
+  for line in lines {
+    analyzer.read_line(line)
+    if analyzer.is_collection_due() { annotated.append(analyzer.collect()) }
+  }
+
+  annotated.append(analyzer.collect())
+  (annotated.utf8_lossy(), analyzer.report.text())
+}
+
+test "all that's written agrees with the model, at any interval" (seed: u64) {
+  var rng = random.new(seed), model = Model(), lines = List<Text>(), expected = ""
+  for event in random_trace(seed, 100) {
+    if rng.chance(0.1) {
+      lines.push("# so that lines and events are numbered differently")
+      expected.add("{lines[lines.size - 1]}\n")
+    }
+
+    earlier_deaths = model.deaths.size
+    model.apply(event)
+    ids = model.deaths[earlier_deaths..].map(death => " {death.object}").join("")
+    lines.push(line_for(event))
+    expected.add("{line_for(event)}{if ids.is_empty() { "" } else { " # dead:" }}{ids}\n")
+  }
+
+  (annotated, report) = analyze(lines, 1)
+  expect annotated == expected
+  for interval in [3, 20, 1000] { expect analyze(lines, interval) == (annotated, report) }
+
+  rows = report.lines().map(row => row.words().list().join(" "))
+  dead_bytes = model.deaths.sum(death => death.bytes)
+  expect rows.has("died {model.deaths.size} {dead_bytes.with_commas()}")
+  expect rows.any(row => row.starts_with("alive at the end {model.live_ids().size} "))
+}
+
+test "each misuse has its line and its reason" {
+  expect analyze(["alloc 1 8 r0", "", "alloc 1 8 r1"], 1) fails Rejection {
+    line: 3,
+    reason: "object 1 is allocated again while it's still alive",
+  }
+
+  expect analyze(["alloc 1 9223372036854775807 r0", "alloc 2 1 r0"], 1) fails Rejection {
+    line: 2,
+    reason: "the allocations add up to more than 9223372036854775807 bytes",
+  }
+}
+
+test "the largest numbers get through to the output" {
+  (annotated, report) = analyze(
+    ["alloc 18446744073709551615 0 r0", "alloc 0 9223372036854775807 r0", "root r0 null"],
+    9,
+  )
+  expect annotated.contains("r0 # dead: 18446744073709551615\n")
+  expect report.contains("1  9,223,372,036,854,775,807  root r0 null")
 }

@@ -132,7 +132,7 @@ test "a rejected trace is printed up to that line, and isn't saved" with scenari
   })
 }
 
-test "the trace is never overwritten" with scenarios {
+test "--annotate can't name the trace" with scenarios {
   with_tool(() => {
     expect run_command("in -a ./in")
       == CommandResult { exit_code: 2, stderr: "merlin: --annotate names the trace itself\n" }

@@ -22,6 +22,14 @@ printf 'alloc 1 8 r0\nroot r0 null\n' > in
 expect_exit 0 "$PROGRAM" in
 expect_text out '2 events'
 
+expect_exit 0 "$PROGRAM" in --annotate annotated
+expect_text annotated 'root r0 null # dead: 1'
+expect_exit 2 "$PROGRAM" in --annotate in
+
+printf 'root r1 1\n' >> in
+expect_exit 1 "$PROGRAM" in
+expect_text err 'line 3: object 1 is dead'
+
 expect_exit 2 "$PROGRAM" missing
 expect_text err 'no such file or folder'
 

@@ -3,6 +3,7 @@
 import os
 import re
 import subprocess
+from multiprocessing import Pool
 
 from shapes import SHAPES
 
@@ -13,7 +14,7 @@ def run(trace, *options):
     return subprocess.run(command, input=trace, capture_output=True, text=True, timeout=60)
 
 
-for shape in SHAPES:
+def check(shape):
     name = shape.__name__
     expected = "".join(line + "\n" for line in shape(400_000))
     trace = re.sub(" # dead:.*", "", expected)
@@ -29,3 +30,8 @@ for shape in SHAPES:
     result = run(f"{expected[:end]}\nroot r9 {victim}{expected[end:]}")
     message = f"merlin: line {line}: object {victim} is dead, or was never allocated\n"
     assert (result.returncode, result.stderr) == (1, message), (name, result.stderr)
+
+
+if __name__ == "__main__":
+    with Pool(3) as pool:
+        pool.map(check, SHAPES, chunksize=1)

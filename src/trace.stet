@@ -30,6 +30,8 @@ pub table SyntaxError | message: Str {
 
 // Returns the line's event, or none if the line is blank or only a comment.
 pub fn parse(line: [u8]) -> Event? fails SyntaxError {
+  claim never panics
+
   var words = line[..line.find_or_end('#')].words()
   keyword = try words.next()
   event: Event = match keyword {

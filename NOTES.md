@@ -16,3 +16,13 @@
    the death yet. A trace that uses only live objects is never rejected for that.
 5. Every object is counted once: it dies once, or it's still reachable at the end.
 6. Memory follows the live heap, and not the length of the trace.
+
+## Other rules that a user would notice
+- A rejected trace has no report, and leaves the `--annotate` file as it was. With `--annotate -`,
+  every line before the rejected one is printed, with its deaths.
+- The message for a dead object is the same as for one that was never allocated. Telling them apart
+  would mean remembering every object (rule 6), or depend on the last collection (rule 2).
+- An event's `# dead:` comment in the input is dropped, and worked out again.
+- The annotated trace ends each line with LF, whatever the input used.
+- `--annotate` refuses to name the same file as TRACE.
+- Of two events that killed as many bytes, the earlier ranks higher.

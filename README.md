@@ -1,4 +1,90 @@
 # merlin
 
-Finds the event at which each object in a heap trace became unreachable. src/trace.stet describes
-the trace format.
+Reads a trace of allocations, stores and root changes, and finds the exact event at which each
+object became unreachable. It writes an annotated trace, histograms of lifetimes, and the single
+stores that killed the most bytes.
+
+    stet build -o tmp/merlin
+    tmp/merlin examples/cache.trace                       # prints the report
+    tmp/merlin examples/cache.trace -a tmp/cache.deaths   # saves the annotated trace too
+    tmp/merlin -a - < examples/cache.trace                # prints only the annotated trace
+
+The last of those prints:
+
+    # A cache with two entries that refer to each other.
+    alloc 1 16 r0
+    alloc 2 4096 r1
+    store 1 0 2
+    alloc 3 512 r1
+    store 2 0 3
+    store 3 0 2
+    alloc 4 24 r1
+    alloc 5 24 r1 # dead: 4
+    store 1 0 null  # cache.clear() # dead: 2 3
+
+`--top N` sets how many stores are listed. `--every N` collects after every N lines, which changes
+the time and the memory, and never the output. By default it collects less often as the heap grows.
+
+The exit code is 1 if the trace is rejected, and 2 for a wrong option or a file that can't be read
+or written.
+
+## The trace
+
+| Line | Event |
+|-|-|
+| `alloc OBJECT BYTES ROOT` | Makes an object whose fields are null, and puts it in a root in place of what was there |
+| `store OBJECT FIELD TARGET` | Points one of an object's fields at the target |
+| `root ROOT TARGET` | Points a root at the target |
+
+Objects and fields are decimal numbers of up to 64 bits, such as addresses and offsets. A root is an
+`r` and such a number, and a target is an object or `null`. A `#` starts a comment.
+
+The trace is rejected at the first line that's malformed, uses an object that isn't alive, allocates
+a live object's number, or takes the bytes allocated past 2^63 - 1. A dead object's number is free
+to be allocated again.
+
+## The output
+
+- **The annotated trace** has the same lines as the trace, and `# dead:` after each event that
+  killed something, with those objects oldest first. It's a valid trace too.
+- **The histograms** measure each dead object's lifetime in two ways: by the events after its
+  allocation, and by the bytes that those events allocated, up to and including the one that killed
+  it. Objects that are alive at the end are only in the totals.
+- **The stores that killed the most bytes** are listed with their comments, so a tracer can put a
+  source location there. Root changes have a list of their own, which includes any allocation that
+  killed something by replacing a root.
+
+## How it works
+
+An object is stamped whenever it loses a reference (src/heap.stet). A collection finds the dead
+objects and pushes their stamps along their references, latest first (src/merlin.stet).
+
+Stamps can't catch a trace that brings a dead object back before the next collection. So each use is
+checked against a forest of known paths from the roots, which is mended on demand
+(src/liveness.stet).
+
+On lists, queues, caches and trees of up to two million objects, it read one to five million events
+a second, and took about 300 bytes for each live object with one field. A trace of 90 million events
+with a small heap took 16 seconds and 4 MB. It's slower when the only way into a large cyclic
+structure keeps moving, because each move needs a search. Random graphs ran at about 300,000 events
+a second. At worst each event searches the whole heap, as when a doubly linked list's only root
+jumps from end to end, which took 2 ms a jump for 10,000 objects.
+
+## What's proved and what's tested
+
+Proved:
+- No line of input can crash the parser.
+- Adding a lifetime to a histogram counts the object and its bytes in the one row whose range has
+  that lifetime. Working out the lifetime, and printing the rows, are only tested.
+
+Only tested:
+- Death times, and which objects can be used, match a model that traces after every event. That's
+  tried on random traces, and on every three events that can follow a small ring.
+- The output is the same however often it collects.
+- The members of a cycle die at the same event.
+- The built program gets every death right in nine traces of about a million events, and rejects
+  each when a use of a dead object is added (test/scale.py).
+- The ranking matches a sort, and the annotated file is saved whole or not at all.
+
+Indexes and sums outside the parser are checked as it runs. It stops with a panic if the heap ever
+holds more than 2^32 objects or fields at once, which would take hundreds of gigabytes.

@@ -2,14 +2,17 @@ import random
 import ./model { Model, random_trace }
 import ./trace { Event }
 
-fn lines_until_collection(edit analyzer: Analyzer, line: fn(Int) -> Text) -> Int {
-  var count = 0
-  while not analyzer.is_collection_due() {
-    analyzer.read_line(line(analyzer.lines))
-    count += 1
-  }
+fn Analyzer.read_lines(edit self, lines: [Text]) -> List<u8> {
+  var window = Window()
+  for line in lines { window.text.extend("{line}\n") }
+  (annotated, rejection) = @read(edit window)
+  if rejection is some(e) { fail e }
+  annotated
+}
 
-  _ = analyzer.collect()
+fn lines_until_collection(edit analyzer: Analyzer, line: fn(Int) -> Text) -> Int {
+  count = analyzer.wanted_lines()
+  _ = analyzer.read_lines(List.filled_by(count, n => line(analyzer.lines + n)))
   count
 }
 
@@ -50,12 +53,7 @@ fn line_for(event: Event) -> Text {
 // Returns the annotated trace and the report.
 fn analyze(lines: [Text], interval: Interval) -> (Text, Text) {
   var analyzer = Analyzer(Settings { interval, annotates: true }), annotated = List<u8>()
-  for line in lines {
-    analyzer.read_line(line)
-    if analyzer.is_collection_due() { annotated.append(analyzer.collect()) }
-  }
-
-  annotated.append(analyzer.collect())
+  for run in lines.chunks(interval) { annotated.append(analyzer.read_lines(run)) }
   (annotated.utf8_lossy(), analyzer.report.text())
 }
 

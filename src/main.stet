@@ -3,7 +3,9 @@ import cli
 import io
 import system
 import ./analyzer { Analyzer, Interval, Rejection, Settings, default_top }
+import ./cutter { Cutter }
 import ./ranking { Limit }
+import ./window { Window }
 
 // Finds the event at which each object in a heap trace became unreachable.
 data Options {
@@ -19,20 +21,33 @@ Options is cli.Cli {
 
 data OverwritesTrace {}
 
+fn read_some(edit reader: io.Reader, edit into: [u8]) -> Int {
+  count = min(reader.fill(1), into.size)
+  into[..count].copy_from(reader.buffered()[..count])
+  reader.skip(count)
+  count
+}
+
 // Reads the whole trace, passes on the annotated trace in pieces, and returns the report.
 fn analyze(trace_path: Path?, settings: Settings, write: fn([u8]) fails io.Error) -> Text {
-  var analyzer = Analyzer(settings)
-  io.reader_or_stdin(trace_path).each_line(line => {
-    analyzer.read_line(line) catch rejection {
-      // Otherwise, how much had been written would depend on when we last collected.
-      write(analyzer.collect())
-      fail rejection
+  var analyzer = Analyzer(settings), cutter = Cutter(), window = Window()
+  var reader = io.reader_or_stdin(trace_path)
+  while not cutter.has_ended {
+    var read_error: io.Error? = none
+    cutter.next(
+      edit window.text,
+      analyzer.wanted_lines(),
+      (edit into) => read_some(edit reader, edit into),
+    ) catch e {
+      read_error = e
     }
 
-    if analyzer.is_collection_due() { write(analyzer.collect()) }
-  })
+    (annotated, rejection) = analyzer.read(edit window)
+    write(annotated)
+    if rejection is some(e) { fail e }
+    if read_error is some(e) { fail e }
+  }
 
-  write(analyzer.collect())
   analyzer.report.text()
 }
 

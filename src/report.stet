@@ -32,7 +32,13 @@ pub fn Report.add_event(edit self, event: Event) {
 }
 
 // The deaths have to be in order, and their events in the window.
-pub fn Report.add_deaths(edit self, deaths: [Death], window: Window) {
+pub fn Report.add_deaths(
+  edit self,
+  deaths: [Death],
+  window: Window,
+  events_before: Int,
+  lines_before: Int,
+) {
   for together in deaths.chunks_by(death => death.time.events) {
     var killed = Tally {}
     for death in together {
@@ -42,9 +48,9 @@ pub fn Report.add_deaths(edit self, deaths: [Death], window: Window) {
       @by_bytes.add(death.time.bytes - death.birth.bytes, death.bytes)
     }
 
-    line = window.line_of(together[0].time.events)
-    edit ranking = if line.is_store { @top_stores } else { @top_root_changes }
-    ranking.offer(line.number, killed, window.text_of(line))
+    event = together[0].time.events - events_before - 1
+    edit ranking = if window.events[event] is :store(_) { @top_stores } else { @top_root_changes }
+    ranking.offer(lines_before + window.line_of(event), killed, window.text_of(event))
   }
 }
 

@@ -54,6 +54,9 @@ pub fn parse(line: [u8]) -> Event? fails SyntaxError {
   event
 }
 
+// Says whether a line is blank, or only a comment.
+pub fn is_filler(line: [u8]) -> Bool { line[..line.find_or_end('#')].words().first() is none }
+
 fn parse_object(word: [u8]?) -> ObjectId { word?.to_u64() else fail SyntaxError.bad_object }
 
 fn parse_size(word: [u8]?) -> ByteCount { word?.parse_digits(10) else fail SyntaxError.bad_size }

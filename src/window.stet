@@ -1,35 +1,82 @@
-// The lines that have been read since the last collection.
+// The lines between one collection and the next.
 //
 // Any of their events may turn out to have killed something, so they wait here to be annotated. The
 // next collection settles all of them.
+import ./trace { Allocation, Event, RootChange, Store, SyntaxError }
 import ./tracker { Death }
 
 const marker = " # dead:"
 const id_list = ascii_set(" 0123456789")
 
-// An event's line is text[start..end] in its window, without the line break.
-pub data EventLine { number: Int, is_store: Bool, start: Size, end: Size }
+pub type Window {
+  // Whole lines, each ending with LF.
+  pub text: List<u8> = [],
+  pub readonly events: List<Event> = [],
 
-pub type Window { text: List<u8> = [], events: List<EventLine> = [], first_event: Int = 1 }
+  // What's wrong with the line after the last event. Nothing after it has been scanned.
+  pub readonly mistake: SyntaxError? = none,
+
+  // Where each event's LF is in the text, and then the mistake's.
+  ends: List<Int> = [],
+
+  // For each line that's blank or only a comment, the number of events before it.
+  fillers: List<Int> = [],
+}
 
 pub fn Window.new() -> Window { Window {} }
 
-// Adds a line that's blank, or only a comment.
-pub fn Window.add_filler(edit self, line: [u8]) {
-  @text.extend(line)
-  @text.push('\n')
+// Finds the events in the text.
+pub fn Window.scan(edit self) {
+  if @scan_lines(is_tidy: false) { return }
+  @text = tidied(@text)
+  _ = @scan_lines(is_tidy: true)
 }
 
-pub fn Window.add_event(edit self, number: Int, is_store: Bool, line: [u8]) {
-  start = @text.size
-  @text.extend(without_annotation(line))
-  @events.push(EventLine { number, is_store, start, end: @text.size })
-  @text.push('\n')
+// Gives up and returns false at a line that has to be tidied.
+fn Window.scan_lines(edit self, is_tidy: Bool) -> Bool {
+  @events.clear()
+  @ends.clear()
+  @fillers.clear()
+  @mistake = none
+  var at = 0
+  while at < @text.size {
+    end = at + @text[at..].find_or_end('\n')
+    line = @text[at..end]
+    at = end + 1
+    if not is_tidy and tidied_line(line).size != line.size { return false }
+    parsed = trace.parse(line) catch mistake {
+      @mistake = mistake
+      @ends.push(end)
+      break
+    }
+
+    if parsed is some(event) {
+      @events.push(event)
+      @ends.push(end)
+    } else {
+      @fillers.push(@events.size)
+    }
+  }
+
+  true
 }
 
-pub fn Window.line_of(self, event: Int) -> EventLine { @events[event - @first_event] }
+fn tidied(text: [u8]) -> List<u8> {
+  var output = List<u8>()
+  for line in text[..text.size - 1].split('\n') {
+    output.extend(tidied_line(line))
+    output.push('\n')
+  }
 
-pub fn Window.text_of(self, line: EventLine) -> [u8] { @text[line.start..line.end] }
+  output
+}
+
+// Drops the CR of a CR LF, and an event's annotation.
+fn tidied_line(line: [u8]) -> [u8] {
+  bare = line.strip_suffix("\r") else line
+  shorter = without_annotation(bare)
+  if shorter.size == bare.size or trace.is_filler(bare) { bare } else { shorter }
+}
 
 // An annotated trace can be edited and read again, and its old annotations may no longer be true.
 fn without_annotation(line: [u8]) -> [u8] {
@@ -39,11 +86,25 @@ fn without_annotation(line: [u8]) -> [u8] {
   if ids.skip(0, id_list) == ids.size { before } else { line }
 }
 
+pub fn Window.line_count(self) -> Int { @events.size + @fillers.size }
+
+// Events are counted from 0, and lines from 1.
+pub fn Window.line_of(self, event: Int) -> Int {
+  event + 1 + @fillers.partition_point(events_before => events_before <= event)
+}
+
+fn Window.start_of(self, event: Int) -> Int { (@text[..@ends[event]].find_last('\n') else -1) + 1 }
+
+pub fn Window.text_of(self, event: Int) -> [u8] { @text[@start_of(event)..@ends[event]] }
+
+// Drops the text of a rejected line, and all that's after it.
+pub fn Window.cut_before(edit self, event: Int) { @text.truncate(@start_of(event)) }
+
 // Returns the lines, each with the objects that died at it. The deaths have to be in order.
-pub fn Window.annotated(self, deaths: [Death]) -> List<u8> {
+pub fn Window.annotated(self, deaths: [Death], events_before: Int) -> List<u8> {
   var output = List<u8>(), copied = 0
   for death in deaths {
-    end = @line_of(death.time.events).end
+    end = @ends[death.time.events - events_before - 1]
     if end != copied {
       output.extend(@text[copied..end])
       output.extend(marker)
@@ -55,10 +116,4 @@ pub fn Window.annotated(self, deaths: [Death]) -> List<u8> {
 
   output.extend(@text[copied..])
   output
-}
-
-pub fn Window.clear(edit self) {
-  @first_event += @events.size
-  @text.clear()
-  @events.clear()
 }

@@ -37,7 +37,8 @@ pub fn Analyzer.read(edit self, edit window: Window) -> (List<u8>, Rejection?) {
   window.scan()
   events_before = @tracker.now.events
   var reason: Text? = window.mistake?.message
-  for event in window.events {
+  for index in 0..window.events.size {
+    event = window.event(index)
     @tracker.apply(event) catch misuse {
       reason = misuse.message()
       break

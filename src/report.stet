@@ -49,7 +49,7 @@ pub fn Report.add_deaths(
     }
 
     event = together[0].time.events - events_before - 1
-    edit ranking = if window.events[event] is :store(_) { @top_stores } else { @top_root_changes }
+    edit ranking = if window.event(event) is :store(_) { @top_stores } else { @top_root_changes }
     ranking.offer(lines_before + window.line_of(event), killed, window.text_of(event))
   }
 }

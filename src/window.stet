@@ -2,16 +2,22 @@
 //
 // Any of their events may turn out to have killed something, so they wait here to be annotated. The
 // next collection settles all of them.
+import hint
+import ./scanner { PackedEvent }
 import ./trace { Allocation, Event, RootChange, Store, SyntaxError }
 import ./tracker { Death }
 
 const marker = " # dead:"
+const large_place = u32.max_value()
 const id_list = ascii_set(" 0123456789")
 
 pub type Window {
   // Whole lines, each ending with LF.
   pub text: List<u8> = [],
-  pub readonly events: List<Event> = [],
+  pub readonly events: List<PackedEvent> = [],
+
+  // The field or root of each event that has large_place instead.
+  large_places: Map<Int, u64> = Map(),
 
   // What's wrong with the line after the last event. Nothing after it has been scanned.
   pub readonly mistake: SyntaxError? = none,
@@ -38,8 +44,11 @@ fn Window.scan_lines(edit self, is_tidy: Bool) -> Bool {
   @ends.clear()
   @fillers.clear()
   @mistake = none
-  var at = 0
-  while at < @text.size {
+  @large_places.clear()
+  var at: Size = 0
+  loop {
+    at = scanner.scan(@text, at, edit @events, edit @ends)
+    if at == @text.size { break }
     end = at + @text[at..].find_or_end('\n')
     line = @text[at..end]
     at = end + 1
@@ -51,7 +60,7 @@ fn Window.scan_lines(edit self, is_tidy: Bool) -> Bool {
     }
 
     if parsed is some(event) {
-      @events.push(event)
+      @add(event)
       @ends.push(end)
     } else {
       @fillers.push(@events.size)
@@ -59,6 +68,59 @@ fn Window.scan_lines(edit self, is_tidy: Bool) -> Bool {
   }
 
   true
+}
+
+fn Window.add(edit self, event: Event) {
+  packed = match event {
+    :alloc(new) => PackedEvent {
+      object: new.object,
+      value: u64(new.bytes),
+      place: @pack(new.root),
+      kind: :alloc,
+    }
+    :store(store) => PackedEvent {
+      object: store.object,
+      value: store.target else 0,
+      place: @pack(store.field),
+      kind: if store.target is none { :store_null } else { :store },
+    }
+    :root(change) => PackedEvent {
+      object: change.target else 0,
+      place: @pack(change.root),
+      kind: if change.target is none { :root_null } else { :root },
+    }
+  }
+
+  @events.push(packed)
+}
+
+fn Window.pack(edit self, place: u64) -> u32 {
+  if place < large_place { return u32(place) }
+  @large_places[@events.size] = place
+  large_place
+}
+
+// Returns the field or root that an event writes to.
+pub inline fn Window.place_of(self, event: Int) -> u64 {
+  place = @events[event].place
+  if place != large_place { place } else { @large_place_of(event) }
+}
+
+fn Window.large_place_of(self, event: Int) -> u64 {
+  hint.no_inline()
+  @large_places.get(event) else panic("a large place is kept when it's packed")
+}
+
+pub fn Window.event(self, index: Int) -> Event {
+  PackedEvent { object, value, kind, .. } = @events[index]
+  place = @place_of(index)
+  match kind {
+    :alloc => :alloc(Allocation { object, bytes: Int(value), root: place })
+    :store => :store(Store { object, field: place, target: value })
+    :store_null => :store(Store { object, field: place, target: none })
+    :root => :root(RootChange { root: place, target: object })
+    :root_null => :root(RootChange { root: place, target: none })
+  }
 }
 
 fn tidied(text: [u8]) -> List<u8> {

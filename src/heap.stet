@@ -2,6 +2,7 @@
 //
 // Objects and fields live in two arenas, and link to each other by 32-bit indexes. A dead object
 // stays, with its fields, until a collection frees it and its place can be used again.
+import ./id_table { IdTable }
 import ./trace { ByteCount, FieldId, ObjectId, RootId }
 
 // An object with more fields than this has them in a hash table, as well as in its list.
@@ -37,7 +38,7 @@ pub type Heap {
   pub readonly in_use: List<ObjectRef> = [],
   free_objects: List<ObjectRef> = [],
   free_fields: List<FieldRef> = [],
-  by_id: Map<ObjectId, ObjectRef> = Map(),
+  by_id: IdTable = IdTable(),
   pub readonly roots: Map<RootId, ObjectRef> = Map(),
   hashed_fields: Map<(ObjectRef, FieldId), FieldRef> = Map(),
 }
@@ -48,7 +49,7 @@ pub fn Heap.new() -> Heap { Heap {} }
 pub fn Heap.size(self) -> Int { @in_use.size + @fields.size - @free_fields.size }
 
 // Returns the newest object with this id, unless it has been freed.
-pub fn Heap.find(self, id: ObjectId) -> ObjectRef? { try @by_id.get(id) }
+pub fn Heap.find(self, id: ObjectId) -> ObjectRef? { @by_id.find(id) }
 
 pub fn Heap.is_rooted(self, object: ObjectRef) -> Bool { object.root_count > 0 }
 
@@ -56,7 +57,7 @@ pub fn Heap.is_rooted(self, object: ObjectRef) -> Bool { object.root_count > 0 }
 pub fn Heap.allocate(edit self, id: ObjectId, bytes: ByteCount, birth: Time) -> ObjectRef {
   object = ObjectRef(place(edit @objects, @free_objects.pop(), Object { id, bytes, birth }))
   @in_use.push(object)
-  @by_id[id] = object
+  _ = @by_id.put(id, object)
   object
 }
 
@@ -121,7 +122,7 @@ pub inline fn Heap.each_reference(self, owner: ObjectRef, visit: fn(FieldRef, Ob
 // that they held stopped counting when they died.
 pub fn Heap.free(edit self, dead: [ObjectRef]) {
   for object in dead {
-    if @find(object.id) == object { @by_id.swap_remove(object.id) }
+    @by_id.remove(object)
     var at = object.first_field
     while at is some(field) {
       if object.field_count > max_scanned_fields { @hashed_fields.swap_remove((object, field.id)) }

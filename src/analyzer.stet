@@ -1,8 +1,9 @@
 // Takes a trace a window at a time, and collects after each.
+import ./batch { Batch }
+import ./names { Names }
 import ./ranking { Limit }
 import ./report { Report }
-import ./tracker { Misuse, Tracker }
-import ./window { Window }
+import ./tracker { Tracker }
 
 // Below this, a collection's fixed costs would start to show.
 const min_interval = 16_384
@@ -12,10 +13,10 @@ pub const default_top = 10
 pub type Interval = Int where it >= 1, "has to be at least 1"
 
 pub data Settings { interval: Interval? = none, annotates: Bool = false, top: Limit = default_top }
-pub data Rejection { line: Int, reason: Text }
 
 pub type Analyzer {
   settings: Settings,
+  names: Names = Names(),
   tracker: Tracker = Tracker(),
   pub readonly report: Report,
   lines: Int = 0,
@@ -31,28 +32,12 @@ pub fn Analyzer.wanted_lines(self) -> Int {
   @settings.interval else max(min_interval, @tracker.heap_size())
 }
 
-// Brings the report up to date with the window's lines, as far as any that's rejected. Returns the
-// next part of the annotated trace, which is empty unless the settings ask for it.
-pub fn Analyzer.read(edit self, edit window: Window) -> (List<u8>, Rejection?) {
-  window.scan()
-  events_before = @tracker.now.events
-  var reason: Text? = window.mistake?.message
-  for index in 0..window.events.size {
-    event = window.event(index)
-    @tracker.apply(event) catch misuse {
-      reason = misuse.message()
-      break
-    }
-
-    @report.add_event(event)
-  }
-
-  accepted = @tracker.now.events - events_before
-  rejection =
-    reason.map(text => Rejection { line: @lines + window.line_of(accepted), reason: text })
-  if rejection is not none { window.cut_before(accepted) }
-  deaths = @tracker.collect()
-  @report.add_deaths(deaths, window, events_before, @lines)
-  @lines += window.line_count()
-  (if @settings.annotates { window.annotated(deaths, events_before) } else { [] }, rejection)
+// Takes a batch through every stage.
+pub fn Analyzer.read(edit self, edit batch: Batch) {
+  batch.window.scan()
+  batch.resolve(edit @names)
+  batch.replay(edit @tracker)
+  batch.release(edit @names)
+  batch.settle(edit @report)
+  batch.annotate()
 }

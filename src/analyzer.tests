@@ -1,18 +1,18 @@
 import random
-import ./model { Model, random_trace }
-import ./trace { Event }
+import ./batch { Rejection }
+import ./model { Model, line_for, random_trace }
 
 fn Analyzer.read_lines(edit self, lines: [Text]) -> List<u8> {
-  var window = Window()
-  for line in lines { window.text.extend("{line}\n") }
-  (annotated, rejection) = @read(edit window)
-  if rejection is some(e) { fail e }
-  annotated
+  var batch = Batch(@settings.annotates)
+  for line in lines { batch.window.text.extend("{line}\n") }
+  @read(edit batch)
+  if batch.rejection is some(e) { fail e }
+  batch.annotated
 }
 
 fn lines_until_collection(edit analyzer: Analyzer, line: fn(Int) -> Text) -> Int {
   count = analyzer.wanted_lines()
-  _ = analyzer.read_lines(List.filled_by(count, n => line(analyzer.lines + n)))
+  _ = analyzer.read_lines(List.filled_by(count, n => line(analyzer.report.lines + n)))
   count
 }
 
@@ -35,18 +35,6 @@ test "garbage doesn't pile up" {
   for _ in 0..3 {
     expect lines_until_collection(edit analyzer, n => "alloc {n} 8 r0") == min_interval
     expect analyzer.tracker.heap_size() == 1
-  }
-}
-
-fn target_text(target: u64?) -> Text {
-  if target is some(id) { "{id}" } else { "null" }
-}
-
-fn line_for(event: Event) -> Text {
-  match event {
-    :alloc(new) => "alloc {new.object} {new.bytes} r{new.root}"
-    :store(store) => "store {store.object} {store.field} {target_text(store.target)}"
-    :root(change) => "root r{change.root} {target_text(change.target)}"
   }
 }
 

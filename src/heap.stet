@@ -2,8 +2,7 @@
 //
 // Objects and fields live in two arenas, and link to each other by 32-bit indexes. A dead object
 // stays, with its fields, until a collection frees it and its place can be used again.
-import ./id_table { IdTable }
-import ./trace { ByteCount, FieldId, ObjectId, RootId }
+import ./trace { FieldId }
 
 // An object with more fields than this has them in a hash table, as well as in its list.
 const max_scanned_fields = 8
@@ -11,17 +10,14 @@ const max_scanned_fields = 8
 pub type ObjectRef = index of Heap.objects
 pub type FieldRef = index of Heap.fields
 
-// A moment in the trace, on both of the clocks that lifetimes are measured by.
-pub data Time { events: Int = 0, bytes: ByteCount = 0 }
+pub const null = ObjectRef(0)
+
+// This stands for an id that no object has. It's never alive.
+pub const unknown = ObjectRef(1)
+pub const first_object = 2
 
 pub type Object {
-  pub readonly id: ObjectId,
-  pub readonly bytes: ByteCount,
-  pub readonly birth: Time,
-
-  // The last event at which it lost a reference, or 0 if it never has.
-  pub readonly stamp: Int = 0,
-  root_count: u32 = 0,
+  is_rooted: Bool = false,
   field_count: u32 = 0,
   pub readonly first_field: FieldRef? = none,
   is_freed: Bool = false,
@@ -36,10 +32,8 @@ pub type Heap {
 
   // The objects that haven't been freed, oldest first.
   pub readonly in_use: List<ObjectRef> = [],
-  free_objects: List<ObjectRef> = [],
   free_fields: List<FieldRef> = [],
-  by_id: IdTable = IdTable(),
-  pub readonly roots: Map<RootId, ObjectRef> = Map(),
+  pub readonly roots: Map<ObjectRef, Int> = Map(),
   hashed_fields: Map<(ObjectRef, FieldId), FieldRef> = Map(),
 }
 
@@ -48,39 +42,30 @@ pub fn Heap.new() -> Heap { Heap {} }
 // Counts the objects and fields that haven't been freed.
 pub fn Heap.size(self) -> Int { @in_use.size + @fields.size - @free_fields.size }
 
-// Returns the newest object with this id, unless it has been freed.
-pub fn Heap.find(self, id: ObjectId) -> ObjectRef? { @by_id.find(id) }
+pub fn Heap.is_rooted(self, object: ObjectRef) -> Bool { object.is_rooted }
 
-pub fn Heap.is_rooted(self, object: ObjectRef) -> Bool { object.root_count > 0 }
-
-// Adds an object that nothing refers to. It takes over the id from any older object.
-pub fn Heap.allocate(edit self, id: ObjectId, bytes: ByteCount, birth: Time) -> ObjectRef {
-  object = ObjectRef(place(edit @objects, @free_objects.pop(), Object { id, bytes, birth }))
+// Adds an object that nothing refers to.
+pub fn Heap.allocate(edit self, object: ObjectRef) {
+  @objects.grow_to(Int(object) + 1, Object {})
+  @objects[object] = Object {}
   @in_use.push(object)
-  _ = @by_id.put(id, object)
-  object
 }
 
-// Points a root at the target, and stamps the object that loses the reference.
-pub fn Heap.set_root(edit self, root: RootId, target: ObjectRef?, event: Int) {
-  previous = if target is some(object) {
-    object.root_count += 1
-    @roots.put(root, object)
-  } else {
-    @roots.swap_remove(root)
-  }
+pub fn Heap.add_roots(edit self, object: ObjectRef, count: Int) {
+  @roots.get_or_insert(object, 0) += count
+  object.is_rooted = true
+}
 
-  if previous is some(loser) {
-    loser.root_count -= 1
-    loser.stamp = event
+pub fn Heap.remove_root(edit self, object: ObjectRef) {
+  edit count = @roots.get(object) else panic("a root held it")
+  count -= 1
+  if count == 0 {
+    @roots.swap_remove(object)
+    object.is_rooted = false
   }
 }
 
-// Points a field at the target, and stamps the object that loses the reference.
-pub fn Heap.set_field(edit self, field: FieldRef, target: ObjectRef?, event: Int) {
-  if field.target is some(loser) { loser.stamp = event }
-  field.target = target
-}
+pub fn Heap.set_field(edit self, field: FieldRef, target: ObjectRef?) { field.target = target }
 
 // Returns an object's field, which starts out null.
 pub fn Heap.field(edit self, owner: ObjectRef, id: FieldId) -> FieldRef {
@@ -118,11 +103,20 @@ pub inline fn Heap.each_reference(self, owner: ObjectRef, visit: fn(FieldRef, Ob
   }
 }
 
+pub fn Heap.unreachable(self) -> List<ObjectRef> {
+  var is_seen = SideTable<ObjectRef, Bool>.filled(@objects, false), stack = @roots.keys()
+  while stack.pop() is some(object) {
+    if replace(edit is_seen[object], true) { continue }
+    @each_reference(object, (_, target) => stack.push(target))
+  }
+
+  @in_use.filter(object => not is_seen[object])
+}
+
 // Frees objects that no remaining object refers to. This stamps nothing, because the references
 // that they held stopped counting when they died.
 pub fn Heap.free(edit self, dead: [ObjectRef]) {
   for object in dead {
-    @by_id.remove(object)
     var at = object.first_field
     while at is some(field) {
       if object.field_count > max_scanned_fields { @hashed_fields.swap_remove((object, field.id)) }
@@ -131,7 +125,6 @@ pub fn Heap.free(edit self, dead: [ObjectRef]) {
     }
 
     object.is_freed = true
-    @free_objects.push(object)
   }
 
   @in_use.retain(object => not @objects[object].is_freed)

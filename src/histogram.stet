@@ -50,11 +50,18 @@ pub fn Histogram.add(edit self, lifetime: Lifetime, bytes: ByteCount) {
   @buckets[bucket_of(lifetime)].add(bytes)
 }
 
+pub fn Histogram.total(self) -> Tally {
+  Tally {
+    objects: @buckets.sum(tally => tally.objects),
+    bytes: @buckets.sum(tally => Int(tally.bytes)),
+  }
+}
+
 // Has a row for each bucket from the first that's used to the last, with a bar for its objects.
 pub fn Histogram.text(self, title: Str) -> Text {
   first = @buckets.find_where(tally => tally.objects > 0) else return "{title}: nothing died\n"
   last = @buckets.find_last_where(tally => tally.objects > 0) else panic("the first is used")
-  total = @buckets.sum(tally => tally.objects)
+  total = @total().objects
   most = @buckets.map(tally => tally.objects).max() else panic("there are buckets")
 
   var rows: List<List<Text>> = [["from", "to", "objects", "bytes", "so far"]], so_far = 0

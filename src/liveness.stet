@@ -161,7 +161,7 @@ fn Liveness.follow_route(edit self, heap: Heap, way_in: FieldRef) {
 // Moves the objects that are nearest the roots into the roots' trees, for a backward search to
 // meet.
 fn Liveness.spread_from_roots(edit self, heap: Heap, budget: Int) {
-  for index in 0..min(budget, heap.roots.size) { @queue.push(heap.roots.value_at(index)) }
+  for index in 0..min(budget, heap.roots.size) { @queue.push(heap.roots.key_at(index)) }
   var searched = 0, spent = 0
   while searched < @queue.size and spent < budget {
     var next = heap.objects[@queue[searched]].first_field

@@ -2,10 +2,10 @@
 import cli
 import io
 import system
-import ./analyzer { Analyzer, Interval, Rejection, Settings, default_top }
+import ./analyzer { Analyzer, Interval, Settings, default_top }
+import ./batch { Batch, Rejection }
 import ./cutter { Cutter }
 import ./ranking { Limit }
-import ./window { Window }
 
 // Finds the event at which each object in a heap trace became unreachable.
 data Options {
@@ -30,21 +30,21 @@ fn read_some(edit reader: io.Reader, edit into: [u8]) -> Int {
 
 // Reads the whole trace, passes on the annotated trace in pieces, and returns the report.
 fn analyze(trace_path: Path?, settings: Settings, write: fn([u8]) fails io.Error) -> Text {
-  var analyzer = Analyzer(settings), cutter = Cutter(), window = Window()
+  var analyzer = Analyzer(settings), cutter = Cutter(), batch = Batch(settings.annotates)
   var reader = io.reader_or_stdin(trace_path)
   while not cutter.has_ended {
     var read_error: io.Error? = none
     cutter.next(
-      edit window.text,
+      edit batch.window.text,
       analyzer.wanted_lines(),
       (edit into) => read_some(edit reader, edit into),
     ) catch e {
       read_error = e
     }
 
-    (annotated, rejection) = analyzer.read(edit window)
-    write(annotated)
-    if rejection is some(e) { fail e }
+    analyzer.read(edit batch)
+    write(batch.annotated)
+    if batch.rejection is some(e) { fail e }
     if read_error is some(e) { fail e }
   }
 

@@ -3,53 +3,69 @@
 // An object dies when it, or something that leads to it, loses a reference for the last time. A
 // dead object's fields never change, so those paths are still there at the next collection, and its
 // death is the latest stamp among the dead objects that lead to it, including itself.
-import ./heap { Heap, ObjectRef }
+import ./heap { ObjectRef }
 
-pub data DeadObject { object: ObjectRef, event: Int }
+// An object lost a reference at this event of the window, by when `births` had been allocated in
+// it.
+pub data Stamp { object: ObjectRef, event: u32, births: u32 }
+
+// All that a collection needs from the heap, so that the heap can move on to the next window.
+pub data Graveyard {
+  // Every stamp since the last collection, earliest first.
+  stamps: List<Stamp> = [],
+  dead: List<ObjectRef> = [],
+
+  // dead[i] refers to targets[bounds[i]..bounds[i + 1]].
+  targets: List<ObjectRef> = [],
+  bounds: List<u32> = [0],
+}
+
+pub fn Graveyard.clear(edit self) {
+  @stamps.clear()
+  @dead.clear()
+  @targets.clear()
+  @bounds.truncate(1)
+}
 
 // Holds a collection's working space, so that the next one can use it again.
 pub type Collector {
-  is_seen: SideTable<ObjectRef, Bool> = SideTable.new(),
-  stack: List<ObjectRef> = [],
+  // For a dead object that no stamp has reached yet, 1 more than its position in `dead`. Else 0.
+  graves: SideTable<ObjectRef, u32> = SideTable.new(),
+  queue: List<u32> = [],
 }
 
 pub fn Collector.new() -> Collector { Collector {} }
 
-// Returns each unreachable object with the event at which it died, latest first.
-pub fn Collector.find_dead(edit self, heap: Heap) -> List<DeadObject> {
-  @is_seen.items.grow_to(heap.objects.size, false)
-  for object in heap.in_use { @is_seen[object] = false }
-  for object in heap.in_use {
-    if heap.is_rooted(object) {
-      @flood(heap, object, _ => {})
-    }
-  }
-
-  var stamped = List<DeadObject>()
-  for object in heap.in_use {
-    if not @is_seen[object] { stamped.push(DeadObject { object, event: object.stamp }) }
-  }
+// Calls visit for each event that killed something, latest first, with the positions in `dead` of
+// the objects that it killed. Every object has to be below `object_limit`.
+pub inline fn Collector.each_killing(
+  edit self,
+  graveyard: Graveyard,
+  object_limit: Int,
+  visit: fn(Stamp, [u32]),
+) {
+  @graves.items.grow_to(object_limit, 0)
+  @queue.grow_to(graveyard.dead.size + 1, 0)
+  edit graves = @graves.items[..]
+  edit queue = @queue[..]
+  for position, object in graveyard.dead { graves[Int(object)] = u32(position + 1) }
 
   // The latest stamp goes first, so the first one to reach an object is final.
-  stamped.sort_by_int(start => start.event)
-  var dead = List<DeadObject>()
-  for start in reverse stamped {
-    @flood(heap, start.object, object => dead.push(DeadObject { object, event: start.event }))
-  }
+  for stamp in reverse graveyard.stamps {
+    if graves[Int(stamp.object)] == 0 { continue }
+    queue[0] = replace(edit graves[Int(stamp.object)], 0)
+    var searched = 0, reached = 1
+    while searched < reached {
+      position = queue[searched] - 1
+      queue[searched] = position
+      searched += 1
+      for target in graveyard.targets[graveyard.bounds[position]..graveyard.bounds[position + 1]] {
+        grave = replace(edit graves[Int(target)], 0)
+        queue[reached] = grave
+        reached += Int(grave != 0)
+      }
+    }
 
-  dead
-}
-
-// Visits the objects that start leads to, without passing through any that have been seen.
-inline fn Collector.flood(edit self, heap: Heap, start: ObjectRef, visit: fn(ObjectRef)) {
-  if @is_seen[start] { return }
-  @is_seen[start] = true
-  @stack.push(start)
-  while @stack.pop() is some(object) {
-    visit(object)
-    heap.each_reference(object, (_, target) => if not @is_seen[target] {
-      @is_seen[target] = true
-      @stack.push(target)
-    })
+    visit(stamp, queue[..reached])
   }
 }

@@ -1,10 +1,11 @@
 // The slow and obvious way to find death times, which is to trace the whole heap after every event.
 // It's written from the spec, and shares only types with the program.
 import random
-import ./heap { Time }
+import ./ledger { Time }
 import ./trace { Allocation, Event, RootChange, Store }
-import ./tracker { Death, Misuse }
+import ./tracker { Misuse }
 
+pub data Death { object: u64, bytes: Int, birth: Time, time: Time }
 data ModelObject { id: u64, bytes: Int, birth: Time, fields: Map<u64, u64> = Map() }
 
 pub type Model {
@@ -76,6 +77,18 @@ fn Model.reachable_from(self, starts: [u64]) -> Set<u64> {
     }
 
     if reached.size == size_before { return reached }
+  }
+}
+
+fn target_text(target: u64?) -> Text {
+  if target is some(id) { "{id}" } else { "null" }
+}
+
+pub fn line_for(event: Event) -> Text {
+  match event {
+    :alloc(new) => "alloc {new.object} {new.bytes} r{new.root}"
+    :store(store) => "store {store.object} {store.field} {target_text(store.target)}"
+    :root(change) => "root r{change.root} {target_text(change.target)}"
   }
 }
 

@@ -14,14 +14,16 @@ pub fn Ranking.new(limit: Limit) -> Ranking { Ranking { limit } }
 // Of two that killed as many bytes, the earlier line ranks higher.
 fn is_weaker(a: Killer, b: Killer) -> Bool { (a.killed.bytes, b.line) < (b.killed.bytes, a.line) }
 
+// A line has to kill more bytes than this to get in.
+pub fn Ranking.bar(self) -> Int {
+  if @killers.size < @limit { return -1 }
+  (@killers.peek() else panic("the limit is at least 1")).killed.bytes
+}
+
 // Lines have to be offered in order. Few get in, so the text is only copied for those that do.
 pub fn Ranking.offer(edit self, line: Int, killed: Tally, text: [u8]) {
-  if @killers.size == @limit {
-    weakest = @killers.peek() else panic("the limit is at least 1")
-    if killed.bytes <= weakest.killed.bytes { return }
-    @killers.pop(is_weaker)
-  }
-
+  if killed.bytes <= @bar() { return }
+  if @killers.size == @limit { @killers.pop(is_weaker) }
   @killers.push(
     Killer { line, killed, text: text.utf8_lossy().words().list().join(" ") },
     is_weaker,

@@ -1,16 +1,20 @@
 // Adds up a trace's events and deaths, and writes the report that a person reads.
 import unicode
 import ./histogram { Histogram, Tally }
+import ./ledger { Ledger, Origin }
+import ./merlin { Graveyard }
+import ./names { Script }
 import ./ranking { Limit, Ranking }
-import ./trace { Event }
-import ./tracker { Death }
-import ./window { Window }
+import ./trace { ObjectId }
+import ./window { Obituary, Window }
+
+data Killing { event: Int, killed: Tally }
 
 pub type Report {
-  allocated: Tally = Tally {},
+  ledger: Ledger = Ledger(),
+  pub readonly lines: Int = 0,
+  allocations: Int = 0,
   stores: Int = 0,
-  root_changes: Int = 0,
-  died: Tally = Tally {},
   by_events: Histogram = Histogram(),
   by_bytes: Histogram = Histogram(),
   top_stores: Ranking,
@@ -23,35 +27,47 @@ pub fn Report.new(top: Limit) -> Report {
   Report { top_stores: Ranking(top), top_root_changes: Ranking(top) }
 }
 
-pub fn Report.add_event(edit self, event: Event) {
-  match event {
-    :alloc(allocation) => @allocated.add(allocation.bytes)
-    :store(_) => @stores += 1
-    :root(_) => @root_changes += 1
-  }
-}
-
-// The deaths have to be in order, and their events in the window.
-pub fn Report.add_deaths(
+// Adds the next window. If it's given the dead objects' ids, it also writes an obituary for each,
+// latest first.
+pub simd fn Report.add(
   edit self,
-  deaths: [Death],
   window: Window,
-  events_before: Int,
-  lines_before: Int,
+  script: Script,
+  graveyard: Graveyard,
+  dead_ids: [ObjectId],
+  edit obituaries: List<Obituary>,
 ) {
-  for together in deaths.chunks_by(death => death.time.events) {
+  first_event = @ledger.now.events + 1
+  store_bar = @top_stores.bar()
+  root_bar = @top_root_changes.bar()
+  var contenders = List<Killing>()
+  @ledger.add(script, graveyard, (time, victims, origins) => {
+    event = time.events - first_event
     var killed = Tally {}
-    for death in together {
-      killed.add(death.bytes)
-      @died.add(death.bytes)
-      @by_events.add(death.time.events - death.birth.events, death.bytes)
-      @by_bytes.add(death.time.bytes - death.birth.bytes, death.bytes)
+    for position in victims {
+      Origin { bytes, birth } = origins.of(graveyard.dead[position])
+      killed.add(bytes)
+      @by_events.add(time.events - birth.events, bytes)
+      @by_bytes.add(time.bytes - birth.bytes, bytes)
+      if dead_ids.get(position) is some(object) {
+        obituaries.push(Obituary { object, born: birth.events, event })
+      }
     }
 
-    event = together[0].time.events - events_before - 1
-    edit ranking = if window.event(event) is :store(_) { @top_stores } else { @top_root_changes }
-    ranking.offer(lines_before + window.line_of(event), killed, window.text_of(event))
+    if killed.bytes > min(store_bar, root_bar)
+        and killed.bytes > (if window.is_store(event) { store_bar } else { root_bar }) {
+      contenders.push(Killing { event, killed })
+    }
+  })
+
+  for each in reverse contenders {
+    edit ranking = if window.is_store(each.event) { @top_stores } else { @top_root_changes }
+    ranking.offer(@lines + window.line_of(each.event), each.killed, window.text_of(each.event))
   }
+
+  @lines += window.line_count()
+  @allocations += script.births.size
+  @stores += script.stores
 }
 
 pub fn Report.text(self) -> Text {
@@ -67,22 +83,24 @@ pub fn Report.text(self) -> Text {
 }
 
 fn Report.totals(self) -> Text {
-  events = @allocated.objects + @stores + @root_changes
+  events = @ledger.now.events
+  allocated = Tally { objects: @allocations, bytes: @ledger.now.bytes }
+  died = @by_events.total()
   kinds = [
-    counted(@allocated.objects, "allocation"),
+    counted(allocated.objects, "allocation"),
     counted(@stores, "store"),
-    counted(@root_changes, "root change"),
+    counted(events - @allocations - @stores, "root change"),
   ]
 
   survived = Tally {
-    objects: @allocated.objects - @died.objects,
-    bytes: @allocated.bytes - @died.bytes,
+    objects: allocated.objects - died.objects,
+    bytes: allocated.bytes - died.bytes,
   }
 
   rows: List<List<Text>> = [
     ["", "objects", "bytes"],
-    tally_row("allocated", @allocated),
-    tally_row("died", @died),
+    tally_row("allocated", allocated),
+    tally_row("died", died),
     tally_row("alive at the end", survived),
   ]
 

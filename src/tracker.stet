@@ -1,12 +1,11 @@
-// Replays a trace's events on a heap, and reports the deaths whenever it's asked to collect.
-import ./heap { Heap, ObjectRef, Time }
+// Replays a trace's steps on a heap, refuses a use of a dead object, and finds the dead for each
+// collection.
+import ./heap { Heap, ObjectRef, null, unknown }
 import ./liveness { Liveness }
-import ./merlin { Collector }
-import ./trace { Allocation, ByteCount, Event, ObjectId, RootId, Store }
-
-// Both times are just after their events. So a death that an allocation causes, by replacing what a
-// root held, comes after that allocation's bytes.
-pub data Death { object: ObjectId, bytes: ByteCount, birth: Time, time: Time }
+import ./merlin { Graveyard, Stamp }
+import ./names { Script }
+import ./trace { ObjectId }
+import ./window { Window }
 
 // A dead object is forgotten once it's collected, so not_alive can't say whether it ever existed.
 pub type Misuse = not_alive(ObjectId) | still_alive(ObjectId) | too_many_bytes
@@ -19,82 +18,86 @@ pub fn Misuse.message(self) -> Text {
   }
 }
 
-pub type Tracker {
-  pub readonly now: Time = Time {},
-  heap: Heap = Heap(),
-  liveness: Liveness = Liveness(),
-  collector: Collector = Collector(),
+pub data Refusal { event: Int, misuse: Misuse }
 
-  // The bytes that had been allocated after each event since the last collection.
-  recent_bytes: List<ByteCount> = [],
-}
+pub type Tracker { heap: Heap = Heap(), liveness: Liveness = Liveness() }
 
 pub fn Tracker.new() -> Tracker { Tracker {} }
 
-// An event that's refused leaves the heap and the time as they were.
-pub fn Tracker.apply(edit self, event: Event) fails Misuse {
-  number = @now.events + 1
-  match event {
-    :alloc(allocation) => @allocate(allocation, number)
-    :store(store) => @store(store, number)
-    :root(change) => @set_root(change.root, @use_target(change.target), number)
+// Stamps each object that loses a reference. A step that's refused changes nothing.
+pub fn Tracker.replay(edit self, window: Window, script: Script, edit graveyard: Graveyard)
+    fails Refusal {
+  var births: u32 = 0
+  for event, step in script.steps {
+    ids = window.events[event]
+    loser = match step {
+      :alloc(new) => {
+        if @is_alive(new.namesake) { fail Refusal { event, misuse: :still_alive(ids.object) } }
+        births += 1
+        @heap.allocate(new.object)
+        @liveness.add_object(new.object)
+        @set_root(new.object, new.loser)
+      }
+      :store(store) => {
+        if not @is_alive(store.owner) { fail Refusal { event, misuse: :not_alive(ids.object) } }
+        if store.target != null and not @is_alive(store.target) {
+          fail Refusal { event, misuse: :not_alive(ids.value) }
+        }
+
+        @store(store.owner, window.place_of(event), store.target)
+      }
+      :root(change) => {
+        if change.target != null and not @is_alive(change.target) {
+          fail Refusal { event, misuse: :not_alive(ids.object) }
+        }
+
+        @set_root(change.target, change.loser)
+      }
+      :overflow(namesake) => fail Refusal {
+        event,
+        misuse: if @is_alive(namesake) { :still_alive(ids.object) } else { :too_many_bytes },
+      }
+    }
+
+    if loser != null {
+      graveyard.stamps.push(Stamp { object: loser, event: u32(event), births })
+    }
+  }
+}
+
+fn Tracker.store(edit self, owner: ObjectRef, id: u64, target: ObjectRef) -> ObjectRef {
+  field = @heap.field(owner, id)
+  loser = @heap.fields[field].target else null
+  if loser != null { @liveness.remove_reference(field, loser) }
+  if target != null { @liveness.add_reference(owner, field, target) }
+  @heap.set_field(field, if target == null { none } else { target })
+  loser
+}
+
+fn Tracker.set_root(edit self, target: ObjectRef, loser: ObjectRef) -> ObjectRef {
+  if target != null {
+    @liveness.add_root(target)
+    @heap.add_roots(target, 1)
   }
 
-  @now.events = number
-  @recent_bytes.push(@now.bytes)
+  if loser != null { @heap.remove_root(loser) }
+  loser
 }
 
-fn Tracker.allocate(edit self, allocation: Allocation, event: Int) {
-  if @find_alive(allocation.object) is not none { fail Misuse.still_alive(allocation.object) }
-  @now.bytes = @now.bytes.checked_add(allocation.bytes) else fail Misuse.too_many_bytes
-  birth = Time { events: event, bytes: @now.bytes }
-  object = @heap.allocate(allocation.object, allocation.bytes, birth)
-  @liveness.add_object(object)
-  @set_root(allocation.root, object, event)
+fn Tracker.is_alive(edit self, object: ObjectRef) -> Bool {
+  object != unknown and @liveness.is_alive(@heap, object)
 }
 
-fn Tracker.store(edit self, store: Store, event: Int) {
-  owner = @use(store.object)
-  target = @use_target(store.target)
-  field = @heap.field(owner, store.field)
-  if @heap.fields[field].target is some(loser) { @liveness.remove_reference(field, loser) }
-  if target is some(object) { @liveness.add_reference(owner, field, object) }
-  @heap.set_field(field, target, event)
-}
-
-fn Tracker.set_root(edit self, root: RootId, target: ObjectRef?, event: Int) {
-  if target is some(object) { @liveness.add_root(object) }
-  @heap.set_root(root, target, event)
-}
-
-fn Tracker.find_alive(edit self, id: ObjectId) -> ObjectRef? {
-  object = try @heap.find(id)
-  if @liveness.is_alive(@heap, object) { object } else { none }
-}
-
-fn Tracker.use(edit self, id: ObjectId) -> ObjectRef {
-  @find_alive(id) else fail Misuse.not_alive(id)
-}
-
-fn Tracker.use_target(edit self, target: ObjectId?) -> ObjectRef? { @use(try target) }
-
-// Returns every death since the last collection, earliest first. The objects that died at the same
-// event are in the order that they were allocated.
-pub fn Tracker.collect(edit self) -> List<Death> {
-  dead = @collector.find_dead(@heap)
-  first_event = @now.events - @recent_bytes.size + 1
-  var deaths = List<Death>()
-  for each in reverse dead {
-    @liveness.retire(@heap, each.object)
-    object = @heap.objects[each.object]
-    time = Time { events: each.event, bytes: @recent_bytes[each.event - first_event] }
-    deaths.push(Death { object: object.id, bytes: object.bytes, birth: object.birth, time })
+// Moves every dead object to the graveyard.
+pub fn Tracker.collect(edit self, edit graveyard: Graveyard) {
+  graveyard.dead = @heap.unreachable()
+  for object in graveyard.dead {
+    @liveness.retire(@heap, object)
+    @heap.each_reference(object, (_, target) => graveyard.targets.push(target))
+    graveyard.bounds.push(u32(graveyard.targets.size))
   }
 
-  deaths.sort_by(death => (death.time.events, death.birth.events))
-  @heap.free(dead.map(each => each.object))
-  @recent_bytes.clear()
-  deaths
+  @heap.free(graveyard.dead)
 }
 
 pub fn Tracker.heap_size(self) -> Int { @heap.size() }

@@ -1,24 +1,75 @@
 import random
-import ./model { Model, random_trace }
-import ./trace
+import ./ledger { Ledger, Origin }
+import ./model { Death, Model, line_for, random_trace }
+import ./names { Names }
+import ./trace { Event }
+
+// A tracker, with the stages that it needs before and after it.
+type Rig {
+  tracker: Tracker = Tracker(),
+  names: Names = Names(),
+  ledger: Ledger = Ledger(),
+  script: Script = Script {},
+  graveyard: Graveyard = Graveyard {},
+}
+
+fn Rig.replay(edit self, events: [Event]) fails Refusal {
+  var window = Window()
+  for event in events { window.text.extend("{line_for(event)}\n") }
+  window.scan()
+  @names.resolve(window, edit @script)
+  @tracker.replay(window, @script, edit @graveyard)
+}
+
+fn Rig.is_alive(edit self, id: u64) -> Bool { @tracker.is_alive(@names.find(id)) }
+
+// Collects without dating the deaths, so it can follow any number of replays.
+fn Rig.discard_dead(edit self) {
+  @tracker.collect(edit @graveyard)
+  @names.release(@graveyard.dead)
+  @graveyard.clear()
+}
+
+// Replays a window, and returns its deaths in the model's order.
+fn Rig.run(edit self, events: [Event]) -> List<Death> fails Refusal {
+  @replay(events)
+  @tracker.collect(edit @graveyard)
+  var deaths = List<Death>()
+  @ledger.add(
+    @script,
+    @graveyard,
+    (time, victims, origins) => for position in victims {
+      object = @graveyard.dead[position]
+      Origin { bytes, birth } = origins.of(object)
+      deaths.push(Death { object: @names.id_of(object), bytes, birth, time })
+    },
+  )
+
+  @names.release(@graveyard.dead)
+  @graveyard.clear()
+  deaths.sorted_by(death => (death.time.events, death.birth.events))
+}
 
 fn events_of(lines: Str) -> List<Event> { lines.split(';').filter_map(line => trace.parse(line)) }
 
 // Replays a trace, with a collection after every so many events and one at the end.
 fn deaths_of(events: [Event], interval: Int) -> List<Death> {
-  var tracker = Tracker(), deaths = List<Death>()
-  for index, event in events {
-    tracker.apply(event)
-    if (index + 1) % interval == 0 { deaths.append(tracker.collect()) }
-  }
-
-  deaths + tracker.collect()
+  var rig = Rig {}, deaths = List<Death>()
+  for window in events.chunks(interval) { deaths.append(rig.run(window)) }
+  deaths
 }
 
 // Describes the deaths as OBJECT@EVENT. Each test that calls this runs at several intervals.
 fn death_times(lines: Str) -> Text {
   deaths = deaths_of(events_of(lines), each(1, 2, 3, 1000))
   deaths.map(death => "{death.object}@{death.time.events}").join(" ")
+}
+
+test "an object is stamped when it loses a reference, and not when it gains one" {
+  var rig = Rig {}
+  rig.replay(events_of("alloc 1 8 r0; alloc 2 8 r1; store 1 0 2; store 1 0 null; root r0 2"))
+  stamps = rig.graveyard.stamps.map(stamp => "{rig.names.id_of(stamp.object)}@{stamp.event + 1}")
+  expect stamps == ["2@4", "1@5"]
 }
 
 test "an object dies when it loses its last reference" {
@@ -47,10 +98,9 @@ test "writing the same reference again kills nothing" {
 }
 
 test "the allocations can add up to the largest Int, and no more" {
-  var tracker = Tracker()
-  for event in events_of("alloc 1 {Int.max_value()} r0; alloc 2 0 r0") { tracker.apply(event) }
-  expect tracker.apply(events_of("alloc 3 1 r0")[0]) fails :too_many_bytes
-  expect tracker.now == Time { events: 2, bytes: Int.max_value() }
+  full = "alloc 1 {Int.max_value()} r0; alloc 2 0 r0"
+  expect_refused("{full}; alloc 3 1 r0", :too_many_bytes)
+  expect_refused("{full}; alloc 2 1 r0", :still_alive(2))
 }
 
 test "deaths match tracing after every event, however seldom it collects" (seed: u64) {
@@ -82,7 +132,7 @@ fn expect_refused(lines: Str, misuse: Misuse) {
   interval = each(1, 2, 3, 1000)
   expect deaths_of(events[..events.size - 1], interval) succeeds
   _ = deaths_of(events, interval) catch refusal {
-    expect refusal == misuse
+    expect refusal == Refusal { event: (events.size - 1) % interval, misuse }
     return
   }
 
@@ -120,44 +170,43 @@ test "an id can be allocated again once its object is dead, and not before" {
 // Asking about an object changes the forest, so the seed also picks how often this asks.
 test "every object is alive exactly when tracing finds it" (seed: u64) {
   var rng = random.new(seed), model = Model()
-  var tracker = Tracker { liveness: Liveness(first_budget: 1 << rng.below(6)) }
+  var rig = Rig { tracker: Tracker { liveness: Liveness(first_budget: 1 << rng.below(6)) } }
   interval = rng.choice([3, 40, 1000]) else panic("there are choices")
   questions_in_100 = rng.choice([1, 10, 100]) else panic("there are choices")
   for index, event in random_trace(seed, 200) {
-    tracker.apply(event)
+    rig.replay([event])
     model.apply(event)
-    if index % interval == 0 { _ = tracker.collect() }
+    if index % interval == 0 { rig.discard_dead() }
     live = model.live_ids()
     for id in 0..30 {
-      if rng.below(100) < questions_in_100 {
-        expect (tracker.find_alive(u64(id)) is not none) == live.has(u64(id))
-      }
+      if rng.below(100) < questions_in_100 { expect rig.is_alive(u64(id)) == live.has(u64(id)) }
     }
   }
 }
 
 // Tries every sequence of these events up to a length, including those that have to be refused.
-fn explore(tracker: Tracker, model: Model, events: [Event], depth: Int) {
-  var collected = copy tracker
-  expect collected.collect() == model.deaths
+// There's no collection until the end of each.
+fn explore(start: Rig, so_far: [Event], model: Model, events: [Event], depth: Int) {
   if depth == 0 { return }
   for event in events {
-    var next = copy tracker
-    next.apply(event) catch refusal {
-      expect refusal == model.misuse(event)
+    var rig = copy start
+    longer = so_far.list() + [event]
+    deaths = rig.run(longer) catch refusal {
+      expect refusal.event == so_far.size and refusal.misuse == model.misuse(event)
       continue
     }
 
     expect model.misuse(event) is none
     var next_model = copy model
     next_model.apply(event)
-    explore(next, next_model, events, depth - 1)
+    expect deaths == next_model.deaths
+    explore(start, longer, next_model, events, depth - 1)
   }
 }
 
 test "every three events after a ring is built agree with the model" {
   var events = List<Event>(), model = Model()
-  var tracker = Tracker { liveness: Liveness(first_budget: each(1, 32)) }
+  rig = Rig { tracker: Tracker { liveness: Liveness(first_budget: each(1, 32)) } }
   for target in ["1", "2", "3", "null"] {
     events.append(events_of("root r0 {target}; root r1 {target}; store 1 1 {target}"))
     for object in 1..=3 { events.append(events_of("store {object} 0 {target}")) }
@@ -165,10 +214,6 @@ test "every three events after a ring is built agree with the model" {
 
   events.append(events_of("alloc 2 8 r0"))
   ring = "alloc 1 8 r0; alloc 2 8 r1; store 1 0 2; alloc 3 8 r1; store 2 0 3; store 3 0 1"
-  for event in events_of(ring) {
-    tracker.apply(event)
-    model.apply(event)
-  }
-
-  explore(tracker, model, events, 3)
+  for event in events_of(ring) { model.apply(event) }
+  explore(rig, events_of(ring), model, events, 3)
 }

@@ -4,12 +4,14 @@
 // next collection settles all of them.
 import hint
 import ./scanner { PackedEvent }
-import ./trace { Allocation, Event, RootChange, Store, SyntaxError }
-import ./tracker { Death }
+import ./trace { Event, ObjectId, SyntaxError }
 
 const marker = " # dead:"
 const large_place = u32.max_value()
 const id_list = ascii_set(" 0123456789")
+
+// An object that died at an event of the window. `born` counts events from the start of the trace.
+pub data Obituary { object: ObjectId, born: Int, event: Int }
 
 pub type Window {
   // Whole lines, each ending with LF.
@@ -111,17 +113,7 @@ fn Window.large_place_of(self, event: Int) -> u64 {
   @large_places.get(event) else panic("a large place is kept when it's packed")
 }
 
-pub fn Window.event(self, index: Int) -> Event {
-  PackedEvent { object, value, kind, .. } = @events[index]
-  place = @place_of(index)
-  match kind {
-    :alloc => :alloc(Allocation { object, bytes: Int(value), root: place })
-    :store => :store(Store { object, field: place, target: value })
-    :store_null => :store(Store { object, field: place, target: none })
-    :root => :root(RootChange { root: place, target: object })
-    :root_null => :root(RootChange { root: place, target: none })
-  }
-}
+pub fn Window.is_store(self, event: Int) -> Bool { @events[event].kind is :store | :store_null }
 
 fn tidied(text: [u8]) -> List<u8> {
   var output = List<u8>()
@@ -162,20 +154,21 @@ pub fn Window.text_of(self, event: Int) -> [u8] { @text[@start_of(event)..@ends[
 // Drops the text of a rejected line, and all that's after it.
 pub fn Window.cut_before(edit self, event: Int) { @text.truncate(@start_of(event)) }
 
-// Returns the lines, each with the objects that died at it. The deaths have to be in order.
-pub fn Window.annotated(self, deaths: [Death], events_before: Int) -> List<u8> {
-  var output = List<u8>(), copied = 0
-  for death in deaths {
-    end = @ends[death.time.events - events_before - 1]
+// Writes the lines, each with the objects that died at it, oldest first.
+pub fn Window.annotate(self, edit obituaries: [Obituary], edit output: List<u8>) {
+  obituaries.sort_by(each => (each.event, each.born))
+  output.clear()
+  var copied = 0
+  for each in obituaries {
+    end = @ends[each.event]
     if end != copied {
       output.extend(@text[copied..end])
       output.extend(marker)
       copied = end
     }
 
-    output.extend(" {death.object}")
+    output.extend(" {each.object}")
   }
 
   output.extend(@text[copied..])
-  output
 }

@@ -1,4 +1,5 @@
 import random
+import ./trace { Allocation, RootChange, Store }
 
 test "an earlier annotation is dropped, and other comments are kept" {
   expect without_annotation("root r0 1 # dead: 2 3") == "root r0 1"
@@ -23,6 +24,18 @@ test "each event has its line, and so does a mistake" {
   window = scanned("#\nroot r0 1\nroot r0 2\n\n\nroot r0 3\n\nroot\nroot r0 4\n")
   expect List.filled_by(4, event => window.line_of(event)) == [2, 3, 6, 8]
   expect window.text_of(2) == "root r0 3" and window.mistake == :bad_root
+}
+
+fn Window.event(self, index: Int) -> Event {
+  PackedEvent { object, value, kind, .. } = @events[index]
+  place = @place_of(index)
+  match kind {
+    :alloc => :alloc(Allocation { object, bytes: Int(value), root: place })
+    :store => :store(Store { object, field: place, target: value })
+    :store_null => :store(Store { object, field: place, target: none })
+    :root => :root(RootChange { root: place, target: object })
+    :root_null => :root(RootChange { root: place, target: none })
+  }
 }
 
 // A valid line whose numbers may have any length, with a byte or two changed now and then.

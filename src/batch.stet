@@ -1,0 +1,65 @@
+// A window of the trace on its way through the program, with all that's made from it.
+//
+// Its methods are the stages, in order. Each has state of its own, and takes the batches in order.
+import ./merlin { Graveyard }
+import ./names { Names, Script }
+import ./report { Report }
+import ./trace { ObjectId }
+import ./tracker { Tracker }
+import ./window { Obituary, Window }
+
+pub data Rejection { line: Int, reason: Text }
+
+pub type Batch {
+  annotates: Bool,
+  pub window: Window = Window(),
+  script: Script = Script {},
+  graveyard: Graveyard = Graveyard {},
+
+  // Its line is counted from the start of the window, until the batch is settled.
+  pub readonly rejection: Rejection? = none,
+
+  // These stay empty unless it annotates.
+  dead_ids: List<ObjectId> = [],
+  obituaries: List<Obituary> = [],
+  pub readonly annotated: List<u8> = [],
+}
+
+pub fn Batch.new(annotates: Bool) -> Batch { Batch { annotates } }
+
+pub fn Batch.resolve(edit self, edit names: Names) { names.resolve(@window, edit @script) }
+
+pub fn Batch.replay(edit self, edit tracker: Tracker) {
+  @graveyard.clear()
+  if @window.mistake is some(mistake) { @reject(@window.events.size, mistake.message) }
+  tracker.replay(@window, @script, edit @graveyard) catch refusal {
+    @reject(refusal.event, refusal.misuse.message())
+  }
+
+  // The lines before a rejected one are still annotated.
+  tracker.collect(edit @graveyard)
+}
+
+fn Batch.reject(edit self, event: Int, reason: Str) {
+  @rejection = Rejection { line: @window.line_of(event), reason }
+  @window.cut_before(event)
+}
+
+pub fn Batch.release(edit self, edit names: Names) {
+  @dead_ids.clear()
+  if @annotates {
+    for object in @graveyard.dead { @dead_ids.push(names.id_of(object)) }
+  }
+
+  names.release(@graveyard.dead)
+}
+
+pub fn Batch.settle(edit self, edit report: Report) {
+  if edit @rejection is some(rejection) { rejection.line += report.lines }
+  @obituaries.clear()
+  report.add(@window, @script, @graveyard, @dead_ids, edit @obituaries)
+}
+
+pub fn Batch.annotate(edit self) {
+  if @annotates { @window.annotate(edit @obituaries, edit @annotated) }
+}

@@ -1,0 +1,89 @@
+// Remembers each object's size and birth, and dates its death at the next collection.
+import ./heap { ObjectRef }
+import ./merlin { Collector, Graveyard }
+import ./names { Script }
+import ./trace { ByteCount }
+
+// A moment in the trace, on both of the clocks that lifetimes are measured by. It's just after its
+// event. So a death that an allocation causes, by replacing what a root held, comes after that
+// allocation's bytes.
+pub data Time { events: Int = 0, bytes: ByteCount = 0 }
+
+pub data Origin { bytes: ByteCount, birth: Time }
+
+// An Origin in 12 bytes, with 40 bits for each clock. A size of `escaped` means that it didn't fit.
+data Packed {
+  low_events: u32 = 0,
+  low_bytes: u32 = 0,
+  size: u16,
+  high_events: u8 = 0,
+  high_bytes: u8 = 0,
+}
+
+const escaped = u16.max_value()
+
+pub type Origins {
+  packed: SideTable<ObjectRef, Packed> = SideTable.new(),
+  large: Map<ObjectRef, Origin> = Map(),
+}
+
+// An entry in `large` may outlast its object, but there's at most one for each place in the heap.
+inline fn Origins.put(edit self, object: ObjectRef, origin: Origin) {
+  Time { events, bytes } = origin.birth
+  @packed.items.grow_to(Int(object) + 1, Packed { size: 0 })
+  if origin.bytes < escaped and (events | bytes) >> 40 == 0 {
+    @packed[object] = Packed {
+      low_events: u32.wrap(events),
+      low_bytes: u32.wrap(bytes),
+      size: u16(origin.bytes),
+      high_events: u8(events >> 32),
+      high_bytes: u8(bytes >> 32),
+    }
+  } else {
+    @packed[object] = Packed { size: escaped }
+    @large[object] = origin
+  }
+}
+
+pub inline fn Origins.of(self, object: ObjectRef) -> Origin {
+  packed = @packed[object]
+  if packed.size == escaped { return @large.get(object) else panic("it was put there") }
+  birth = Time {
+    events: (Int(packed.high_events) << 32) | Int(packed.low_events),
+    bytes: (Int(packed.high_bytes) << 32) | Int(packed.low_bytes),
+  }
+
+  Origin { bytes: packed.size, birth }
+}
+
+pub type Ledger {
+  // The end of the last window.
+  pub readonly now: Time = Time {},
+  origins: Origins = Origins {},
+  collector: Collector = Collector(),
+}
+
+pub fn Ledger.new() -> Ledger { Ledger {} }
+
+// Adds a window. Calls visit for each of its events that killed something, latest first, with its
+// time and the positions of its victims in the graveyard.
+pub inline fn Ledger.add(
+  edit self,
+  script: Script,
+  graveyard: Graveyard,
+  visit: fn(Time, [u32], Origins),
+) {
+  start = @now
+  var total = start.bytes
+  for each in script.births {
+    birth = Time { events: start.events + each.event + 1, bytes: each.total }
+    @origins.put(each.object, Origin { bytes: each.total - total, birth })
+    total = each.total
+  }
+
+  @now = Time { events: start.events + script.steps.size, bytes: total }
+  @collector.each_killing(graveyard, @origins.packed.items.size, (stamp, victims) => {
+    bytes = if stamp.births == 0 { start.bytes } else { script.births[stamp.births - 1].total }
+    visit(Time { events: start.events + stamp.event + 1, bytes }, victims, @origins)
+  })
+}

@@ -5,9 +5,6 @@ import ./ranking { Limit }
 import ./report { Report }
 import ./tracker { Tracker }
 
-// Below this, a collection's fixed costs would start to show.
-const min_interval = 16_384
-
 pub const default_top = 10
 
 pub type Interval = Int where it >= 1, "has to be at least 1"
@@ -26,11 +23,7 @@ pub fn Analyzer.new(settings: Settings) -> Analyzer {
   Analyzer { settings, report: Report(settings.top) }
 }
 
-// A collection takes time in proportion to the heap. So by default we wait for as many lines as the
-// heap has objects and fields, which keeps the cost of each line constant.
-pub fn Analyzer.wanted_lines(self) -> Int {
-  @settings.interval else max(min_interval, @tracker.heap_size())
-}
+pub fn Analyzer.wanted_lines(self) -> Int? { @settings.interval else @tracker.wanted_lines() }
 
 // Takes a batch through every stage.
 pub fn Analyzer.read(edit self, edit batch: Batch) {

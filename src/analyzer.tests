@@ -11,7 +11,7 @@ fn Analyzer.read_lines(edit self, lines: [Text]) -> List<u8> {
 }
 
 fn lines_until_collection(edit analyzer: Analyzer, line: fn(Int) -> Text) -> Int {
-  count = analyzer.wanted_lines()
+  count = analyzer.wanted_lines() else 10_000
   _ = analyzer.read_lines(List.filled_by(count, n => line(analyzer.report.lines + n)))
   count
 }
@@ -23,18 +23,27 @@ test "it collects as often as it's told to" {
   }
 }
 
-test "by default, it collects less often as the heap grows" {
-  var analyzer = Analyzer(Settings {})
-  for times in [1, 1, 2] {
-    expect lines_until_collection(edit analyzer, n => "alloc {n} 8 r{n}") == times * min_interval
+test "by default, it collects less often as the heap grows, once collections are costly" {
+  for size in [10_000, 20_000] {
+    var analyzer = Analyzer(Settings {})
+    _ = analyzer.read_lines(["alloc 0 8 r0"])
+
+    // Each push leaves the rest of the stack with no support, and then its bottom is used.
+    pushes = List.filled_by(size, i => i + 1).flat_map(n => {
+      lines: List<Text> = ["alloc {n} 8 r{n % 2}", "store {n} 0 {n - 1}", "store 0 0 null"]
+      lines
+    })
+
+    _ = analyzer.read_lines(pushes)
+    expect analyzer.wanted_lines() == size + 1
   }
 }
 
 test "garbage doesn't pile up" {
   var analyzer = Analyzer(Settings {})
   for _ in 0..3 {
-    expect lines_until_collection(edit analyzer, n => "alloc {n} 8 r0") == min_interval
-    expect analyzer.tracker.heap_size() == 1
+    _ = lines_until_collection(edit analyzer, n => "alloc {n} 8 r0")
+    expect analyzer.wanted_lines() is none and analyzer.tracker.heap_size() == 1
   }
 }
 

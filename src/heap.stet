@@ -1,14 +1,23 @@
-// The traced program's heap: its objects, their fields and its roots.
+// The traced program's heap, which can find its dead objects without tracing the live ones.
 //
-// Objects and fields live in two arenas, and link to each other by 32-bit indexes. A dead object
-// stays, with its fields, until a collection frees it and its place can be used again.
+// Each object has a rank, which starts out as the order of its birth. A reference *supports* its
+// target if it comes from a root, or from an object of lower rank. Supports can't form a cycle, so
+// as long as every object has one, they all lead back to roots.
+//
+// An object that loses its last support is a *suspect*. A sweep takes away the suspects'
+// references, and then those of any object that this leaves unsupported. If something else still
+// refers to one of them, it's revived with a new rank, along with all that it leads to. The rest
+// are dead.
+//
+// These hold for every object that hasn't been swept away:
+// - Its counts cover the roots, and the fields of all such objects.
+// - If it has no support, it's listed as a suspect, and its rank is at least `least_suspect`.
+import hint
+import ./field_table { FieldTable }
+import ./merlin { Graveyard }
 import ./trace { FieldId }
 
-// An object with more fields than this has them in a hash table, as well as in its list.
-const max_scanned_fields = 8
-
 pub type ObjectRef = index of Heap.objects
-pub type FieldRef = index of Heap.fields
 
 pub const null = ObjectRef(0)
 
@@ -16,127 +25,278 @@ pub const null = ObjectRef(0)
 pub const unknown = ObjectRef(1)
 pub const first_object = 2
 
-pub type Object {
-  is_rooted: Bool = false,
-  field_count: u32 = 0,
-  pub readonly first_field: FieldRef? = none,
-  is_freed: Bool = false,
-}
+const dead_rank = 0
+const null_rank = 1
 
-// A field exists from the first store to it, so the unused parts of an array cost nothing.
-pub type Field { id: FieldId, pub readonly target: ObjectRef? = none, pub readonly next: FieldRef? }
+// An object's first four fields are in its own record, as long as their ids are below this.
+const small_fields = 254
+const in_table = u32.max_value()
+const rooted_size = 1024
+
+// Each byte of `keys`, from the lowest, is 1 more than the id of the field in `targets`, or 0 if
+// that's unused. If `keys` is in_table, the first target is the position of the object's table.
+type Object {
+  rank: u32 = dead_rank,
+  keys: u32 = 0,
+  supports: u32 = 0,
+  references: u32 = 0,
+  targets: [ObjectRef; 4] = [null; 4],
+}
 
 pub type Heap {
-  pub readonly objects: List<Object> = [],
-  pub readonly fields: List<Field> = [],
+  objects: List<Object> = [Object { rank: null_rank }, Object {}],
+  tables: List<FieldTable> = [],
+  free_tables: List<Int> = [],
+  suspects: List<ObjectRef> = [],
+  least_suspect: Int = Int.max_value(),
+  last_rank: Int = null_rank,
+  rank_limit: u32,
 
-  // The objects that haven't been freed, oldest first.
-  pub readonly in_use: List<ObjectRef> = [],
-  free_fields: List<FieldRef> = [],
-  pub readonly roots: Map<ObjectRef, Int> = Map(),
-  hashed_fields: Map<(ObjectRef, FieldId), FieldRef> = Map(),
+  // Some of the objects that roots hold, each at its place modulo the size.
+  rooted: [ObjectRef; rooted_size] = [null; rooted_size],
+
+  // The objects that haven't been swept away, and the fields in their tables.
+  pub readonly size: Int = 0,
+
+  // The objects and references that sweeps have taken away, only to put them back.
+  pub readonly wasted_work: Int = 0,
 }
 
-pub fn Heap.new() -> Heap { Heap {} }
+// The ranks are renumbered when they reach the limit. Tests make it small, so that they do.
+pub fn Heap.new(rank_limit: u32 = u32.max_value()) -> Heap { Heap { rank_limit } }
 
-// Counts the objects and fields that haven't been freed.
-pub fn Heap.size(self) -> Int { @in_use.size + @fields.size - @free_fields.size }
+// If this is true, the object is alive or null. Just after a sweep, it's true of all that are.
+pub inline fn Heap.is_surely_alive(self, object: ObjectRef) -> Bool {
+  (dead_rank < object.rank < @least_suspect) or @rooted[Int(object) % rooted_size] == object
+}
 
-pub fn Heap.is_rooted(self, object: ObjectRef) -> Bool { object.is_rooted }
+pub inline fn Heap.is_swept(self, object: ObjectRef) -> Bool { object.rank == dead_rank }
 
-// Adds an object that nothing refers to.
-pub fn Heap.allocate(edit self, object: ObjectRef) {
+pub inline fn Heap.prefetch(self, object: ObjectRef) { @objects.prefetch(Int(object)) }
+
+// Puts a new object in a root that held the loser.
+pub inline fn Heap.allocate(edit self, object: ObjectRef, loser: ObjectRef) {
+  @remove_root(loser)
+  if @last_rank >= @rank_limit { @renumber() }
+  @last_rank += 1
+  @size += 1
   @objects.grow_to(Int(object) + 1, Object {})
-  @objects[object] = Object {}
-  @in_use.push(object)
+  @objects[object] = Object { rank: u32(@last_rank), supports: 1, references: 1 }
+  @rooted[Int(object) % rooted_size] = object
 }
 
-pub fn Heap.add_roots(edit self, object: ObjectRef, count: Int) {
-  @roots.get_or_insert(object, 0) += count
-  object.is_rooted = true
+// Puts the target in a root that held the loser.
+pub inline fn Heap.set_root(edit self, target: ObjectRef, loser: ObjectRef) {
+  if target != null { @objects[target].add_reference(null_rank) }
+  @remove_root(loser)
+  @rooted[Int(target) % rooted_size] = target
 }
 
-pub fn Heap.remove_root(edit self, object: ObjectRef) {
-  edit count = @roots.get(object) else panic("a root held it")
-  count -= 1
-  if count == 0 {
-    @roots.swap_remove(object)
-    object.is_rooted = false
+inline fn Heap.remove_root(edit self, loser: ObjectRef) {
+  if loser == null { return }
+  @rooted[Int(loser) % rooted_size] = null
+  @remove_reference(null_rank, loser)
+}
+
+// Returns what the field held before.
+pub inline fn Heap.store(
+  edit self,
+  owner: ObjectRef,
+  field: FieldId,
+  target: ObjectRef,
+) -> ObjectRef {
+  rank = owner.rank
+  loser = @set_field(owner, field, target)
+  if target != null { @objects[target].add_reference(rank) }
+  if loser != null { @remove_reference(rank, loser) }
+  loser
+}
+
+inline fn Object.add_reference(edit self, source_rank: u32) {
+  @references += 1
+  @supports += u32(source_rank < @rank)
+}
+
+inline fn Heap.remove_reference(edit self, source_rank: u32, target: ObjectRef) {
+  edit object = @objects[target]
+  object.references -= 1
+  object.supports -= u32(source_rank < object.rank)
+  if object.supports == 0 {
+    @least_suspect = min(@least_suspect, object.rank)
+    @suspects.push(target)
   }
 }
 
-pub fn Heap.set_field(edit self, field: FieldRef, target: ObjectRef?) { field.target = target }
-
-// Returns an object's field, which starts out null.
-pub fn Heap.field(edit self, owner: ObjectRef, id: FieldId) -> FieldRef {
-  if @find_field(owner, id) is some(found) { return found }
-
-  field = FieldRef(place(edit @fields, @free_fields.pop(), Field { id, next: owner.first_field }))
-  owner.first_field = field
-  owner.field_count += 1
-  if owner.field_count == max_scanned_fields + 1 {
-    var at = owner.first_field
-    while at is some(each) {
-      @hashed_fields[(owner, each.id)] = each
-      at = each.next
+inline fn Heap.set_field(
+  edit self,
+  owner: ObjectRef,
+  field: FieldId,
+  target: ObjectRef,
+) -> ObjectRef {
+  if field < small_fields {
+    edit object = @objects[owner]
+    key = u32(field) + 1
+    usable = first_zero_byte(object.keys ^ (key * 0x0101_0101)) | first_zero_byte(object.keys)
+    if usable != 0 {
+      lane = usable.trailing_zeros() / 8
+      object.keys |= key << (8 * lane)
+      return replace(edit object.targets[lane], target)
     }
-  } else if owner.field_count > max_scanned_fields {
-    @hashed_fields[(owner, id)] = field
   }
 
-  field
+  @set_field_in_table(owner, field, target)
 }
 
-fn Heap.find_field(self, owner: ObjectRef, id: FieldId) -> FieldRef? {
-  if owner.field_count > max_scanned_fields { return try @hashed_fields.get((owner, id)) }
-  var field = try owner.first_field
-  while field.id != id { field = try field.next }
-  field
+// The lowest bit that this sets is in the lowest byte that's 0.
+inline fn first_zero_byte(bytes: u32) -> u32 { (bytes -% 0x0101_0101) & ~bytes & 0x8080_8080 }
+
+fn Heap.set_field_in_table(
+  edit self,
+  owner: ObjectRef,
+  field: FieldId,
+  target: ObjectRef,
+) -> ObjectRef {
+  hint.no_inline()
+  if owner.keys != in_table { @move_to_table(owner) }
+  edit table = @tables[Int(owner.targets[0])]
+  size_before = table.size
+  loser = table.put(field, target)
+  @size += table.size - size_before
+  loser
 }
 
-// Calls visit with each of an object's fields that isn't null, and the object that it points at.
-pub inline fn Heap.each_reference(self, owner: ObjectRef, visit: fn(FieldRef, ObjectRef)) {
-  var at = owner.first_field
-  while at is some(field) {
-    if field.target is some(target) { visit(field, target) }
-    at = field.next
+fn Heap.move_to_table(edit self, owner: ObjectRef) {
+  position = @free_tables.pop() else @tables.size
+  if position == @tables.size { @tables.push(FieldTable()) }
+  edit table = @tables[position]
+  edit object = @objects[owner]
+  object.each_own_field((id, target) => { _ = table.put(id, target) })
+  object.keys = in_table
+  object.targets[0] = ObjectRef(position)
+  @size += table.size
+}
+
+// Calls visit with each field that isn't null.
+inline fn Object.each_field(self, tables: [FieldTable], visit: fn(FieldId, ObjectRef)) {
+  if @keys == in_table {
+    tables[Int(@targets[0])].each_field(visit)
+  } else {
+    @each_own_field(visit)
   }
 }
 
-pub fn Heap.unreachable(self) -> List<ObjectRef> {
-  var is_seen = SideTable<ObjectRef, Bool>.filled(@objects, false), stack = @roots.keys()
-  while stack.pop() is some(object) {
-    if replace(edit is_seen[object], true) { continue }
-    @each_reference(object, (_, target) => stack.push(target))
+inline fn Object.each_own_field(self, visit: fn(FieldId, ObjectRef)) {
+  for lane in 0..4 {
+    key = u8.wrap(@keys >> (8 * lane))
+    if key == 0 { break }
+    if @targets[lane] != null { visit(key - 1, @targets[lane]) }
   }
-
-  @in_use.filter(object => not is_seen[object])
 }
 
-// Frees objects that no remaining object refers to. This stamps nothing, because the references
-// that they held stopped counting when they died.
-pub fn Heap.free(edit self, dead: [ObjectRef]) {
+// Moves every dead object to the graveyard. This stamps nothing, because the references that they
+// held stopped counting when they died.
+pub fn Heap.sweep(edit self, edit graveyard: Graveyard) {
+  first = graveyard.dead.size
+  var searched = 0, from_outside = 0, has_tables = false
+  while searched < @suspects.size {
+    suspect = @suspects[searched]
+    searched += 1
+    object = @objects[suspect]
+    if object.rank == dead_rank or object.supports > 0 { continue }
+    suspect.rank = dead_rank
+    from_outside += object.references
+    has_tables |= object.keys == in_table
+    object.each_field(@tables, (_, target) => {
+      graveyard.targets.push(target)
+      edit held = @objects[target]
+      held.references -= 1
+      from_outside -= Int(held.rank == dead_rank)
+      if object.rank < held.rank {
+        held.supports -= 1
+        if held.supports == 0 { @suspects.push(target) }
+      }
+    })
+
+    graveyard.close_grave(suspect)
+  }
+
+  @suspects.clear()
+  @least_suspect = Int.max_value()
+  if from_outside > 0 {
+    @revive(graveyard.dead[first..])
+    graveyard.retain_from(first, object => @is_swept(object))
+  }
+
+  if has_tables { @free_tables_of(graveyard.dead[first..]) }
+  @size -= graveyard.dead.size - first
+}
+
+// Ranks the survivors by their distance from the ways in. If we followed one way in at a time, a
+// doubly linked queue could end up hanging from its newest item, and be swept again for each one.
+fn Heap.revive(edit self, swept: [ObjectRef]) {
+  if @last_rank + swept.size > @rank_limit { @renumber() }
+  for object in swept {
+    if object.references > 0 { @rank_last(object) }
+  }
+
+  tables = @tables.take()
+  var searched = 0, restored = 0
+  while searched < @suspects.size {
+    object = @objects[@suspects[searched]]
+    searched += 1
+    object.each_field(tables, (_, target) => {
+      restored += 1
+      @objects[target].add_reference(object.rank)
+      if @is_swept(target) { @rank_last(target) }
+    })
+  }
+
+  @tables = tables
+  @wasted_work += searched + restored
+  @suspects.clear()
+}
+
+// The list of suspects is empty while we revive, so it serves as the queue.
+inline fn Heap.rank_last(edit self, survivor: ObjectRef) {
+  @last_rank += 1
+  survivor.rank = u32(@last_rank)
+  survivor.supports = survivor.references
+  @suspects.push(survivor)
+}
+
+fn Heap.free_tables_of(edit self, dead: [ObjectRef]) {
   for object in dead {
-    var at = object.first_field
-    while at is some(field) {
-      if object.field_count > max_scanned_fields { @hashed_fields.swap_remove((object, field.id)) }
-      @free_fields.push(field)
-      at = field.next
-    }
-
-    object.is_freed = true
+    if object.keys != in_table { continue }
+    position = Int(object.targets[0])
+    @size -= @tables[position].size
+    @tables[position].clear()
+    @free_tables.push(position)
   }
-
-  @in_use.retain(object => not @objects[object].is_freed)
 }
 
-// Puts an item in a vacant place if there's one, or else at the end, and returns its position.
-fn place<T, I: Index>(edit arena: List<T>, vacant: I?, take item: T) -> Int {
-  if vacant is some(index) {
-    arena[Int(index)] = item
-    return Int(index)
+// Closes the gaps between the ranks, and keeps their order.
+fn Heap.renumber(edit self) {
+  hint.no_inline()
+  @last_rank = null_rank
+  for object in @unswept().sorted_by(each => @objects[each].rank) {
+    @last_rank += 1
+    object.rank = u32(@last_rank)
   }
 
-  arena.push(item)
-  arena.size - 1
+  for suspect in @suspects { @least_suspect = min(@least_suspect, suspect.rank) }
+}
+
+pub fn Heap.unswept(self) -> List<ObjectRef> {
+  var objects = List<ObjectRef>()
+  for object: ObjectRef, record in @objects {
+    if record.rank > null_rank { objects.push(object) }
+  }
+
+  objects
+}
+
+pub fn Heap.reference_count(self, object: ObjectRef) -> u32 { object.references }
+
+pub inline fn Heap.each_field(self, owner: ObjectRef, visit: fn(FieldId, ObjectRef)) {
+  @objects[owner].each_field(@tables, visit)
 }

@@ -1,40 +1,58 @@
+import random
+
+// Makes an object in a root of its own.
 fn Heap.add(edit self, place: Int) -> ObjectRef {
-  @allocate(ObjectRef(place))
-  ObjectRef(place)
+  @allocate(ObjectRef(first_object + place), null)
+  ObjectRef(first_object + place)
 }
 
-test "an object is rooted until it loses its last root" {
-  var heap = Heap()
-  a = heap.add(1)
-  for _ in 0..2 { heap.add_roots(a, 1) }
-  heap.remove_root(a)
-  expect heap.is_rooted(a)
-  heap.remove_root(a)
-  expect not heap.is_rooted(a)
+test "an object's fields agree with a Map, in its record or in a table" (seed: u64) {
+  var rng = random.new(seed), heap = Heap(), plain = Map<FieldId, ObjectRef>()
+  targets = List.filled_by(4, place => heap.add(place)) + [null]
+  var ids: List<FieldId> = [0, 1, 127, 128, 252, 253, 254, 255, 256, 1 << 32, u64.max_value()]
+  ids.append(List.filled_by(30, i => u64(8 * i)))
+  rng.shuffle(edit ids)
+  count = rng.between(1, if rng.chance(0.5) { 5 } else { ids.size })
+  for _ in 0..200 {
+    id = ids[rng.below(count)]
+    target = targets[rng.below(targets.size)]
+    expect heap.store(targets[0], id, target) == (plain.put(id, target) else null)
+  }
+
+  var listed = Map<FieldId, ObjectRef>()
+  heap.each_field(targets[0], (id, target) => { listed[id] = target })
+  plain.retain((_, target) => target != null)
+  expect listed == plain
 }
 
-test "fields are found again, however many an object has" {
-  var heap = Heap()
-  a = heap.add(1)
-  count = each(1..3 * max_scanned_fields)
+test "a dead object's table is used again, and nothing of it is left" {
+  var heap = Heap(), graveyard = Graveyard {}
   for _ in 0..2 {
-    for i in 0..count { expect Int(heap.field(a, u64(1000 * i))) == i }
+    array = heap.add(0)
+    for i in 0..100 { expect heap.store(array, u64(8 * i), array) == null }
+    heap.set_root(null, array)
+    heap.sweep(edit graveyard)
+    expect heap.size == 0 and heap.tables.size == 1
   }
 }
 
-test "a freed object's place is used again, and nothing of it is left" {
-  var heap = Heap()
-  a = heap.add(1)
-  count = each(1..3 * max_scanned_fields)
-  for i in 0..count { heap.set_field(heap.field(a, u64(i)), a) }
-  heap.free([a])
-  expect heap.in_use.is_empty() and heap.hashed_fields.is_empty()
+test "a queue costs little to sweep, even when its links have been ranked the wrong way" {
+  var heap = Heap(), graveyard = Graveyard {}, tail = heap.add(0)
+  queue = heap.add(1)
+  _ = heap.store(queue, 0, tail)
+  heap.set_root(null, tail)
+  for place in 2..1000 {
+    item = heap.add(place)
+    for (owner, field, target) in [(tail, 0, item), (item, 1, tail), (queue, 1, item)] {
+      _ = heap.store(owner, u64(field), target)
+    }
 
-  b = heap.add(1)
-  for i in 0..count {
-    field = heap.field(b, u64(i))
-    expect heap.fields[field].target is none
+    heap.set_root(null, item)
+    tail = item
+    if place > 500 { heap.sweep(edit graveyard) }
   }
 
-  expect heap.fields.size == count
+  // The first sweeps revive 500 items, then 250 and so on, and each later one revives two. An item
+  // and its references count as three.
+  expect graveyard.dead.is_empty() and heap.wasted_work <= 3 * (1000 + 2 * 500)
 }

@@ -13,7 +13,8 @@
 // - An object with a parent has the parent's reference first in its ring of incoming references.
 // - A ring has every reference to its object, except for those from retired objects.
 import ./forest { Forest }
-import ./heap { FieldRef, Heap, ObjectRef }
+import ./graph { FieldRef, Graph }
+import ./heap { ObjectRef }
 
 // A reference's place in the ring of those with the same target.
 data Link { source: ObjectRef, next: FieldRef, previous: FieldRef }
@@ -39,22 +40,22 @@ pub type Liveness {
 }
 
 // The budget only affects speed. Tests make it small, so that a small heap takes every path.
-pub fn Liveness.new(first_budget: Budget = 32) -> Liveness { Liveness { first_budget } }
+pub fn Liveness.new(first_budget: Budget) -> Liveness { Liveness { first_budget } }
 
-pub fn Liveness.is_alive(edit self, heap: Heap, object: ObjectRef) -> Bool {
+pub fn Liveness.is_alive(edit self, graph: Graph, object: ObjectRef) -> Bool {
   // This ends, because each pass joins two trees, retires an object or doubles the budget.
   var budget: Int = @first_budget, steps_left = budget
   loop {
     top = @forest.top(object)
-    if heap.is_rooted(top) { return true }
+    if graph.is_rooted(top) { return true }
     if @entries[top].is_retired { return false }
-    if @mend(heap, top, top, edit steps_left) { continue }
+    if @mend(graph, top, top, edit steps_left) { continue }
 
     // Mending the top helps the whole tree, but its way in can be far off, as when the only root of
     // a large graph has moved. So we spend as much on the roots, and on the object's own way in.
-    @spread_from_roots(heap, budget)
+    @spread_from_roots(graph, budget)
     steps_left = budget
-    if @forest.top(object) == top { _ = @mend(heap, object, top, edit steps_left) }
+    if @forest.top(object) == top { _ = @mend(graph, object, top, edit steps_left) }
     budget *= 2
     steps_left = budget
   }
@@ -94,20 +95,26 @@ pub fn Liveness.remove_reference(edit self, field: FieldRef, target: ObjectRef) 
   }
 }
 
-// Stops following a dead object's references, so that no search meets it again. The heap keeps
+// Stops following a dead object's references, so that no search meets it again. The graph keeps
 // them, since the next collection pushes stamps along them.
-pub fn Liveness.retire(edit self, heap: Heap, object: ObjectRef) {
+pub fn Liveness.retire(edit self, graph: Graph, object: ObjectRef) {
   if replace(edit @entries[object].is_retired, true) { return }
-  heap.each_reference(object, (field, target) => @remove_reference(field, target))
+  graph.each_reference(object, (field, target) => @remove_reference(field, target))
 }
 
 // Joins an object to another tree than top's, or else retires it with all that leads to it. Returns
 // false if it ran out of steps first.
-fn Liveness.mend(edit self, heap: Heap, start: ObjectRef, top: ObjectRef, edit steps: Int) -> Bool {
+fn Liveness.mend(
+  edit self,
+  graph: Graph,
+  start: ObjectRef,
+  top: ObjectRef,
+  edit steps: Int,
+) -> Bool {
   outcome = @search_backward(start, top, edit steps)
   match outcome {
-    :way_in(field) => @follow_route(heap, field)
-    :no_way_in => for index in 0..@queue.size { @retire(heap, @queue[index]) }
+    :way_in(field) => @follow_route(graph, field)
+    :no_way_in => for index in 0..@queue.size { @retire(graph, @queue[index]) }
     :gave_up => {}
   }
 
@@ -149,10 +156,10 @@ fn Liveness.search_backward(
 }
 
 // Moves each object on the way to the search's start under the one before it.
-fn Liveness.follow_route(edit self, heap: Heap, way_in: FieldRef) {
+fn Liveness.follow_route(edit self, graph: Graph, way_in: FieldRef) {
   var next: FieldRef? = way_in
   while next is some(field) {
-    target = heap.fields[field].target else panic("a field in a ring isn't null")
+    target = graph.fields[field].target else panic("a field in a ring isn't null")
     @adopt(field, target)
     next = @entries[target].route
   }
@@ -160,17 +167,17 @@ fn Liveness.follow_route(edit self, heap: Heap, way_in: FieldRef) {
 
 // Moves the objects that are nearest the roots into the roots' trees, for a backward search to
 // meet.
-fn Liveness.spread_from_roots(edit self, heap: Heap, budget: Int) {
-  for index in 0..min(budget, heap.roots.size) { @queue.push(heap.roots.key_at(index)) }
+fn Liveness.spread_from_roots(edit self, graph: Graph, budget: Int) {
+  for index in 0..min(budget, graph.roots.size) { @queue.push(graph.roots.key_at(index)) }
   var searched = 0, spent = 0
   while searched < @queue.size and spent < budget {
-    var next = heap.objects[@queue[searched]].first_field
+    var next = graph.objects[@queue[searched]].first_field
     searched += 1
     while next is some(field) and spent < budget {
       spent += 1
-      next = heap.fields[field].next
-      target = heap.fields[field].target else continue
-      if heap.is_rooted(target) or @entries[target].route is not none { continue }
+      next = graph.fields[field].next
+      target = graph.fields[field].target else continue
+      if graph.is_rooted(target) or @entries[target].route is not none { continue }
       @adopt(field, target)
       @entries[target].route = field
       @queue.push(target)

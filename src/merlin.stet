@@ -27,6 +27,32 @@ pub fn Graveyard.clear(edit self) {
   @bounds.truncate(1)
 }
 
+// Call this after adding the object's targets.
+pub inline fn Graveyard.close_grave(edit self, object: ObjectRef) {
+  @dead.push(object)
+  @bounds.push(u32(@targets.size))
+}
+
+// Drops the objects in dead[first..] that turned out to be alive.
+pub inline fn Graveyard.retain_from(edit self, first: Int, is_dead: fn(ObjectRef) -> Bool) {
+  var kept = first, start = @bounds[first]
+  for position in first..@dead.size {
+    end = @bounds[position + 1]
+    if is_dead(@dead[position]) {
+      @dead[kept] = @dead[position]
+      @targets.copy_items(start, @bounds[kept], end - start)
+      @bounds[kept + 1] = @bounds[kept] + (end - start)
+      kept += 1
+    }
+
+    start = end
+  }
+
+  @dead.truncate(kept)
+  @targets.truncate(@bounds[kept])
+  @bounds.truncate(kept + 1)
+}
+
 // Holds a collection's working space, so that the next one can use it again.
 pub type Collector {
   // For a dead object that no stamp has reached yet, 1 more than its position in `dead`. Else 0.

@@ -14,15 +14,23 @@ const lookahead = 24
 // Roots below this are kept in an array, and the rest in a Map.
 const small_roots = 256
 
-// `loser` is what the root held before, and `namesake` is the last object that had the same id.
-pub data AllocStep { object: ObjectRef, loser: ObjectRef, namesake: ObjectRef }
-pub data RootStep { target: ObjectRef, loser: ObjectRef }
+// `overflow` is an allocation that takes the total past the largest Int.
+pub type StepKind = alloc | store | root | overflow
 
-// A field that doesn't fit has to be looked up in the window.
-pub data StoreStep { owner: ObjectRef, target: ObjectRef, field: u32 }
+// A store's subject is the owner of the field. An allocation's is the last object with the same id,
+// which has to be dead, and its target is the new object.
+pub type Step {
+  pub readonly kind: StepKind,
+  pub readonly subject: ObjectRef = null,
+  pub readonly target: ObjectRef = null,
+  detail: u32 = 0,
+}
 
-// `overflow` is an allocation that takes the total past the largest Int. It has the namesake.
-pub type Step = alloc(AllocStep) | store(StoreStep) | root(RootStep) | overflow(ObjectRef)
+// A store's field, packed as it is in the window.
+pub inline fn Step.field(self) -> u32 { @detail }
+
+// What the root held before, in any other step.
+pub inline fn Step.loser(self) -> ObjectRef { ObjectRef(@detail) }
 
 // `total` is the bytes that the trace has allocated, including these.
 pub data Birth { object: ObjectRef, event: u32, total: ByteCount }
@@ -53,30 +61,24 @@ pub simd fn Names.resolve(edit self, window: Window, edit script: Script) {
 
     match event.kind {
       :store | :store_null => {
+        subject = @find(event.object)
         target = if event.kind is :store { @find(event.value) } else { null }
-        script.steps.push(:store(StoreStep {
-          owner: @find(event.object),
-          target,
-          field: event.place,
-        }))
-
+        script.steps.push(Step { kind: :store, subject, target, detail: event.place })
         script.stores += 1
       }
       :alloc => {
         @total_bytes = @total_bytes.checked_add(Int(event.value))
-          else return script.steps.push(:overflow(@find(event.object)))
-        object = @free.pop() else ObjectRef(replace(edit @never_used, @never_used + 1))
-        namesake = @ids.put(event.object, object) else unknown
-        loser = @set_root(window.place_of(index), object)
-        script.steps.push(:alloc(AllocStep { object, loser, namesake }))
-        script.births.push(Birth { object, event: u32(index), total: @total_bytes })
+          else return script.steps.push(Step { kind: :overflow, subject: @find(event.object) })
+        target = @free.pop() else ObjectRef(replace(edit @never_used, @never_used + 1))
+        subject = @ids.put(event.object, target) else unknown
+        loser = @set_root(window.unpack_place(index, event.place), target)
+        script.steps.push(Step { kind: :alloc, subject, target, detail: u32(Int(loser)) })
+        script.births.push(Birth { object: target, event: u32(index), total: @total_bytes })
       }
       :root | :root_null => {
         target = if event.kind is :root { @find(event.object) } else { null }
-        script.steps.push(:root(RootStep {
-          target,
-          loser: @set_root(window.place_of(index), target),
-        }))
+        loser = @set_root(window.unpack_place(index, event.place), target)
+        script.steps.push(Step { kind: :root, target, detail: u32(Int(loser)) })
       }
     }
   }

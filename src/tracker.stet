@@ -1,9 +1,17 @@
 // Replays a trace's steps on a heap, refuses a use of a dead object, and finds the dead for each
 // collection.
-import ./heap { Heap, ObjectRef, null, unknown }
-import ./liveness { Liveness }
+//
+// Stamps can't catch a use of a dead object. If a trace stores one into a live object, the next
+// collection finds it alive, and nothing shows that it was ever dead. So when a step uses an object
+// that isn't surely alive, we sweep the heap first. That's usually work that the next collection
+// would have done anyway. But some traces keep making a suspect of a large structure that survives,
+// and for those we change to a searcher, which costs more for each step and needs no sweeps.
+import hint
+import ./heap { Heap, ObjectRef, null }
+import ./liveness { Budget }
 import ./merlin { Graveyard, Stamp }
-import ./names { Script }
+import ./names { Script, Step }
+import ./searcher { Searcher }
 import ./trace { ObjectId }
 import ./window { Window }
 
@@ -20,84 +28,135 @@ pub fn Misuse.message(self) -> Text {
 
 pub data Refusal { event: Int, misuse: Misuse }
 
-pub type Tracker { heap: Heap = Heap(), liveness: Liveness = Liveness() }
+// How many steps ahead to fetch objects.
+const lookahead = 16
+
+// Below this, a collection's fixed costs would start to show.
+const min_lines = 8192
+
+// A step costs a searcher about as much as this much wasted work costs a sweep.
+const waste_per_step = 8
+
+pub type Tracker {
+  heap: Heap = Heap(),
+  searcher: Searcher? = none,
+  first_budget: Budget = 32,
+  steps: Int = 0,
+
+  // The heap's wasted work that the steps so far have made up for.
+  excused_work: Int = 0,
+
+  // A searcher is dropped at this step. Each one is kept for at least twice as long as the last.
+  search_end: Int = 0,
+  search_length: Int = 0,
+}
 
 pub fn Tracker.new() -> Tracker { Tracker {} }
 
 // Stamps each object that loses a reference. A step that's refused changes nothing.
-pub fn Tracker.replay(edit self, window: Window, script: Script, edit graveyard: Graveyard)
+pub simd fn Tracker.replay(edit self, window: Window, script: Script, edit graveyard: Graveyard)
     fails Refusal {
+  @steps += script.steps.size
+  @excused_work = min(@excused_work, @heap.wasted_work) + waste_per_step * script.steps.size
   var births: u32 = 0
   for event, step in script.steps {
-    ids = window.events[event]
-    loser = match step {
-      :alloc(new) => {
-        if @is_alive(new.namesake) { fail Refusal { event, misuse: :still_alive(ids.object) } }
+    if script.steps.get(event + lookahead) is some(later) {
+      @heap.prefetch(later.subject)
+      @heap.prefetch(later.target)
+    }
+
+    var loser = step.loser()
+    match step.kind {
+      :store => {
+        if not (@heap.is_surely_alive(step.subject) and @heap.is_surely_alive(step.target)) {
+          @check(window, event, step, edit graveyard)
+        }
+
+        loser = @heap.store(step.subject, window.unpack_place(event, step.field()), step.target)
+      }
+      :alloc => {
+        if not @heap.is_swept(step.subject) { @check(window, event, step, edit graveyard) }
         births += 1
-        @heap.allocate(new.object)
-        @liveness.add_object(new.object)
-        @set_root(new.object, new.loser)
+        @heap.allocate(step.target, loser)
       }
-      :store(store) => {
-        if not @is_alive(store.owner) { fail Refusal { event, misuse: :not_alive(ids.object) } }
-        if store.target != null and not @is_alive(store.target) {
-          fail Refusal { event, misuse: :not_alive(ids.value) }
-        }
-
-        @store(store.owner, window.place_of(event), store.target)
+      :root => {
+        if not @heap.is_surely_alive(step.target) { @check(window, event, step, edit graveyard) }
+        @heap.set_root(step.target, loser)
       }
-      :root(change) => {
-        if change.target != null and not @is_alive(change.target) {
-          fail Refusal { event, misuse: :not_alive(ids.object) }
-        }
-
-        @set_root(change.target, change.loser)
-      }
-      :overflow(namesake) => fail Refusal {
-        event,
-        misuse: if @is_alive(namesake) { :still_alive(ids.object) } else { :too_many_bytes },
-      }
+      :overflow => @check(window, event, step, edit graveyard)
     }
 
     if loser != null {
       graveyard.stamps.push(Stamp { object: loser, event: u32(event), births })
     }
+
+    if edit @searcher is some(searcher) { tell(edit searcher, window, event, step) }
   }
 }
 
-fn Tracker.store(edit self, owner: ObjectRef, id: u64, target: ObjectRef) -> ObjectRef {
-  field = @heap.field(owner, id)
-  loser = @heap.fields[field].target else null
-  if loser != null { @liveness.remove_reference(field, loser) }
-  if target != null { @liveness.add_reference(owner, field, target) }
-  @heap.set_field(field, if target == null { none } else { target })
-  loser
-}
-
-fn Tracker.set_root(edit self, target: ObjectRef, loser: ObjectRef) -> ObjectRef {
-  if target != null {
-    @liveness.add_root(target)
-    @heap.add_roots(target, 1)
+fn tell(edit searcher: Searcher, window: Window, event: Int, step: Step) {
+  hint.no_inline()
+  if step.kind is :store {
+    return searcher.store(step.subject, window.unpack_place(event, step.field()), step.target)
   }
 
-  if loser != null { @heap.remove_root(loser) }
-  loser
+  if step.kind is :alloc { searcher.add_object(step.target) }
+  searcher.set_root(step.target, step.loser())
 }
 
-fn Tracker.is_alive(edit self, object: ObjectRef) -> Bool {
-  object != unknown and @liveness.is_alive(@heap, object)
+fn Tracker.check(edit self, window: Window, event: Int, step: Step, edit graveyard: Graveyard)
+    fails Refusal {
+  hint.no_inline()
+  if @searcher is none { @sweep(edit graveyard) }
+  misuse: Misuse = match step.kind {
+    :alloc | :overflow if @is_alive(step.subject) => :still_alive(window.events[event].object)
+    :overflow => :too_many_bytes
+    :store if not @is_alive(step.subject) => :not_alive(window.events[event].object)
+    :store if not @is_alive(step.target) => :not_alive(window.events[event].value)
+    :root if not @is_alive(step.target) => :not_alive(window.events[event].object)
+    else => return
+  }
+
+  fail Refusal { event, misuse }
+}
+
+// Unless there's a searcher, the heap has to have just been swept.
+inline fn Tracker.is_alive(edit self, object: ObjectRef) -> Bool {
+  if @heap.is_surely_alive(object) { return true }
+  if edit @searcher is some(searcher) and not @heap.is_swept(object) {
+    searcher.is_alive(object)
+  } else {
+    false
+  }
+}
+
+// Even a trace that suits sweeps may waste a few of the whole heap, as when it moves a large array.
+fn Tracker.sweep(edit self, edit graveyard: Graveyard) {
+  @heap.sweep(edit graveyard)
+  if @heap.wasted_work > @excused_work + waste_per_step * @heap.size { @start_searching() }
+}
+
+fn Tracker.start_searching(edit self) {
+  hint.no_inline()
+  @searcher = Searcher(@heap, @first_budget)
+  @search_length = max(2 * @search_length, 16 * @heap.size)
+  @search_end = @steps + @search_length
 }
 
 // Moves every dead object to the graveyard.
 pub fn Tracker.collect(edit self, edit graveyard: Graveyard) {
-  graveyard.dead = @heap.unreachable()
-  for object in graveyard.dead {
-    @liveness.retire(@heap, object)
-    @heap.each_reference(object, (_, target) => graveyard.targets.push(target))
-    graveyard.bounds.push(u32(graveyard.targets.size))
-  }
-
-  @heap.free(graveyard.dead)
+  edit searcher = @searcher else return @sweep(edit graveyard)
+  first = graveyard.dead.size
+  @heap.sweep(edit graveyard)
+  searcher.free(graveyard.dead[first..])
+  @excused_work = @heap.wasted_work
+  if @steps >= @search_end { @searcher = none }
 }
 
-pub fn Tracker.heap_size(self) -> Int { @heap.size() }
+// While there's a searcher, a collection takes time in proportion to the heap. So then we ask for
+// about as many lines as it has objects, which keeps the cost of each line constant.
+pub fn Tracker.wanted_lines(self) -> Int? {
+  if @searcher is none { none } else { max(min_lines, @heap.size) }
+}
+
+pub fn Tracker.heap_size(self) -> Int { @heap.size }

@@ -6,6 +6,7 @@ import ./trace { Event }
 
 // A tracker, with the stages that it needs before and after it.
 type Rig {
+  method: Method,
   tracker: Tracker = Tracker(),
   names: Names = Names(),
   ledger: Ledger = Ledger(),
@@ -13,15 +14,41 @@ type Rig {
   graveyard: Graveyard = Graveyard {},
 }
 
+// How a rig checks uses. If it's `changing`, it also keeps running out of ranks.
+type Method = sweeps | search(first_budget: Budget) | changing
+
+const methods: List<Method> = [:sweeps, :search(1), :search(32), :changing]
+
+fn Rig.new(method: Method) -> Rig {
+  match method {
+    :sweeps => Rig { method }
+    :search(first_budget) => Rig { method, tracker: Tracker { first_budget } }
+    :changing => Rig { method, tracker: Tracker { heap: Heap(rank_limit: 12) } }
+  }
+}
+
 fn Rig.replay(edit self, events: [Event]) fails Refusal {
   var window = Window()
   for event in events { window.text.extend("{line_for(event)}\n") }
   window.scan()
+  wants_searcher = @method is :search(_)
+    or (@method is :changing and @tracker.steps % 50 == 0 and @tracker.steps > 0)
+  if wants_searcher and @tracker.searcher is none {
+    @tracker.sweep(edit @graveyard)
+    @tracker.start_searching()
+    if @method is :changing { @tracker.search_end = @tracker.steps + 20 }
+  }
+
   @names.resolve(window, edit @script)
   @tracker.replay(window, @script, edit @graveyard)
 }
 
-fn Rig.is_alive(edit self, id: u64) -> Bool { @tracker.is_alive(@names.find(id)) }
+fn Rig.is_alive(edit self, id: u64) -> Bool {
+  object = @names.find(id)
+  if @tracker.heap.is_surely_alive(object) { return true }
+  if @tracker.searcher is none { @tracker.sweep(edit @graveyard) }
+  @tracker.is_alive(object)
+}
 
 // Collects without dating the deaths, so it can follow any number of replays.
 fn Rig.discard_dead(edit self) {
@@ -53,20 +80,20 @@ fn Rig.run(edit self, events: [Event]) -> List<Death> fails Refusal {
 fn events_of(lines: Str) -> List<Event> { lines.split(';').filter_map(line => trace.parse(line)) }
 
 // Replays a trace, with a collection after every so many events and one at the end.
-fn deaths_of(events: [Event], interval: Int) -> List<Death> {
-  var rig = Rig {}, deaths = List<Death>()
+fn deaths_of(events: [Event], interval: Int, method: Method) -> List<Death> {
+  var rig = Rig(method), deaths = List<Death>()
   for window in events.chunks(interval) { deaths.append(rig.run(window)) }
   deaths
 }
 
 // Describes the deaths as OBJECT@EVENT. Each test that calls this runs at several intervals.
 fn death_times(lines: Str) -> Text {
-  deaths = deaths_of(events_of(lines), each(1, 2, 3, 1000))
+  deaths = deaths_of(events_of(lines), each(1, 2, 3, 1000), each(methods))
   deaths.map(death => "{death.object}@{death.time.events}").join(" ")
 }
 
 test "an object is stamped when it loses a reference, and not when it gains one" {
-  var rig = Rig {}
+  var rig = Rig(:sweeps)
   rig.replay(events_of("alloc 1 8 r0; alloc 2 8 r1; store 1 0 2; store 1 0 null; root r0 2"))
   stamps = rig.graveyard.stamps.map(stamp => "{rig.names.id_of(stamp.object)}@{stamp.event + 1}")
   expect stamps == ["2@4", "1@5"]
@@ -107,7 +134,9 @@ test "deaths match tracing after every event, however seldom it collects" (seed:
   events = random_trace(seed, 200)
   var model = Model()
   for event in events { model.apply(event) }
-  for interval in [1, 2, 7, 50, 1000] { expect deaths_of(events, interval) == model.deaths }
+  for interval in [1, 2, 7, 50, 1000] {
+    for method in methods { expect deaths_of(events, interval, method) == model.deaths }
+  }
 }
 
 // This states the rule directly, in case the model and the program share a mistake.
@@ -122,7 +151,7 @@ test "the members of a ring die at the same event" (seed: u64) {
   var roots = List.filled_by(size, i => i)
   rng.shuffle(edit roots)
   for root in roots { events.append(events_of("root r{root} null")) }
-  deaths = deaths_of(events, rng.between(1, 100))
+  deaths = deaths_of(events, rng.between(1, 100), methods[rng.below(methods.size)])
   expect deaths.size == size and deaths.all(death => death.time.events == events.size)
 }
 
@@ -130,8 +159,9 @@ test "the members of a ring die at the same event" (seed: u64) {
 fn expect_refused(lines: Str, misuse: Misuse) {
   events = events_of(lines)
   interval = each(1, 2, 3, 1000)
-  expect deaths_of(events[..events.size - 1], interval) succeeds
-  _ = deaths_of(events, interval) catch refusal {
+  method = each(methods)
+  expect deaths_of(events[..events.size - 1], interval, method) succeeds
+  _ = deaths_of(events, interval, method) catch refusal {
     expect refusal == Refusal { event: (events.size - 1) % interval, misuse }
     return
   }
@@ -170,7 +200,7 @@ test "an id can be allocated again once its object is dead, and not before" {
 // Asking about an object changes the forest, so the seed also picks how often this asks.
 test "every object is alive exactly when tracing finds it" (seed: u64) {
   var rng = random.new(seed), model = Model()
-  var rig = Rig { tracker: Tracker { liveness: Liveness(first_budget: 1 << rng.below(6)) } }
+  var rig = Rig([Method.sweeps, :search(1 << rng.below(6)), :changing][rng.below(3)])
   interval = rng.choice([3, 40, 1000]) else panic("there are choices")
   questions_in_100 = rng.choice([1, 10, 100]) else panic("there are choices")
   for index, event in random_trace(seed, 200) {
@@ -206,7 +236,7 @@ fn explore(start: Rig, so_far: [Event], model: Model, events: [Event], depth: In
 
 test "every three events after a ring is built agree with the model" {
   var events = List<Event>(), model = Model()
-  rig = Rig { tracker: Tracker { liveness: Liveness(first_budget: each(1, 32)) } }
+  rig = Rig(each(methods[..3]))
   for target in ["1", "2", "3", "null"] {
     events.append(events_of("root r0 {target}; root r1 {target}; store 1 1 {target}"))
     for object in 1..=3 { events.append(events_of("store {object} 0 {target}")) }

@@ -103,8 +103,7 @@ fn Window.pack(edit self, place: u64) -> u32 {
 }
 
 // Returns the field or root that an event writes to.
-pub inline fn Window.place_of(self, event: Int) -> u64 {
-  place = @events[event].place
+pub inline fn Window.unpack_place(self, event: Int, place: u32) -> u64 {
   if place != large_place { place } else { @large_place_of(event) }
 }
 

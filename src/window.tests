@@ -28,7 +28,7 @@ test "each event has its line, and so does a mistake" {
 
 fn Window.event(self, index: Int) -> Event {
   PackedEvent { object, value, kind, .. } = @events[index]
-  place = @place_of(index)
+  place = @unpack_place(index, @events[index].place)
   match kind {
     :alloc => :alloc(Allocation { object, bytes: Int(value), root: place })
     :store => :store(Store { object, field: place, target: value })

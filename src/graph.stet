@@ -1,0 +1,130 @@
+// A heap's objects, fields and roots, where each field has a place that others can link to.
+//
+// Objects and fields live in two arenas, and link to each other by 32-bit indexes. A dead object
+// stays, with its fields, until a collection frees it and its place can be used again.
+import ./heap { ObjectRef }
+import ./trace { FieldId }
+
+// An object with more fields than this has them in a hash table, as well as in its list.
+const max_scanned_fields = 8
+
+pub type FieldRef = index of Graph.fields
+
+pub type Object {
+  is_rooted: Bool = false,
+  field_count: u32 = 0,
+  pub readonly first_field: FieldRef? = none,
+  is_freed: Bool = false,
+}
+
+// A field exists from the first store to it, so the unused parts of an array cost nothing.
+pub type Field { id: FieldId, pub readonly target: ObjectRef? = none, pub readonly next: FieldRef? }
+
+pub type Graph {
+  pub readonly objects: SideTable<ObjectRef, Object> = SideTable.new(),
+  pub readonly fields: List<Field> = [],
+
+  // The objects that haven't been freed, oldest first.
+  pub readonly in_use: List<ObjectRef> = [],
+  free_fields: List<FieldRef> = [],
+  pub readonly roots: Map<ObjectRef, Int> = Map(),
+  hashed_fields: Map<(ObjectRef, FieldId), FieldRef> = Map(),
+}
+
+pub fn Graph.new() -> Graph { Graph {} }
+
+pub fn Graph.is_rooted(self, object: ObjectRef) -> Bool { @objects[object].is_rooted }
+
+// Adds an object that nothing refers to.
+pub fn Graph.allocate(edit self, object: ObjectRef) {
+  @objects.items.grow_to(Int(object) + 1, Object {})
+  @objects[object] = Object {}
+  @in_use.push(object)
+}
+
+pub fn Graph.add_roots(edit self, object: ObjectRef, count: Int) {
+  @roots.get_or_insert(object, 0) += count
+  @objects[object].is_rooted = true
+}
+
+pub fn Graph.remove_root(edit self, object: ObjectRef) {
+  edit count = @roots.get(object) else panic("a root held it")
+  count -= 1
+  if count == 0 {
+    @roots.swap_remove(object)
+    @objects[object].is_rooted = false
+  }
+}
+
+pub fn Graph.set_field(edit self, field: FieldRef, target: ObjectRef?) { field.target = target }
+
+// Returns an object's field, which starts out null.
+pub fn Graph.field(edit self, owner: ObjectRef, id: FieldId) -> FieldRef {
+  if @find_field(owner, id) is some(found) { return found }
+
+  field = FieldRef(place(edit @fields, @free_fields.pop(), Field {
+    id,
+    next: @objects[owner].first_field,
+  }))
+
+  @objects[owner].first_field = field
+  @objects[owner].field_count += 1
+  if @objects[owner].field_count == max_scanned_fields + 1 {
+    var at = @objects[owner].first_field
+    while at is some(each) {
+      @hashed_fields[(owner, each.id)] = each
+      at = each.next
+    }
+  } else if @objects[owner].field_count > max_scanned_fields {
+    @hashed_fields[(owner, id)] = field
+  }
+
+  field
+}
+
+fn Graph.find_field(self, owner: ObjectRef, id: FieldId) -> FieldRef? {
+  if @objects[owner].field_count > max_scanned_fields { return try @hashed_fields.get((owner, id)) }
+  var field = try @objects[owner].first_field
+  while field.id != id { field = try field.next }
+  field
+}
+
+// Calls visit with each of an object's fields that isn't null, and the object that it points at.
+pub inline fn Graph.each_reference(self, owner: ObjectRef, visit: fn(FieldRef, ObjectRef)) {
+  var at = @objects[owner].first_field
+  while at is some(field) {
+    if field.target is some(target) { visit(field, target) }
+    at = field.next
+  }
+}
+
+// Frees objects that no remaining object refers to. This stamps nothing, because the references
+// that they held stopped counting when they died.
+pub fn Graph.free(edit self, dead: [ObjectRef]) {
+  for object in dead {
+    var at = @objects[object].first_field
+    while at is some(field) {
+      if @objects[object].field_count > max_scanned_fields {
+        @hashed_fields.swap_remove((object, field.id))
+      }
+
+      @free_fields.push(field)
+      at = field.next
+    }
+
+    @objects[object].is_freed = true
+  }
+
+  @in_use.retain(object => not @objects[object].is_freed)
+}
+
+// Puts an item in a vacant place if there's one, or else at the end, and returns its position.
+fn place<T, I: Index>(edit arena: List<T>, vacant: I?, take item: T) -> Int {
+  if vacant is some(index) {
+    arena[Int(index)] = item
+    return Int(index)
+  }
+
+  arena.push(item)
+  arena.size - 1
+}

@@ -1,0 +1,40 @@
+fn Graph.add(edit self, place: Int) -> ObjectRef {
+  @allocate(ObjectRef(place))
+  ObjectRef(place)
+}
+
+test "an object is rooted until it loses its last root" {
+  var graph = Graph()
+  a = graph.add(1)
+  for _ in 0..2 { graph.add_roots(a, 1) }
+  graph.remove_root(a)
+  expect graph.is_rooted(a)
+  graph.remove_root(a)
+  expect not graph.is_rooted(a)
+}
+
+test "fields are found again, however many an object has" {
+  var graph = Graph()
+  a = graph.add(1)
+  count = each(1..3 * max_scanned_fields)
+  for _ in 0..2 {
+    for i in 0..count { expect Int(graph.field(a, u64(1000 * i))) == i }
+  }
+}
+
+test "a freed object's place is used again, and nothing of it is left" {
+  var graph = Graph()
+  a = graph.add(1)
+  count = each(1..3 * max_scanned_fields)
+  for i in 0..count { graph.set_field(graph.field(a, u64(i)), a) }
+  graph.free([a])
+  expect graph.in_use.is_empty() and graph.hashed_fields.is_empty()
+
+  b = graph.add(1)
+  for i in 0..count {
+    field = graph.field(b, u64(i))
+    expect graph.fields[field].target is none
+  }
+
+  expect graph.fields.size == count
+}

@@ -1,0 +1,64 @@
+// Keeps a second copy of the heap's references, in the form that src/liveness.stet can search.
+import ./graph { Graph }
+import ./heap { Heap, ObjectRef, null }
+import ./liveness { Budget, Liveness }
+import ./trace { FieldId }
+
+pub type Searcher { graph: Graph = Graph(), liveness: Liveness }
+
+// The heap has to have just been swept.
+pub fn Searcher.new(heap: Heap, first_budget: Budget) -> Searcher {
+  var searcher = Searcher { liveness: Liveness(first_budget) }
+  var roots = SideTable<ObjectRef, u32>.new()
+  objects = heap.unswept()
+  for object in objects {
+    searcher.add_object(object)
+    roots.items.grow_to(Int(object) + 1, 0)
+    roots[object] = heap.reference_count(object)
+  }
+
+  // The references that don't come from fields come from roots.
+  for owner in objects {
+    heap.each_field(owner, (field, target) => {
+      searcher.store(owner, field, target)
+      roots[target] -= 1
+    })
+  }
+
+  for object in objects {
+    if roots[object] > 0 { searcher.graph.add_roots(object, roots[object]) }
+  }
+
+  searcher
+}
+
+pub fn Searcher.add_object(edit self, object: ObjectRef) {
+  @graph.allocate(object)
+  @liveness.add_object(object)
+}
+
+pub fn Searcher.store(edit self, owner: ObjectRef, id: FieldId, target: ObjectRef) {
+  field = @graph.field(owner, id)
+  if @graph.fields[field].target is some(loser) { @liveness.remove_reference(field, loser) }
+  if target != null { @liveness.add_reference(owner, field, target) }
+  @graph.set_field(field, if target == null { none } else { target })
+}
+
+pub fn Searcher.set_root(edit self, target: ObjectRef, loser: ObjectRef) {
+  if target != null {
+    @liveness.add_root(target)
+    @graph.add_roots(target, 1)
+  }
+
+  if loser != null { @graph.remove_root(loser) }
+}
+
+// The object mustn't have been freed.
+pub fn Searcher.is_alive(edit self, object: ObjectRef) -> Bool {
+  @liveness.is_alive(@graph, object)
+}
+
+pub fn Searcher.free(edit self, dead: [ObjectRef]) {
+  for object in dead { @liveness.retire(@graph, object) }
+  @graph.free(dead)
+}

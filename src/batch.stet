@@ -1,6 +1,8 @@
 // A window of the trace on its way through the program, with all that's made from it.
 //
 // Its methods are the stages, in order. Each has state of its own, and takes the batches in order.
+import io
+import ./cutter { Cutter }
 import ./merlin { Graveyard }
 import ./names { Names, Script }
 import ./report { Report }
@@ -8,11 +10,16 @@ import ./trace { ObjectId }
 import ./tracker { Tracker }
 import ./window { Obituary, Window }
 
+// A window's events are numbered in 32 bits, so a longer interval is cut short.
+const max_lines = 1 << 31
+
 pub data Rejection { line: Int, reason: Text }
 
 pub type Batch {
   annotates: Bool,
   pub window: Window = Window(),
+  pub readonly is_last: Bool = false,
+  read_error: io.Error? = none,
   script: Script = Script {},
   graveyard: Graveyard = Graveyard {},
 
@@ -27,6 +34,20 @@ pub type Batch {
 
 pub fn Batch.new(annotates: Bool) -> Batch { Batch { annotates } }
 
+// A failure to read waits until the lines before it have been dealt with.
+pub fn Batch.fill(
+  edit self,
+  edit cutter: Cutter,
+  line_count: Int?,
+  read: fn(edit [u8]) -> Int fails io.Error,
+) {
+  cutter.next(edit @window.text, line_count.map(count => min(count, max_lines)), read) catch e {
+    @read_error = e
+  }
+
+  @is_last = cutter.has_ended
+}
+
 pub fn Batch.resolve(edit self, edit names: Names) { names.resolve(@window, edit @script) }
 
 pub fn Batch.replay(edit self, edit tracker: Tracker) {
@@ -39,6 +60,9 @@ pub fn Batch.replay(edit self, edit tracker: Tracker) {
   // The lines before a rejected one are still annotated.
   tracker.collect(edit @graveyard)
 }
+
+// Takes the place of `replay`, for a batch that comes after a rejected line.
+pub fn Batch.abandon(edit self) { @graveyard.clear() }
 
 fn Batch.reject(edit self, event: Int, reason: Str) {
   @rejection = Rejection { line: @window.line_of(event), reason }
@@ -62,4 +86,10 @@ pub fn Batch.settle(edit self, edit report: Report) {
 
 pub fn Batch.annotate(edit self) {
   if @annotates { @window.annotate(edit @obituaries, edit @annotated) }
+}
+
+pub fn Batch.finish(self, write: fn([u8]) fails io.Error) fails Rejection | io.Error {
+  write(@annotated)
+  if @rejection is some(rejection) { fail rejection }
+  if @read_error is some(error) { fail error }
 }

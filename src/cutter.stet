@@ -27,7 +27,8 @@ pub fn Cutter.next<E>(
   line_count: Int?,
   read: fn(edit [u8]) -> Int fails E,
 ) fails E {
-  text.clear()
+  require not @has_ended
+
   {
     if line_count is some(count) {
       @add_lines(edit text, count, read)
@@ -55,15 +56,19 @@ fn Cutter.finish(edit self, edit text: List<u8>) {
 
 // Reads straight into the text, so that only the last, unfinished line has to be copied.
 fn Cutter.add_block<E>(edit self, edit text: List<u8>, read: fn(edit [u8]) -> Int fails E) {
-  text.extend(@buffer[@at..])
+  var size = @buffer.size - @at
+  text.grow_to(size, 0)
+  text[..size].copy_from(@buffer[@at..])
   @buffer.clear()
   @at = 0
   while not @has_ended {
-    start = text.size
-    @has_ended = not read_more(edit text, @block_size, read)
-    last = text[start..].find_last('\n') else continue
-    @buffer.extend(text[start + last + 1..])
-    return text.truncate(start + last + 1)
+    @has_ended = not read_after(edit text, size, @block_size, read)
+    if text[size..].find_last('\n') is some(last) {
+      @buffer.extend(text[size + last + 1..])
+      return text.truncate(size + last + 1)
+    }
+
+    size = text.size
   }
 }
 
@@ -73,6 +78,7 @@ fn Cutter.add_lines<E>(
   count: Int,
   read: fn(edit [u8]) -> Int fails E,
 ) {
+  text.clear()
   var left = count
   while not @has_ended {
     start = @at
@@ -85,14 +91,23 @@ fn Cutter.add_lines<E>(
     text.extend(@buffer[start..])
     @buffer.clear()
     @at = 0
-    @has_ended = not read_more(edit @buffer, @block_size, read)
+    @has_ended = not read_after(edit @buffer, 0, @block_size, read)
   }
 }
 
-// Returns false at the end of the input.
-fn read_more<E>(edit bytes: List<u8>, most: BlockSize, read: fn(edit [u8]) -> Int fails E) -> Bool {
-  start = bytes.size
-  bytes.grow_by(most, 0)
-  bytes.truncate(start + read(edit bytes[start..]))
-  bytes.size > start
+// Replaces what's after `start`, without clearing it first. Returns false at the end of the input.
+fn read_after<E>(
+  edit bytes: List<u8>,
+  start: Size,
+  most: BlockSize,
+  read: fn(edit [u8]) -> Int fails E,
+) -> Bool {
+  bytes.grow_to(start + most, 0)
+  count = read(edit bytes[start..start + most]) catch e {
+    bytes.truncate(start)
+    fail e
+  }
+
+  bytes.truncate(start + count)
+  count > 0
 }

@@ -1,11 +1,16 @@
 // The command line, and all of the program's input and output.
 import cli
+import cores
 import io
 import system
 import ./analyzer { Analyzer, Interval, Settings, default_top }
 import ./batch { Batch, Rejection }
 import ./cutter { Cutter }
+import ./pipeline { Jobs, Schedule, Worker }
 import ./ranking { Limit }
+
+// With fewer lines than this in a window, passing it between cores costs more than it saves.
+const min_shared_interval = 256
 
 // Finds the event at which each object in a heap trace became unreachable.
 data Options {
@@ -21,54 +26,100 @@ Options is cli.Cli {
 
 data OverwritesTrace {}
 
-fn read_some(edit reader: io.Reader, edit into: [u8]) -> Int {
-  count = min(reader.fill(1), into.size)
-  into[..count].copy_from(reader.buffered()[..count])
-  reader.skip(count)
-  count
+// A regular file is read straight into a window, up to the size that it had when it was opened.
+data SizedFile { file: io.File, size: Size, at: Size = 0 }
+type Source = unopened | file(SizedFile) | stream(io.Reader)
+
+fn open(path: Path?) -> Source {
+  file = io.open(path else return :stream(io.stdin()))
+  stat = file.stat()
+  if stat.kind is :file and stat.size > 0 {
+    :file(SizedFile { file, size: stat.size })
+  } else {
+    :stream(file.into_reader())
+  }
 }
 
-// Reads the whole trace, passes on the annotated trace in pieces, and returns the report.
-fn analyze(trace_path: Path?, settings: Settings, write: fn([u8]) fails io.Error) -> Text {
-  var analyzer = Analyzer(settings), cutter = Cutter(), batch = Batch(settings.annotates)
-  var reader = io.reader_or_stdin(trace_path)
-  while not cutter.has_ended {
-    var read_error: io.Error? = none
-    cutter.next(
-      edit batch.window.text,
-      analyzer.wanted_lines(),
-      (edit into) => read_some(edit reader, edit into),
-    ) catch e {
-      read_error = e
+fn Source.read(edit self, path: Path?, edit into: [u8]) -> Int {
+  if self is :unopened { self = open(path) }
+  match edit self {
+    :unopened => panic("it was just opened")
+    :file(sized) => {
+      count = min(sized.size - sized.at, into.size)
+      if sized.file.read_at(sized.at, edit into[..count]) < count { fail sized.file.error(:busy) }
+      sized.at += count
+      count
+    }
+    :stream(reader) => {
+      count = min(reader.fill(1), into.size)
+      into[..count].copy_from(reader.buffered()[..count])
+      reader.skip(count)
+      count
+    }
+  }
+}
+
+// `analyze` passes on the annotated trace in pieces, and returns the report.
+fn write_results(
+  options: Options,
+  analyze: fn(fn([u8]) fails io.Error) -> Text fails Rejection | io.Error,
+) {
+  annotated = options.annotated else return io.write_stdout(analyze(_ => {}))
+  var report = ""
+  io.save_or_print(annotated.path(), write => { report = analyze(write) })
+  if annotated.path() is not none { io.write_stdout(report) }
+}
+
+fn run_on_one_core(options: Options, settings: Settings) {
+  write_results(options, write => {
+    var analyzer = Analyzer(settings), batch = Batch(settings.annotates)
+    var source = Source.unopened, cutter = Cutter()
+    while not batch.is_last {
+      batch.fill(
+        edit cutter,
+        analyzer.wanted_lines(),
+        (edit into) => source.read(options.trace?.path(), edit into),
+      )
+      analyzer.read(edit batch)
+      batch.finish(write)
     }
 
-    analyzer.read(edit batch)
-    write(batch.annotated)
-    if batch.rejection is some(e) { fail e }
-    if read_error is some(e) { fail e }
-  }
+    analyzer.report.text()
+  })
+}
 
-  analyzer.report.text()
+fn run_on_all_cores(options: Options, settings: Settings) {
+  with Jobs = Schedule(settings) {
+    cores.each(Worker.all.size, core => match Worker.all[core] {
+      :reporter => write_results(options, write => pipeline.run_reporter(settings, write))
+      :reader => {
+        var source = Source.unopened
+        pipeline.run_reader((edit into) => source.read(options.trace?.path(), edit into))
+      }
+      :namer => pipeline.run_namer()
+      :replayer => pipeline.run_replayer()
+    })
+  }
 }
 
 fn run(options: Options) {
-  trace_path = options.trace?.path()
+  if options.trace?.path() is some(from)
+      and options.annotated?.path() is some(to)
+      and io.is_same_file(from, to) {
+    fail OverwritesTrace {}
+  }
+
   settings = Settings {
     interval: options.interval,
     annotates: options.annotated is not none,
     top: options.top,
   }
 
-  annotated = options.annotated else return io.write_stdout(analyze(trace_path, settings, _ => {}))
-
-  annotated_path = annotated.path()
-  if trace_path is some(from) and annotated_path is some(to) and io.is_same_file(from, to) {
-    fail OverwritesTrace {}
+  if cores.count() == 1 or (options.interval is some(lines) and lines < min_shared_interval) {
+    run_on_one_core(options, settings)
+  } else {
+    run_on_all_cores(options, settings)
   }
-
-  var report = ""
-  io.save_or_print(annotated_path, write => { report = analyze(trace_path, settings, write) })
-  if annotated_path is not none { io.write_stdout(report) }
 }
 
 fn report_error(exit_code: u8, message: Str) -> u8 {

@@ -1,5 +1,5 @@
 // These tests run the real main on a simulated machine.
-import server/scenarios { CommandResult, check_all_or_nothing, read_file, run_command }
+import server/scenarios { CommandResult, check_all_or_nothing, read_file, run_command, write_file }
 
 const sample = """
   # A holder, and a cycle that it lets go of.
@@ -144,6 +144,10 @@ test "whatever fails, the annotated trace is saved whole or not at all" with sce
   with_tool(() => check_all_or_nothing("in -a out --every 5"))
 }
 
+test "the same goes for a trace that the workers share" with scenarios {
+  with_tool(() => check_all_or_nothing("in -a out"))
+}
+
 test "--top keeps the lines that killed the most" with scenarios {
   with_tool(() => {
     input = "alloc 1 8 r0\nalloc 2 99 r0\nalloc 3 99 r0\nroot r0 null\n"
@@ -163,5 +167,33 @@ test "an empty trace has a report" with scenarios {
   with_tool(() => {
     result = run_command("", input: "")
     expect result.exit_code == 0 and result.stdout.starts_with("0 events: 0 allocations")
+  })
+}
+
+// Each object holds the one before it, and every seventh starts a new chain.
+fn long_trace() -> Text {
+  var text = ""
+  for n in 0..2000 {
+    text.add("alloc {n % 50} {n} r{n % 2}\n")
+    if n % 7 > 0 { text.add("store {n % 50} 8 {(n - 1) % 50}\n") }
+  }
+
+  text
+}
+
+test "the workers write what one core does, with many windows under way" with scenarios {
+  with_tool(() => {
+    for (ending, exit_code) in [
+      ("", 0),
+      ("root r0 7\n{long_trace()}", 1),
+      ("oops\n{long_trace()}", 1),
+    ] {
+      write_file("long", "{long_trace()}{ending}")
+      for options in ["", "-a -"] {
+        alone = run_command("long {options} --every {min_shared_interval - 1}")
+        expect alone.exit_code == exit_code
+        expect run_command("long {options} --every {min_shared_interval}") == alone
+      }
+    }
   })
 }

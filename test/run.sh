@@ -30,6 +30,15 @@ printf 'root r1 1\n' >> in
 expect_exit 1 "$PROGRAM" in
 expect_text err 'line 3: object 1 is dead'
 
+# A line is rejected as soon as it arrives, though its writer keeps the pipe open.
+mkfifo pipe
+exec 3<> pipe
+cat in >&3
+expect_exit 1 timeout 20 "$PROGRAM" pipe
+cat in >&3
+expect_exit 1 timeout 20 "$PROGRAM" < pipe
+exec 3>&-
+
 expect_exit 2 "$PROGRAM" missing
 expect_text err 'no such file or folder'
 

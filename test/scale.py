@@ -1,11 +1,14 @@
 #!/usr/bin/env python3
-"""Runs the built program, $PROGRAM, on about a million events of each shape in shapes.py."""
+"""Runs the built program, $PROGRAM, on about a million events of each trace in shapes.py and server.py."""
 import os
 import re
 import subprocess
 from multiprocessing import Pool
 
+from server import server
 from shapes import SHAPES
+
+INTERVALS = [[], ["--every", "100"], ["--every", "1000"], ["--every", "1000000000"]]
 
 
 def run(trace, *options):
@@ -32,6 +35,16 @@ def check(shape):
     assert (result.returncode, result.stderr) == (1, message), (name, result.stderr)
 
 
+def check_server(habits):
+    trace = "".join(line + "\n" for line in server(1_000_000, habits))
+    for output in [[], ["--annotate", "-"]]:
+        # The shortest of these intervals runs on one core, and the others on several.
+        results = [run(trace, *output, *every) for every in INTERVALS]
+        assert all((each.returncode, each.stderr) == (0, "") for each in results), habits
+        assert len({each.stdout for each in results}) == 1, f"{habits} depends on the interval"
+
+
 if __name__ == "__main__":
     with Pool(3) as pool:
         pool.map(check, SHAPES, chunksize=1)
+        pool.map(check_server, [[], ["fresh", "untidy"], ["bottom_up"]], chunksize=1)

@@ -42,8 +42,8 @@ pub fn Graph.allocate(edit self, object: ObjectRef) {
   @in_use.push(object)
 }
 
-pub fn Graph.add_roots(edit self, object: ObjectRef, count: Int) {
-  @roots.get_or_insert(object, 0) += count
+pub fn Graph.add_root(edit self, object: ObjectRef) {
+  @roots.get_or_insert(object, 0) += 1
   @objects[object].is_rooted = true
 }
 

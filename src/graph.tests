@@ -6,7 +6,7 @@ fn Graph.add(edit self, place: Int) -> ObjectRef {
 test "an object is rooted until it loses its last root" {
   var graph = Graph()
   a = graph.add(1)
-  for _ in 0..2 { graph.add_roots(a, 1) }
+  for _ in 0..2 { graph.add_root(a) }
   graph.remove_root(a)
   expect graph.is_rooted(a)
   graph.remove_root(a)

@@ -15,7 +15,7 @@
 import hint
 import ./field_table { FieldTable }
 import ./merlin { Graveyard }
-import ./trace { FieldId }
+import ./trace { FieldId, RootId }
 
 pub type ObjectRef = index of Heap.objects
 
@@ -33,6 +33,9 @@ const small_fields = 254
 const in_table = u32.max_value()
 const rooted_size = 1024
 
+// Roots below this are kept in an array, and the rest in a Map.
+const small_roots = 256
+
 // Each byte of `keys`, from the lowest, is 1 more than the id of the field in `targets`, or 0 if
 // that's unused. If `keys` is in_table, the first target is the position of the object's table.
 type Object {
@@ -47,6 +50,8 @@ pub type Heap {
   objects: List<Object> = [Object { rank: null_rank }, Object {}],
   tables: List<FieldTable> = [],
   free_tables: List<Int> = [],
+  roots: [ObjectRef; small_roots] = [null; small_roots],
+  large_roots: Map<RootId, ObjectRef> = Map(),
   suspects: List<ObjectRef> = [],
   least_suspect: Int = Int.max_value(),
   last_rank: Int = null_rank,
@@ -74,22 +79,47 @@ pub inline fn Heap.is_swept(self, object: ObjectRef) -> Bool { object.rank == de
 
 pub inline fn Heap.prefetch(self, object: ObjectRef) { @objects.prefetch(Int(object)) }
 
-// Puts a new object in a root that held the loser.
-pub inline fn Heap.allocate(edit self, object: ObjectRef, loser: ObjectRef) {
+pub fn Heap.grow_to(edit self, object_limit: Int) { @objects.grow_to(object_limit, Object {}) }
+
+// Puts a new object in a root, and returns what that held before.
+pub inline fn Heap.allocate(edit self, root: RootId, object: ObjectRef) -> ObjectRef {
+  loser = @swap_root(root, object)
   @remove_root(loser)
   if @last_rank >= @rank_limit { @renumber() }
   @last_rank += 1
   @size += 1
-  @objects.grow_to(Int(object) + 1, Object {})
   @objects[object] = Object { rank: u32(@last_rank), supports: 1, references: 1 }
   @rooted[Int(object) % rooted_size] = object
+  loser
 }
 
-// Puts the target in a root that held the loser.
-pub inline fn Heap.set_root(edit self, target: ObjectRef, loser: ObjectRef) {
+// Returns what the root held before.
+pub inline fn Heap.set_root(edit self, root: RootId, target: ObjectRef) -> ObjectRef {
+  loser = @swap_root(root, target)
   if target != null { @objects[target].add_reference(null_rank) }
   @remove_root(loser)
   @rooted[Int(target) % rooted_size] = target
+  loser
+}
+
+inline fn Heap.swap_root(edit self, root: RootId, target: ObjectRef) -> ObjectRef {
+  if root < small_roots { return replace(edit @roots[Int(root)], target) }
+  swap_large_root(edit @large_roots, root, target)
+}
+
+fn swap_large_root(
+  edit roots: Map<RootId, ObjectRef>,
+  root: RootId,
+  target: ObjectRef,
+) -> ObjectRef {
+  hint.no_inline()
+  before = if target == null { roots.swap_remove(root) } else { roots.put(root, target) }
+  before else null
+}
+
+// Lists an object once for each root that holds it.
+pub fn Heap.root_targets(self) -> List<ObjectRef> {
+  @roots.filter(target => target != null) + @large_roots.values()
 }
 
 inline fn Heap.remove_root(edit self, loser: ObjectRef) {
@@ -294,8 +324,6 @@ pub fn Heap.unswept(self) -> List<ObjectRef> {
 
   objects
 }
-
-pub fn Heap.reference_count(self, object: ObjectRef) -> u32 { object.references }
 
 pub inline fn Heap.each_field(self, owner: ObjectRef, visit: fn(FieldId, ObjectRef)) {
   @objects[owner].each_field(@tables, visit)

@@ -2,7 +2,8 @@ import random
 
 // Makes an object in a root of its own.
 fn Heap.add(edit self, place: Int) -> ObjectRef {
-  @allocate(ObjectRef(first_object + place), null)
+  @grow_to(first_object + place + 1)
+  _ = @allocate(u64(place), ObjectRef(first_object + place))
   ObjectRef(first_object + place)
 }
 
@@ -30,7 +31,7 @@ test "a dead object's table is used again, and nothing of it is left" {
   for _ in 0..2 {
     array = heap.add(0)
     for i in 0..100 { expect heap.store(array, u64(8 * i), array) == null }
-    heap.set_root(null, array)
+    _ = heap.set_root(0, null)
     heap.sweep(edit graveyard)
     expect heap.size == 0 and heap.tables.size == 1
   }
@@ -40,14 +41,14 @@ test "a queue costs little to sweep, even when its links have been ranked the wr
   var heap = Heap(), graveyard = Graveyard {}, tail = heap.add(0)
   queue = heap.add(1)
   _ = heap.store(queue, 0, tail)
-  heap.set_root(null, tail)
+  _ = heap.set_root(0, null)
   for place in 2..1000 {
     item = heap.add(place)
     for (owner, field, target) in [(tail, 0, item), (item, 1, tail), (queue, 1, item)] {
       _ = heap.store(owner, u64(field), target)
     }
 
-    heap.set_root(null, item)
+    expect heap.set_root(u64(place), null) == item
     tail = item
     if place > 500 { heap.sweep(edit graveyard) }
   }

@@ -3,6 +3,7 @@
 // It's a hash table whose buckets are the size of a cache line. A bucket has a byte of each entry's
 // hash, so a lookup seldom compares any id but the right one. An entry whose bucket is full goes in
 // a later one, and each bucket that it passes counts it, so that a removal leaves nothing behind.
+import hint
 import masks
 import ./heap { ObjectRef }
 import ./trace { ObjectId }
@@ -25,7 +26,9 @@ inline fn Bucket.passed_by(self) -> u32 { @bytes.load_le32(width) }
 
 pub type IdTable {
   buckets: List<Bucket> = [Bucket {}],
-  ids: SideTable<ObjectRef, ObjectId> = SideTable.new(),
+
+  // An object's id is set here before it's put in the table, and stays until it has been removed.
+  pub ids: SideTable<ObjectRef, ObjectId> = SideTable.new(),
   pub readonly size: Int = 0,
 }
 
@@ -71,12 +74,10 @@ pub inline fn IdTable.find(self, id: ObjectId) -> ObjectRef? {
   @buckets[at].objects[lane]
 }
 
-// Gives an id to an object that has none, and returns any object that had it before.
+// Makes an object the one that its id stands for, and returns any that was before. The table has to
+// have room reserved.
 pub inline fn IdTable.put(edit self, id: ObjectId, object: ObjectRef) -> ObjectRef? {
-  @ids.items.grow_to(Int(object) + 1, 0)
-  @ids[object] = id
   if @locate(id) is some((at, lane)) { return replace(edit @buckets[at].objects[lane], object) }
-  if @size == max_load * @buckets.size { @grow() }
   @size += 1
   @insert(id, object)
   none
@@ -113,8 +114,13 @@ pub inline fn IdTable.remove(edit self, object: ObjectRef) {
   }
 }
 
+pub inline fn IdTable.reserve(edit self, more: Int) {
+  while @size + more > max_load * @buckets.size { @grow() }
+}
+
 // Notes which objects have entries and starts again, so that there are never two tables in memory.
 fn IdTable.grow(edit self) {
+  hint.no_inline()
   var has_entry = List.filled(@ids.items.size, false)
   for bucket in @buckets {
     for lane in 0..width {

@@ -13,6 +13,9 @@ test "the table agrees with a Map" (seed: u64) {
     if in_use.is_empty() or rng.chance(0.6) {
       object = free.pop() else ObjectRef(in_use.size)
       in_use.push(object)
+      table.ids.items.grow_to(in_use.size, 0)
+      table.ids[object] = id
+      table.reserve(1)
       expect table.put(id, object) == plain.put(id, object)
     } else {
       object = in_use.swap_remove(rng.below(in_use.size))

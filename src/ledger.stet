@@ -30,7 +30,6 @@ pub type Origins {
 // An entry in `large` may outlast its object, but there's at most one for each place in the heap.
 inline fn Origins.put(edit self, object: ObjectRef, origin: Origin) {
   Time { events, bytes } = origin.birth
-  @packed.items.grow_to(Int(object) + 1, Packed { size: 0 })
   if origin.bytes < escaped and (events | bytes) >> 40 == 0 {
     @packed[object] = Packed {
       low_events: u32.wrap(events),
@@ -73,6 +72,7 @@ pub inline fn Ledger.add(
   graveyard: Graveyard,
   visit: fn(Time, [u32], Origins),
 ) {
+  @origins.packed.items.grow_to(script.object_limit, Packed { size: 0 })
   start = @now
   var total = start.bytes
   for each in script.births {
@@ -82,7 +82,7 @@ pub inline fn Ledger.add(
   }
 
   @now = Time { events: start.events + script.steps.size, bytes: total }
-  @collector.each_killing(graveyard, @origins.packed.items.size, (stamp, victims) => {
+  @collector.each_killing(graveyard, script.object_limit, (stamp, victims) => {
     bytes = if stamp.births == 0 { start.bytes } else { script.births[stamp.births - 1].total }
     visit(Time { events: start.events + stamp.event + 1, bytes }, victims, @origins)
   })

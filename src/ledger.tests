@@ -1,5 +1,5 @@
 test "an origin reads back, on either side of what can be packed" {
-  var origins = Origins {}
+  var origins = Origins { packed: SideTable.with_size(4, Packed { size: 0 }) }
   edge = 1 << 40
   for bytes in [0, 65_534, 65_535, Int.max_value()] {
     for events in [1, edge - 1, edge] {

@@ -16,8 +16,8 @@ pub type Kind = alloc | store | store_null | root | root_null
 
 // An event in 24 bytes. The parts that its kind doesn't have are 0.
 pub data PackedEvent {
-  object: u64 = 0,  // what's allocated, stored into or put in a root
-  value: u64 = 0,   // an allocation's bytes, or a store's target
+  object: u64 = 0,  // what's allocated or stored into
+  value: u64 = 0,   // an allocation's bytes, or the target
   place: u32,       // a field or a root
   kind: Kind,
 }
@@ -91,7 +91,7 @@ inline fn read_event(around: [u8]) -> (PackedEvent, Column)? {
   } else if head == root_head {
     place = try short_number(around, 6, a)
     if is_null(line, a + 1) { return (PackedEvent { place, kind: :root_null }, a + 5) }
-    (PackedEvent { object: try long_number(around, a + 1, b), place, kind: :root }, b)
+    (PackedEvent { value: try long_number(around, a + 1, b), place, kind: :root }, b)
   } else {
     none
   }

@@ -15,7 +15,7 @@ test "the usual lines aren't left to the plain parser" {
     PackedEvent { object: 140230000000048, value: 1600016, place: 12, kind: :alloc },
     PackedEvent { object: 140230000000048, value: 140230000000096, place: 24, kind: :store },
     PackedEvent { object: 1, place: 0, kind: :store_null },
-    PackedEvent { object: 9999999999999999, place: 3, kind: :root },
+    PackedEvent { value: 9999999999999999, place: 3, kind: :root },
     PackedEvent { place: 99999999, kind: :root_null },
   ]
 }

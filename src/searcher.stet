@@ -9,24 +9,11 @@ pub type Searcher { graph: Graph = Graph(), liveness: Liveness }
 // The heap has to have just been swept.
 pub fn Searcher.new(heap: Heap, first_budget: Budget) -> Searcher {
   var searcher = Searcher { liveness: Liveness(first_budget) }
-  var roots = SideTable<ObjectRef, u32>.new()
   objects = heap.unswept()
-  for object in objects {
-    searcher.add_object(object)
-    roots.items.grow_to(Int(object) + 1, 0)
-    roots[object] = heap.reference_count(object)
-  }
-
-  // The references that don't come from fields come from roots.
+  for object in objects { searcher.add_object(object) }
+  for object in heap.root_targets() { searcher.set_root(object, null) }
   for owner in objects {
-    heap.each_field(owner, (field, target) => {
-      searcher.store(owner, field, target)
-      roots[target] -= 1
-    })
-  }
-
-  for object in objects {
-    if roots[object] > 0 { searcher.graph.add_roots(object, roots[object]) }
+    heap.each_field(owner, (field, target) => searcher.store(owner, field, target))
   }
 
   searcher
@@ -47,7 +34,7 @@ pub fn Searcher.store(edit self, owner: ObjectRef, id: FieldId, target: ObjectRe
 pub fn Searcher.set_root(edit self, target: ObjectRef, loser: ObjectRef) {
   if target != null {
     @liveness.add_root(target)
-    @graph.add_roots(target, 1)
+    @graph.add_root(target)
   }
 
   if loser != null { @graph.remove_root(loser) }

@@ -58,6 +58,7 @@ pub simd fn Tracker.replay(edit self, window: Window, script: Script, edit grave
     fails Refusal {
   @steps += script.steps.size
   @excused_work = min(@excused_work, @heap.wasted_work) + waste_per_step * script.steps.size
+  @heap.grow_to(script.object_limit)
   var births: u32 = 0
   for event, step in script.steps {
     if script.steps.get(event + lookahead) is some(later) {
@@ -65,23 +66,24 @@ pub simd fn Tracker.replay(edit self, window: Window, script: Script, edit grave
       @heap.prefetch(later.target)
     }
 
-    var loser = step.loser()
+    place = window.unpack_place(event, step.place)
+    var loser = null
     match step.kind {
       :store => {
         if not (@heap.is_surely_alive(step.subject) and @heap.is_surely_alive(step.target)) {
           @check(window, event, step, edit graveyard)
         }
 
-        loser = @heap.store(step.subject, window.unpack_place(event, step.field()), step.target)
+        loser = @heap.store(step.subject, place, step.target)
       }
       :alloc => {
         if not @heap.is_swept(step.subject) { @check(window, event, step, edit graveyard) }
         births += 1
-        @heap.allocate(step.target, loser)
+        loser = @heap.allocate(place, step.target)
       }
       :root => {
         if not @heap.is_surely_alive(step.target) { @check(window, event, step, edit graveyard) }
-        @heap.set_root(step.target, loser)
+        loser = @heap.set_root(place, step.target)
       }
       :overflow => @check(window, event, step, edit graveyard)
     }
@@ -90,18 +92,16 @@ pub simd fn Tracker.replay(edit self, window: Window, script: Script, edit grave
       graveyard.stamps.push(Stamp { object: loser, event: u32(event), births })
     }
 
-    if edit @searcher is some(searcher) { tell(edit searcher, window, event, step) }
+    if edit @searcher is some(searcher) { tell(edit searcher, step, place, loser) }
   }
 }
 
-fn tell(edit searcher: Searcher, window: Window, event: Int, step: Step) {
+fn tell(edit searcher: Searcher, step: Step, place: u64, loser: ObjectRef) {
   hint.no_inline()
-  if step.kind is :store {
-    return searcher.store(step.subject, window.unpack_place(event, step.field()), step.target)
-  }
+  if step.kind is :store { return searcher.store(step.subject, place, step.target) }
 
   if step.kind is :alloc { searcher.add_object(step.target) }
-  searcher.set_root(step.target, step.loser())
+  searcher.set_root(step.target, loser)
 }
 
 fn Tracker.check(edit self, window: Window, event: Int, step: Step, edit graveyard: Graveyard)
@@ -113,7 +113,7 @@ fn Tracker.check(edit self, window: Window, event: Int, step: Step, edit graveya
     :overflow => :too_many_bytes
     :store if not @is_alive(step.subject) => :not_alive(window.events[event].object)
     :store if not @is_alive(step.target) => :not_alive(window.events[event].value)
-    :root if not @is_alive(step.target) => :not_alive(window.events[event].object)
+    :root if not @is_alive(step.target) => :not_alive(window.events[event].value)
     else => return
   }
 

@@ -87,7 +87,7 @@ fn Window.add(edit self, event: Event) {
       kind: if store.target is none { :store_null } else { :store },
     }
     :root(change) => PackedEvent {
-      object: change.target else 0,
+      value: change.target else 0,
       place: @pack(change.root),
       kind: if change.target is none { :root_null } else { :root },
     }

@@ -33,7 +33,7 @@ fn Window.event(self, index: Int) -> Event {
     :alloc => :alloc(Allocation { object, bytes: Int(value), root: place })
     :store => :store(Store { object, field: place, target: value })
     :store_null => :store(Store { object, field: place, target: none })
-    :root => :root(RootChange { root: place, target: object })
+    :root => :root(RootChange { root: place, target: value })
     :root_null => :root(RootChange { root: place, target: none })
   }
 }

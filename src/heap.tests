@@ -10,7 +10,21 @@ fn Heap.add(edit self, place: Int) -> ObjectRef {
 test "an object's fields agree with a Map, in its record or in a table" (seed: u64) {
   var rng = random.new(seed), heap = Heap(), plain = Map<FieldId, ObjectRef>()
   targets = List.filled_by(4, place => heap.add(place)) + [null]
-  var ids: List<FieldId> = [0, 1, 127, 128, 252, 253, 254, 255, 256, 1 << 32, u64.max_value()]
+  var ids: List<FieldId> = [
+    0,
+    1,
+    127,
+    128,
+    252,
+    253,
+    254,
+    255,
+    256,
+    1000,
+    4096,
+    1 << 32,
+    u64.max_value(),
+  ]
   ids.append(List.filled_by(30, i => u64(8 * i)))
   rng.shuffle(edit ids)
   count = rng.between(1, if rng.chance(0.5) { 5 } else { ids.size })

@@ -35,7 +35,7 @@ pub type IdTable {
 pub fn IdTable.new() -> IdTable { IdTable {} }
 
 // Addresses are evenly spaced, and one multiplication would bunch up those with some spacings.
-pub inline fn hash(id: u64) -> u64 {
+inline fn hash(id: u64) -> u64 {
   mixed = id *% 0x9e37_79b9_7f4a_7c15
   (mixed ^ (mixed >> 32)) *% 0xd6e8_feb8_6659_fd93
 }

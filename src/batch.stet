@@ -2,13 +2,14 @@
 //
 // Its methods are the stages, in order. Each has state of its own, and takes the batches in order.
 import io
+import ./annotation { Obituary }
 import ./cutter { Cutter }
 import ./merlin { Graveyard }
 import ./names { Names, Script }
 import ./report { Report }
 import ./trace { ObjectId }
 import ./tracker { Tracker }
-import ./window { Obituary, Window }
+import ./window { Window }
 
 // A window's events are numbered in 32 bits, so a longer interval is cut short.
 const max_lines = 1 << 31
@@ -85,7 +86,9 @@ pub fn Batch.settle(edit self, edit report: Report) {
 }
 
 pub fn Batch.annotate(edit self) {
-  if @annotates { @window.annotate(edit @obituaries, edit @annotated) }
+  if @annotates {
+    annotation.annotate(@window.text, @window.ends, edit @obituaries, edit @annotated)
+  }
 }
 
 pub fn Batch.finish(self, write: fn([u8]) fails io.Error) fails Rejection | io.Error {

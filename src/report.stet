@@ -1,12 +1,13 @@
 // Adds up a trace's events and deaths, and writes the report that a person reads.
 import unicode
+import ./annotation { Obituary }
 import ./histogram { Histogram, Tally }
 import ./ledger { Ledger, Origin }
 import ./merlin { Graveyard }
 import ./names { Script }
 import ./ranking { Limit, Ranking }
 import ./trace { ObjectId }
-import ./window { Obituary, Window }
+import ./window { Window }
 
 data Killing { event: Int, killed: Tally }
 

@@ -3,15 +3,11 @@
 // Any of their events may turn out to have killed something, so they wait here to be annotated. The
 // next collection settles all of them.
 import hint
+import ./annotation { without_annotation }
 import ./scanner { PackedEvent }
-import ./trace { Event, ObjectId, SyntaxError }
+import ./trace { Event, SyntaxError }
 
-const marker = " # dead:"
 const large_place = u32.max_value()
-const id_list = ascii_set(" 0123456789")
-
-// An object that died at an event of the window. `born` counts events from the start of the trace.
-pub data Obituary { object: ObjectId, born: Int, event: Int }
 
 pub type Window {
   // Whole lines, each ending with LF.
@@ -25,7 +21,7 @@ pub type Window {
   pub readonly mistake: SyntaxError? = none,
 
   // Where each event's LF is in the text, and then the mistake's.
-  ends: List<Int> = [],
+  pub readonly ends: List<Int> = [],
 
   // For each line that's blank or only a comment, the number of events before it.
   fillers: List<Int> = [],
@@ -131,14 +127,6 @@ fn tidied_line(line: [u8]) -> [u8] {
   if shorter.size == bare.size or trace.is_filler(bare) { bare } else { shorter }
 }
 
-// An annotated trace can be edited and read again, and its old annotations may no longer be true.
-fn without_annotation(line: [u8]) -> [u8] {
-  at = line.find_last('#') else return line
-  before = line[..at].strip_suffix(" ") else return line
-  ids = line[before.size..].strip_prefix(marker) else return line
-  if ids.skip(0, id_list) == ids.size { before } else { line }
-}
-
 pub fn Window.line_count(self) -> Int { @events.size + @fillers.size }
 
 // Events are counted from 0, and lines from 1.
@@ -152,22 +140,3 @@ pub fn Window.text_of(self, event: Int) -> [u8] { @text[@start_of(event)..@ends[
 
 // Drops the text of a rejected line, and all that's after it.
 pub fn Window.cut_before(edit self, event: Int) { @text.truncate(@start_of(event)) }
-
-// Writes the lines, each with the objects that died at it, oldest first.
-pub fn Window.annotate(self, edit obituaries: [Obituary], edit output: List<u8>) {
-  obituaries.sort_by(each => (each.event, each.born))
-  output.clear()
-  var copied = 0
-  for each in obituaries {
-    end = @ends[each.event]
-    if end != copied {
-      output.extend(@text[copied..end])
-      output.extend(marker)
-      copied = end
-    }
-
-    output.extend(" {each.object}")
-  }
-
-  output.extend(@text[copied..])
-}

@@ -1,8 +1,11 @@
 // The command line, and all of the program's input and output.
+part early_sync
+
 import cli
 import cores
 import io
-import system
+import system { Disk, FileId, Fs, FsError, OpenFile, Overwrite }
+import tasks
 import ./analyzer { Analyzer, Interval, Settings, default_top }
 import ./batch { Batch, Rejection }
 import ./cutter { Cutter }
@@ -88,21 +91,41 @@ fn run_on_one_core(options: Options, settings: Settings) {
   })
 }
 
-fn run_on_all_cores(options: Options, settings: Settings) {
-  with Jobs = Schedule(settings) {
-    cores.each(Worker.all.size, core => match Worker.all[core] {
-      :reporter => write_results(options, write => pipeline.run_reporter(settings, write))
-      :reader => {
-        var source = Source.unopened
-        pipeline.run_reader((edit into) => source.read(options.trace?.path(), edit into))
+fn run_worker(worker: Worker, options: Options, settings: Settings) {
+  match worker {
+    :reporter => with Disk, Fs = DraftWatcher {} {
+      write_results(options, write => {
+        report = pipeline.run_reporter(settings, write)
+        if stop_syncer() is some(reason) and options.annotated?.path() is some(path) {
+          fail io.error(path, reason)
+        }
+
+        report
+      })
+    }
+    :reader => {
+      var source = Source.unopened
+      pipeline.run_reader((edit into) => source.read(options.trace?.path(), edit into))
+    }
+    :namer => pipeline.run_namer()
+    :replayer => pipeline.run_replayer()
+  }
+}
+
+fn run_on_all_cores(options: Options, settings: Settings, sync_step: Int) {
+  is_saving = options.annotated?.path() is not none
+  with Jobs = Schedule(settings), Draft = DraftState { step: sync_step } {
+    cores.each(Worker.all.size + Int(is_saving), core => {
+      if Worker.all.get(core) is some(worker) {
+        run_worker(worker, options, settings)
+      } else {
+        run_syncer()
       }
-      :namer => pipeline.run_namer()
-      :replayer => pipeline.run_replayer()
     })
   }
 }
 
-fn run(options: Options) {
+fn run(options: Options, sync_step: Int) {
   if options.trace?.path() is some(from)
       and options.annotated?.path() is some(to)
       and io.is_same_file(from, to) {
@@ -118,7 +141,7 @@ fn run(options: Options) {
   if cores.count() == 1 or (options.interval is some(lines) and lines < min_shared_interval) {
     run_on_one_core(options, settings)
   } else {
-    run_on_all_cores(options, settings)
+    run_on_all_cores(options, settings, sync_step)
   }
 }
 
@@ -126,9 +149,9 @@ fn report_error(exit_code: u8, message: Str) -> u8 {
   io.report(exit_code, "merlin: {system.unquoted_line(message)}")
 }
 
-fn main() -> u8 {
+fn run_command_line(sync_step: Int) -> u8 {
   options = cli.read<Options>("merlin") catch e { return cli.report(e) }
-  run(options) catch e {
+  run(options, sync_step) catch e {
     return match e {
       Rejection(rejection) => report_error(1, "line {rejection.line}: {rejection.reason}")
       OverwritesTrace(_) => report_error(2, "--annotate names the trace itself")
@@ -138,3 +161,5 @@ fn main() -> u8 {
 
   0
 }
+
+fn main() -> u8 { run_command_line(default_sync_step) }

@@ -144,8 +144,25 @@ test "whatever fails, the annotated trace is saved whole or not at all" with sce
   with_tool(() => check_all_or_nothing("in -a out --every 5"))
 }
 
-test "the same goes for a trace that the workers share" with scenarios {
-  with_tool(() => check_all_or_nothing("in -a out"))
+fn main_that_syncs_often() -> u8 { run_command_line(sync_step: 1) }
+
+test "the same goes for a trace that the workers share, and sync as they go" with scenarios {
+  long = "#{"x".repeat(600_000)}{"\n".repeat(600)}{sample}"  // A save buffers less than this.
+  scenarios.run(main_that_syncs_often, autostart: false, files: [("in", long)], () => {
+    check_all_or_nothing("in -a out --every {min_shared_interval}")
+  })
+}
+
+test "an early sync is waited for, and its failure is kept"
+    with Draft = DraftState { step: 1, is_syncing: true } {
+  tasks.all(
+    () => { expect stop_syncer() == :full },
+    () => {
+      _ = tasks.sleep(1s)
+      Draft.end_sync(:full)
+      Draft.end_sync(none)
+    },
+  )
 }
 
 test "--top keeps the lines that killed the most" with scenarios {

@@ -2,7 +2,6 @@
 //
 // Fields are usually evenly spaced offsets, and those are kept in an array. Any that would leave
 // it mostly empty are kept in a Map, so the unused parts of a large object cost nothing.
-import hint
 import ./heap { ObjectRef, null }
 import ./trace { FieldId }
 
@@ -47,7 +46,6 @@ pub inline fn FieldTable.put(edit self, id: FieldId, target: ObjectRef) -> Objec
 }
 
 fn FieldTable.put_sparse(edit self, id: FieldId, target: ObjectRef) -> ObjectRef {
-  hint.no_inline()
   var sparse = @sparse.take() else Box.of(Map<FieldId, ObjectRef>())
   before = if target == null { sparse.swap_remove(id) } else { sparse.put(id, target) }
   if not sparse.is_empty() { @sparse = sparse }

@@ -12,7 +12,6 @@
 // These hold for every object that hasn't been swept away:
 // - Its counts cover the roots, and the fields of all such objects.
 // - If it has no support, it's listed as a suspect, and its rank is at least `least_suspect`.
-import hint
 import ./field_table { FieldTable }
 import ./merlin { Graveyard }
 import ./trace { FieldId, RootId }
@@ -112,7 +111,6 @@ fn swap_large_root(
   root: RootId,
   target: ObjectRef,
 ) -> ObjectRef {
-  hint.no_inline()
   before = if target == null { roots.swap_remove(root) } else { roots.put(root, target) }
   before else null
 }
@@ -186,7 +184,6 @@ fn Heap.set_field_in_table(
   field: FieldId,
   target: ObjectRef,
 ) -> ObjectRef {
-  hint.no_inline()
   if owner.keys != in_table { @move_to_table(owner) }
   edit table = @tables[Int(owner.targets[0])]
   size_before = table.size
@@ -306,7 +303,6 @@ fn Heap.free_tables_of(edit self, dead: [ObjectRef]) {
 
 // Closes the gaps between the ranks, and keeps their order.
 fn Heap.renumber(edit self) {
-  hint.no_inline()
   @last_rank = null_rank
   for object in @unswept().sorted_by(each => @objects[each].rank) {
     @last_rank += 1

@@ -3,7 +3,6 @@
 // It's a hash table whose buckets are the size of a cache line. A bucket has a byte of each entry's
 // hash, so a lookup seldom compares any id but the right one. An entry whose bucket is full goes in
 // a later one, and each bucket that it passes counts it, so that a removal leaves nothing behind.
-import hint
 import masks
 import ./heap { ObjectRef }
 import ./trace { ObjectId }
@@ -120,7 +119,6 @@ pub inline fn IdTable.reserve(edit self, more: Int) {
 
 // Notes which objects have entries and starts again, so that there are never two tables in memory.
 fn IdTable.grow(edit self) {
-  hint.no_inline()
   var has_entry = List.filled(@ids.items.size, false)
   for bucket in @buckets {
     for lane in 0..width {

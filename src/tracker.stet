@@ -6,7 +6,6 @@
 // that isn't surely alive, we sweep the heap first. That's usually work that the next collection
 // would have done anyway. But some traces keep making a suspect of a large structure that survives,
 // and for those we change to a searcher, which costs more for each step and needs no sweeps.
-import hint
 import ./heap { Heap, ObjectRef, null }
 import ./liveness { Budget }
 import ./merlin { Graveyard, Stamp }
@@ -97,7 +96,6 @@ pub simd fn Tracker.replay(edit self, window: Window, script: Script, edit grave
 }
 
 fn tell(edit searcher: Searcher, step: Step, place: u64, loser: ObjectRef) {
-  hint.no_inline()
   if step.kind is :store { return searcher.store(step.subject, place, step.target) }
 
   if step.kind is :alloc { searcher.add_object(step.target) }
@@ -106,7 +104,6 @@ fn tell(edit searcher: Searcher, step: Step, place: u64, loser: ObjectRef) {
 
 fn Tracker.check(edit self, window: Window, event: Int, step: Step, edit graveyard: Graveyard)
     fails Refusal {
-  hint.no_inline()
   if @searcher is none { @sweep(edit graveyard) }
   misuse: Misuse = match step.kind {
     :alloc | :overflow if @is_alive(step.subject) => :still_alive(window.events[event].object)
@@ -137,7 +134,6 @@ fn Tracker.sweep(edit self, edit graveyard: Graveyard) {
 }
 
 fn Tracker.start_searching(edit self) {
-  hint.no_inline()
   @searcher = Searcher(@heap, @first_budget)
   @search_length = max(2 * @search_length, 16 * @heap.size)
   @search_end = @steps + @search_length

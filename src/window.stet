@@ -2,7 +2,6 @@
 //
 // Any of their events may turn out to have killed something, so they wait here to be annotated. The
 // next collection settles all of them.
-import hint
 import ./annotation { without_annotation }
 import ./scanner { PackedEvent }
 import ./trace { Event, SyntaxError }
@@ -104,7 +103,6 @@ pub inline fn Window.unpack_place(self, event: Int, place: u32) -> u64 {
 }
 
 fn Window.large_place_of(self, event: Int) -> u64 {
-  hint.no_inline()
   @large_places.get(event) else panic("a large place is kept when it's packed")
 }
 

@@ -11,8 +11,8 @@ import ./trace { ObjectId }
 import ./tracker { Tracker }
 import ./window { Window }
 
-// A window's events are numbered in 32 bits, so a longer interval is cut short.
-const max_lines = 1 << 31
+// A window's events and names are numbered in 32 bits, so a longer interval is cut short.
+const max_lines = 1 << 30
 
 pub data Rejection { line: Int, reason: Text }
 
@@ -49,11 +49,11 @@ pub fn Batch.fill(
   @is_last = cutter.has_ended
 }
 
-pub fn Batch.resolve(edit self, edit names: Names) { names.resolve(@window, edit @script) }
+pub fn Batch.resolve(edit self, edit names: Names) { names.resolve(@window.events, edit @script) }
 
 pub fn Batch.replay(edit self, edit tracker: Tracker) {
   @graveyard.clear()
-  if @window.mistake is some(mistake) { @reject(@window.events.size, mistake.message) }
+  if @window.mistake is some(mistake) { @reject(@window.events.count(), mistake.message) }
   tracker.replay(@window, @script, edit @graveyard) catch refusal {
     @reject(refusal.event, refusal.misuse.message())
   }
@@ -87,7 +87,7 @@ pub fn Batch.settle(edit self, edit report: Report) {
 
 pub fn Batch.annotate(edit self) {
   if @annotates {
-    annotation.annotate(@window.text, @window.ends, edit @obituaries, edit @annotated)
+    annotation.annotate(@window.text, @window.events.ends, edit @obituaries, edit @annotated)
   }
 }
 

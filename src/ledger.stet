@@ -68,6 +68,7 @@ pub fn Ledger.new() -> Ledger { Ledger {} }
 // time and the positions of its victims in the graveyard.
 pub inline fn Ledger.add(
   edit self,
+  event_count: Int,
   script: Script,
   graveyard: Graveyard,
   visit: fn(Time, [u32], Origins),
@@ -81,7 +82,7 @@ pub inline fn Ledger.add(
     total = each.total
   }
 
-  @now = Time { events: start.events + script.steps.size, bytes: total }
+  @now = Time { events: start.events + event_count, bytes: total }
   @collector.each_killing(graveyard, script.object_limit, (stamp, victims) => {
     bytes = if stamp.births == 0 { start.bytes } else { script.births[stamp.births - 1].total }
     visit(Time { events: start.events + stamp.event + 1, bytes }, victims, @origins)

@@ -1,171 +1,82 @@
-// Turns a window's events into steps, which name objects by their places in the heap.
+// Finds the place in the heap that each of a window's names stands for.
 //
 // It never looks at the heap, so it can run ahead of the tracker. A number may still stand for a
 // dead object here, until that object is released. It's the tracker that refuses a use of one.
+import ./events { Events }
 import ./heap { ObjectRef, first_object, null, unknown }
 import ./id_table { IdTable }
-import ./scanner { PackedEvent }
 import ./trace { ByteCount, ObjectId }
-import ./window { Window }
 
 // How many lookups ahead to fetch from the table of ids.
 const lookahead = 16
 
-// This many events are resolved together, so that their lookups stay in the fastest cache.
-const run_size = 512
-const recent_bits = 11
-
-// `overflow` is an allocation that takes the total past the largest Int.
-pub type StepKind = alloc | store | root | overflow
-
-// A store's subject is the owner of the field. An allocation's is the last object with the same id,
-// which has to be dead, and its target is the new object. The place is packed as in the window.
-pub data Step {
-  kind: StepKind,
-  subject: ObjectRef = null,
-  target: ObjectRef = null,
-  place: u32 = 0,
-}
-
 // `total` is the bytes that the trace has allocated, including these.
 pub data Birth { object: ObjectRef, event: u32, total: ByteCount }
 
-// Every object is below `object_limit`.
 pub data Script {
+  // Each name's object. They're all below the limit.
+  objects: List<ObjectRef> = [],
   object_limit: Int = first_object,
-  steps: List<Step> = [],
   births: List<Birth> = [],
-  stores: Int = 0,
-}
 
-type Purpose = subject | target | birth
-data Lookup { id: ObjectId = 0, event: u32 = 0, purpose: Purpose = :birth }
+  // For each allocation, the last object with the same id, which has to be dead.
+  predecessors: List<ObjectRef> = [],
+
+  // The event of an allocation that takes the total past the largest Int. It has a predecessor and
+  // no birth, and the script ends there.
+  overflow: Int? = none,
+}
 
 pub type Names {
   ids: IdTable = IdTable(),
   free: List<ObjectRef> = [],
   object_limit: Int = first_object,
   total_bytes: ByteCount = 0,
-
-  // For each value of recent_index, the last object that was allocated with such an id.
-  recent: [ObjectRef; 1 << recent_bits] = [unknown; 1 << recent_bits],
-  lookups: List<Lookup> = [],
 }
 
 pub fn Names.new() -> Names { Names {} }
 
-inline fn recent_index(id: ObjectId) -> Int {
-  Int((id *% 0x9e37_79b9_7f4a_7c15) >> (64 - recent_bits))
-}
-
-// Writes a step for each event, and stops after any that overflows.
-pub fn Names.resolve(edit self, window: Window, edit script: Script) {
-  count = window.events.size
-  script.steps.grow_to(count, Step { kind: :alloc })
-  script.steps.truncate(count)
+pub simd fn Names.resolve(edit self, events: Events, edit script: Script) {
+  ids = events.ids[..]
+  @make_room(events.newborns.size)
+  script.object_limit = @object_limit
+  script.objects.grow_to(ids.size, null)
+  script.objects.truncate(ids.size)
   script.births.clear()
-  script.stores = 0
-  for start in 0..count by run_size {
-    end = min(start + run_size, count)
-    @make_room(end - start)
-    script.object_limit = @object_limit
-    (lookups, stores) = @resolve_recent(window.events[start..end], edit script.steps[start..end])
-    script.stores += stores
-    if @look_up(
-      lookups,
-      window.events[start..end],
-      start,
-      edit script.steps[start..end],
-      edit script.births,
-    ) is some(overflow) {
-      return script.steps.truncate(start + overflow + 1)
-    }
-  }
-}
-
-fn Names.make_room(edit self, events: Int) {
-  @lookups.grow_to(2 * events + lookahead, Lookup {})
-  if @free.size >= events { return }
-  for place in reverse @object_limit..@object_limit + events { @free.push(ObjectRef(place)) }
-  @object_limit += events
-  @ids.ids.items.grow_to(@object_limit, 0)
-}
-
-// Most events only name objects that were allocated just before. This writes the steps as if they
-// all did, and lists the lookups that will put that right. It returns how many, and how many
-// stores.
-simd fn Names.resolve_recent(edit self, events: [PackedEvent], edit steps: [Step]) -> (Int, Int) {
-  require events.size == steps.size, events.size <= run_size
-
-  edit ids = @ids.ids.items[..]
-  edit lookups = @lookups[..]
-  var count = 0, stores = 0, free = @free.size
-  for index, each in events {
-    event = u32(index)
-    var subject = null, target = null, kind = StepKind.root
-    if each.kind is :store | :store_null {
-      kind = :store
-      stores += 1
-      subject = @recent[recent_index(each.object)]
-      lookups[count] = Lookup { id: each.object, event, purpose: :subject }
-      count += Int(ids[Int(subject)] != each.object)
-    } else if each.kind is :alloc {
-      kind = :alloc
-      free -= 1
-      target = @free[free]
-      ids[Int(target)] = each.object
-      @recent[recent_index(each.object)] = target
-      lookups[count] = Lookup { id: each.object, event, purpose: :birth }
-      count += 1
-    }
-
-    if each.kind is :store | :root {
-      target = @recent[recent_index(each.value)]
-      lookups[count] = Lookup { id: each.value, event, purpose: :target }
-      count += Int(ids[Int(target)] != each.value)
-    }
-
-    steps[index] = Step { kind, subject, target, place: each.place }
-  }
-
-  @free.truncate(free)
-  (count, stores)
-}
-
-// Finishes a run that begins at event `start`. If a step overflows, it stops and returns which.
-simd fn Names.look_up(
-  edit self,
-  count: Int,
-  events: [PackedEvent],
-  start: Int,
-  edit steps: [Step],
-  edit births: List<Birth>,
-) -> Int? {
-  require events.size == steps.size
-
-  @ids.reserve(events.size)
-  lookups = @lookups[..count + lookahead]
-  for early in lookups[..min(count, lookahead)] { @ids.prefetch(early.id) }
-  for index in 0..count {
-    @ids.prefetch(lookups[index + lookahead].id)
-    Lookup { id, event, purpose } = lookups[index]
-    edit step = steps[event]
-    if purpose is :birth {
-      @total_bytes = @total_bytes.checked_add(Int(events[event].value)) else {
-        step = Step { kind: :overflow, subject: @find(id) }
-        return event
+  script.predecessors.clear()
+  script.overflow = none
+  edit objects = script.objects[..]
+  var births = 0
+  for name in 1..ids.size {
+    if ids.get(name + lookahead) is some(later) { @ids.prefetch(later) }
+    id = ids[name]
+    if events.newborns.get(births) is some(newborn) and newborn.name == name {
+      @total_bytes = @total_bytes.checked_add(newborn.bytes) else {
+        script.predecessors.push(@find(id))
+        script.overflow = newborn.event
+        break
       }
 
-      step.subject = @ids.put(id, step.target) else unknown
-      births.push(Birth { object: step.target, event: u32(start + event), total: @total_bytes })
+      object = @free[@free.size - 1 - births]
+      births += 1
+      objects[name] = object
+      @ids.ids[object] = id
+      script.predecessors.push(@ids.put(id, object) else unknown)
+      script.births.push(Birth { object, event: newborn.event, total: @total_bytes })
     } else {
-      found = @find(id)
-      step.subject = if purpose is :subject { found } else { step.subject }
-      step.target = if purpose is :subject { step.target } else { found }
+      objects[name] = @find(id)
     }
   }
 
-  none
+  @free.truncate(@free.size - births)
+}
+
+fn Names.make_room(edit self, births: Int) {
+  missing = max(births - @free.size, 0)
+  for place in reverse @object_limit..@object_limit + missing { @free.push(ObjectRef(place)) }
+  @object_limit += missing
+  @ids.ids.items.grow_to(@object_limit, 0)
+  @ids.reserve(births)
 }
 
 pub inline fn Names.find(self, id: ObjectId) -> ObjectRef { @ids.find(id) else unknown }

@@ -42,7 +42,7 @@ pub simd fn Report.add(
   store_bar = @top_stores.bar()
   root_bar = @top_root_changes.bar()
   var contenders = List<Killing>()
-  @ledger.add(script, graveyard, (time, victims, origins) => {
+  @ledger.add(window.events.count(), script, graveyard, (time, victims, origins) => {
     event = time.events - first_event
     var killed = Tally {}
     for position in victims {
@@ -68,7 +68,7 @@ pub simd fn Report.add(
 
   @lines += window.line_count()
   @allocations += script.births.size
-  @stores += script.stores
+  @stores += window.events.stores
 }
 
 pub fn Report.text(self) -> Text {

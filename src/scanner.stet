@@ -1,10 +1,24 @@
 // A quick way to read lines in the form that tracers write: single spaces, objects of up to 16
 // digits, and other numbers of up to 8. Any other line is left for src/trace.stet.
+//
+// Most events only use objects that were mentioned just before. Those are recognized by their
+// digits, and get the same name without being turned into numbers.
 import masks
+import ./events { Events, Name, Newborn, Step, null_name }
 
 // How far the scanner may look before the start of a line, and after it.
 const behind = 16
 const ahead = 80
+
+// This many lines are read with no calls, so that the loop's values can stay in registers.
+const run_size = 128
+const recent_bits = 9
+
+const alloc_head = "alloc ".bytes.load_le64_padded()
+const store_head = "store ".bytes.load_le64_padded()
+const root_head = "root r".bytes.load_le64_padded()
+const annotation_head = " # dead:".bytes.load_le64(0)
+const null_word = "null".bytes.load_le32(0)
 
 // Sixteen of these, starting at a number's length, keep the value of each of its digits.
 const digit_masks: [u8; 32] = [
@@ -12,120 +26,199 @@ const digit_masks: [u8; 32] = [
   15, 15, 15, 15, 15, 15, 15, 15, 15, 15, 15, 15, 15, 15, 15, 15,
 ]
 
-pub type Kind = alloc | store | store_null | root | root_null
-
-// An event in 24 bytes. The parts that its kind doesn't have are 0.
-pub data PackedEvent {
-  object: u64 = 0,  // what's allocated or stored into
-  value: u64 = 0,   // an allocation's bytes, or the target
-  place: u32,       // a field or a root
-  kind: Kind,
-}
-
 type Column = Int where 0 <= it <= 68
 
-// Reads lines from `start` for as long as it can, and returns where it stopped. For each one, it
-// adds the event and the position of the LF. It stops at any line that has a CR or may be
-// annotated.
-pub simd fn scan(
-  text: [u8],
-  start: Size,
-  edit events: List<PackedEvent>,
-  edit ends: List<Int>,
-) -> Size {
+// An id with leading zeros, and the value of a digit in each byte.
+data Digits { high: u64, low: u64 }
+
+// No id has these digits.
+const no_digits = Digits { high: u64.max_value(), low: u64.max_value() }
+
+// For each value of `slot`, the last id that had it, and that id's name.
+type Recent {
+  digits: [Digits; 1 << recent_bits] = [no_digits; 1 << recent_bits],
+  names: [Name; 1 << recent_bits] = [null_name; 1 << recent_bits],
+}
+
+inline fn Digits.slot(self) -> Int { Int((@low *% 0x9e37_79b9_7f4a_7c15) >> (64 - recent_bits)) }
+
+// Reads lines from `start` for as long as it can, and returns where it stopped. It stops at any
+// line that has a CR or may be annotated.
+pub simd fn scan(text: [u8], start: Size, edit events: Events) -> Size {
+  var recent = Recent {}
+  var steps = [Step { kind: :alloc }; run_size], ends = [0; run_size]
+  var newborns = [Newborn {}; run_size], named = [u8(0); 32 * run_size]
   var at: Size = start
-  while behind <= at <= text.size - ahead {
-    around = text[at - behind..at + ahead]
-    (event, length) = read_event(around) else break
-    var end: Size = at + length
-    if around[behind + length] != '\n' { end = end_of_comment(text, end) else break }
-    events.push(event)
-    ends.push(end)
-    at = end + 1
-  }
+  if at < behind { return at }
+  loop {
+    first_event = u32(events.count())
+    first_name = Name(events.ids.size)
+    var count = 0, names = 0, births = 0, roots = 0
+    while count < run_size and at <= text.size - ahead {
+      around = text[at - behind..at + ahead]
+      line = around[behind..]
+      head = line.load_le64(0) & 0xffff_ffff_ffff
+      first = masks.bitmask_x64(k => i8.wrap(line[k] +% 70) < 118) & ~0x3f
+      second = masks.clear_first_set_bit(first)
+      third = masks.clear_first_set_bit(second)
+      a = masks.first_set_bit(first)
+      b = masks.first_set_bit(second)
+      if line[a] != ' ' { break }
 
-  at
-}
+      var end: Size = 0
+      if head == store_head {
+        owner = long_digits(around, 6, a) else break
+        place = short_number(around, a + 1, b) else break
+        if line[b] != ' ' { break }
+        c = masks.first_set_bit(third)
+        if long_digits(around, b + 1, c) is some(target) {
+          end = end_of_line(text, at, line, c) else break
+          owner_name = recent.name(owner, first_name, edit names, edit named)
+          target_name = recent.name(target, first_name, edit names, edit named)
+          steps[count] = Step { kind: :store, owner: owner_name, target: target_name, place }
+        } else {
+          if line.load_le32(b + 1) != null_word { break }
+          end = end_of_line(text, at, line, b + 5) else break
+          owner_name = recent.name(owner, first_name, edit names, edit named)
+          steps[count] = Step { kind: :store, owner: owner_name, place }
+        }
+      } else if head == alloc_head {
+        object = long_digits(around, 6, a) else break
+        bytes = short_number(around, a + 1, b) else break
+        if line.load_le16(b) != " r".bytes.load_le16(0) { break }
+        c = masks.first_set_bit(masks.clear_first_set_bit(third))
+        place = short_number(around, b + 2, c) else break
+        end = end_of_line(text, at, line, c) else break
+        name = recent.new_name(object, first_name, edit names, edit named)
+        steps[count] = Step { kind: :alloc, target: name, place }
+        newborns[births] = Newborn { name, event: first_event + u32(count), bytes }
+        births += 1
+      } else if head == root_head {
+        place = short_number(around, 6, a) else break
+        if long_digits(around, a + 1, b) is some(target) {
+          end = end_of_line(text, at, line, b) else break
+          name = recent.name(target, first_name, edit names, edit named)
+          steps[count] = Step { kind: :root, target: name, place }
+        } else {
+          if line.load_le32(a + 1) != null_word { break }
+          end = end_of_line(text, at, line, a + 5) else break
+          steps[count] = Step { kind: :root, place }
+        }
 
-const comment_stops = ascii_set("#\r\n")
+        roots += 1
+      } else {
+        break
+      }
 
-fn end_of_comment(text: [u8], start: Size) -> Size? {
-  require start <= text.size
-
-  at = text.skip(start, " ")
-  comment = try text[at..].strip_prefix("#")
-  length = try comment.find_in(comment_stops)
-  if comment[length] != '\n' or comment.starts_with(" dead:") { none } else { at + 1 + length }
-}
-
-// Returns the event that starts the line, and the column after its last word.
-inline fn read_event(around: [u8]) -> (PackedEvent, Column)? {
-  require around.size == behind + ahead
-
-  line = around[behind..]
-  gaps = masks.bitmask_x64(k => line[k] -% '0' > 9)
-  head = line.load_le64(0) & 0xffff_ffff_ffff
-  first = gaps & ~0x3f
-  second = masks.clear_first_set_bit(first)
-  third = masks.clear_first_set_bit(second)
-  a = masks.first_set_bit(first)
-  b = masks.first_set_bit(second)
-  if line[a] != ' ' { return none }
-
-  if head == store_head {
-    object = try long_number(around, 6, a)
-    place = try short_number(around, a + 1, b)
-    if line[b] != ' ' { return none }
-    if is_null(line, b + 1) {
-      return (PackedEvent { object, place, kind: :store_null }, b + 5)
+      ends[count] = end
+      count += 1
+      at = end + 1
     }
 
-    c = masks.first_set_bit(third)
-    (PackedEvent { object, value: try long_number(around, b + 1, c), place, kind: :store }, c)
-  } else if head == alloc_head {
-    object = try long_number(around, 6, a)
-    value = try short_number(around, a + 1, b)
-    if line[b] != ' ' or line[b + 1] != 'r' { return none }
-    c = masks.first_set_bit(masks.clear_first_set_bit(third))
-    (PackedEvent { object, value, place: try short_number(around, b + 2, c), kind: :alloc }, c)
-  } else if head == root_head {
-    place = try short_number(around, 6, a)
-    if is_null(line, a + 1) { return (PackedEvent { place, kind: :root_null }, a + 5) }
-    (PackedEvent { value: try long_number(around, a + 1, b), place, kind: :root }, b)
-  } else {
-    none
+    events.steps.extend(steps[..count])
+    events.ends.extend(ends[..count])
+    events.newborns.extend(newborns[..births])
+    events.stores += count - births - roots
+    add_ids(named, names, edit events.ids)
+    if count < run_size { return at }
   }
 }
 
-const alloc_head = "alloc ".bytes.load_le64_padded()
-const store_head = "store ".bytes.load_le64_padded()
-const root_head = "root r".bytes.load_le64_padded()
-const null_word = "null".bytes.load_le32(0)
+inline fn Recent.name(
+  edit self,
+  digits: Digits,
+  first_name: Name,
+  edit count: Int,
+  edit named: [u8],
+) -> Name {
+  if @digits[digits.slot()].low == digits.low and @digits[digits.slot()].high == digits.high {
+    return @names[digits.slot()]
+  }
 
-inline fn is_null(line: [u8], at: Int) -> Bool { line.load_le32(at) == null_word }
+  @new_name(digits, first_name, edit count, edit named)
+}
+
+inline fn Recent.new_name(
+  edit self,
+  digits: Digits,
+  first_name: Name,
+  edit count: Int,
+  edit named: [u8],
+) -> Name {
+  name = first_name + Name(count)
+  named.store_le64(16 * count, digits.high)
+  named.store_le64(16 * count + 8, digits.low)
+  count += 1
+  @digits[digits.slot()] = digits
+  @names[digits.slot()] = name
+  name
+}
+
+// Turns the first `count` ids into numbers, two at a time, by joining their digits in pairs.
+inline fn add_ids(digits: [u8; 32 * run_size], count: Int, edit ids: List<u64>) {
+  first = ids.size
+  ids.grow_by(count.round_up(2), 0)
+  edit new = ids[first..]
+  for at in 0..count by 2 {
+    var ones = [u8(0); 32], twos = [i16(0); 16], fours = [i32(0); 8], eights = [u64(0); 4]
+    row = digits[16 * at..16 * at + 32]
+    for k in 0..32 { ones[k] = row[k] }
+    for k in 0..16 { twos[k] = i16(ones[2 * k]) * 10 + i16(ones[2 * k + 1]) }
+    for k in 0..8 { fours[k] = i32(twos[2 * k]) * 100 + i32(twos[2 * k + 1]) }
+    for k in 0..4 {
+      eights[k] = u64(u32.wrap(fours[2 * k])) * 10_000 + u64(u32.wrap(fours[2 * k + 1]))
+    }
+
+    for k in 0..2 {
+      new[at + k] = eights[2 * k] * 100_000_000 + eights[2 * k + 1]
+    }
+  }
+
+  ids.truncate(first + count)
+}
+
+// Finds the LF of the line at `start`, if only spaces and a comment come after the column.
+inline fn end_of_line(text: [u8], start: Size, line: [u8], column: Int) -> Size? {
+  if line[column] == '\n' { return start + column }
+  if line.load_le64(column) == annotation_head { return none }
+  var at: Size = start + column
+  while at < text.size - 1 and text[at] == ' ' { at += 1 }
+  if text[at] != '#' { return none }
+  at += 1
+  while at <= text.size - 32 {
+    block = text[at..at + 32]
+    stops = masks.bitmask_x32(k => (block[k] == '\n') | (block[k] == '\r') | (block[k] == '#'))
+    if stops != 0 {
+      length = stops.trailing_zeros()
+      return if block[length] == '\n' { at + length } else { none }
+    }
+
+    at += 32
+  }
+
+  none
+}
 
 // Each of these reads the digits between two columns, unless there are none or too many. It loads
-// the bytes that end with the number, clears those before it, and joins the rest in pairs.
-inline fn long_number(around: [u8], start: Int, end: Column) -> u64? {
+// the bytes that end with the number, and clears those before it.
+inline fn long_digits(around: [u8], start: Int, end: Column) -> Digits? {
   length = end - start
   if not 1 <= length <= 16 { return none }
-  var digits = [u8(0); 16], twos = [i16(0); 8], fours = [i32(0); 4], eights = [u64(0); 2]
-  for k in 0..16 {
-    digits[k] = around[behind + end - 16 + k] & digit_masks[length + k]
+  Digits {
+    high: around.load_le64(behind + end - 16) & digit_masks.load_le64(length),
+    low: around.load_le64(behind + end - 8) & digit_masks.load_le64(length + 8),
   }
-
-  for k in 0..8 { twos[k] = i16(digits[2 * k]) * 10 + i16(digits[2 * k + 1]) }
-  for k in 0..4 { fours[k] = i32(twos[2 * k]) * 100 + i32(twos[2 * k + 1]) }
-  for k in 0..2 {
-    eights[k] = u64(u32.wrap(fours[2 * k])) * 10_000 + u64(u32.wrap(fours[2 * k + 1]))
-  }
-
-  eights[0] * 100_000_000 + eights[1]
 }
 
 // The products are meant to lose their high bits, which hold sums that aren't wanted.
 inline fn short_number(around: [u8], start: Int, end: Column) -> u32? {
   length = end - start
+  if 1 <= length <= 4 {
+    digits = around.load_le32(behind + end - 4) & digit_masks.load_le32(12 + length)
+    twos = ((digits *% (1 + (10 << 8))) >> 8) & 0x00ff_00ff
+    return (twos *% (1 + (100 << 16))) >> 16
+  }
+
   if not 1 <= length <= 8 { return none }
   digits = around.load_le64(behind + end - 8) & digit_masks.load_le64(8 + length)
   twos = ((digits *% (1 + (10 << 8))) >> 8) & 0x00ff_00ff_00ff_00ff

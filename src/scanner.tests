@@ -5,17 +5,21 @@ test "the usual lines aren't left to the plain parser" {
     store 140230000000048 24 140230000000096 # Cache.java:7
     store 1 0 null
     root r3 9999999999999999
+    root r12345 00001
     root r99999999 null
 
     """
-  var events = List<PackedEvent>(), ends = List<Int>()
+  var events = Events {}
   text = "{"\n".repeat(behind)}{lines}{"\n".repeat(ahead)}"
-  expect scan(text, behind, edit events, edit ends) == behind + lines.size
-  expect events == [
-    PackedEvent { object: 140230000000048, value: 1600016, place: 12, kind: :alloc },
-    PackedEvent { object: 140230000000048, value: 140230000000096, place: 24, kind: :store },
-    PackedEvent { object: 1, place: 0, kind: :store_null },
-    PackedEvent { value: 9999999999999999, place: 3, kind: :root },
-    PackedEvent { place: 99999999, kind: :root_null },
+  expect scan(text, behind, edit events) == behind + lines.size
+  expect events.ids == [0, 140230000000048, 140230000000096, 1, 9999999999999999]
+  expect events.newborns == [Newborn { name: 1, event: 0, bytes: 1600016 }]
+  expect events.steps == [
+    Step { kind: :alloc, target: 1, place: 12 },
+    Step { kind: :store, owner: 1, target: 2, place: 24 },
+    Step { kind: :store, owner: 3, place: 0 },
+    Step { kind: :root, target: 4, place: 3 },
+    Step { kind: :root, target: 3, place: 12345 },
+    Step { kind: :root, place: 99999999 },
   ]
 }

@@ -6,10 +6,11 @@
 // that isn't surely alive, we sweep the heap first. That's usually work that the next collection
 // would have done anyway. But some traces keep making a suspect of a large structure that survives,
 // and for those we change to a searcher, which costs more for each step and needs no sweeps.
+import ./events { Name, StepKind }
 import ./heap { Heap, ObjectRef, null }
 import ./liveness { Budget }
 import ./merlin { Graveyard, Stamp }
-import ./names { Script, Step }
+import ./names { Script }
 import ./searcher { Searcher }
 import ./trace { ObjectId }
 import ./window { Window }
@@ -26,9 +27,6 @@ pub fn Misuse.message(self) -> Text {
 }
 
 pub data Refusal { event: Int, misuse: Misuse }
-
-// How many steps ahead to fetch objects.
-const lookahead = 16
 
 // Below this, a collection's fixed costs would start to show.
 const min_lines = 8192
@@ -55,66 +53,82 @@ pub fn Tracker.new() -> Tracker { Tracker {} }
 // Stamps each object that loses a reference. A step that's refused changes nothing.
 pub simd fn Tracker.replay(edit self, window: Window, script: Script, edit graveyard: Graveyard)
     fails Refusal {
-  @steps += script.steps.size
-  @excused_work = min(@excused_work, @heap.wasted_work) + waste_per_step * script.steps.size
+  steps = window.events.steps[..script.overflow else window.events.count()]
+  @steps += steps.size
+  @excused_work = min(@excused_work, @heap.wasted_work) + waste_per_step * steps.size
   @heap.grow_to(script.object_limit)
+  for object in script.objects { @heap.prefetch(object) }
   var births: u32 = 0
-  for event, step in script.steps {
-    if script.steps.get(event + lookahead) is some(later) {
-      @heap.prefetch(later.subject)
-      @heap.prefetch(later.target)
-    }
-
+  for event, step in steps {
     place = window.unpack_place(event, step.place)
+    owner = script.objects[step.owner]
+    target = script.objects[step.target]
     var loser = null
     match step.kind {
       :store => {
-        if not (@heap.is_surely_alive(step.subject) and @heap.is_surely_alive(step.target)) {
-          @check(window, event, step, edit graveyard)
-        }
-
-        loser = @heap.store(step.subject, place, step.target)
+        if not @check(owner, edit graveyard) { fail not_alive(window, event, step.owner) }
+        if not @check(target, edit graveyard) { fail not_alive(window, event, step.target) }
+        loser = @heap.store(owner, place, target)
       }
       :alloc => {
-        if not @heap.is_swept(step.subject) { @check(window, event, step, edit graveyard) }
+        predecessor = script.predecessors[births]
+        if not @heap.is_swept(predecessor) and @check(predecessor, edit graveyard) {
+          fail still_alive(window, event)
+        }
+
         births += 1
-        loser = @heap.allocate(place, step.target)
+        loser = @heap.allocate(place, target)
       }
       :root => {
-        if not @heap.is_surely_alive(step.target) { @check(window, event, step, edit graveyard) }
-        loser = @heap.set_root(place, step.target)
+        if not @check(target, edit graveyard) { fail not_alive(window, event, step.target) }
+        loser = @heap.set_root(place, target)
       }
-      :overflow => @check(window, event, step, edit graveyard)
     }
 
     if loser != null {
       graveyard.stamps.push(Stamp { object: loser, event: u32(event), births })
     }
 
-    if edit @searcher is some(searcher) { tell(edit searcher, step, place, loser) }
+    if edit @searcher is some(searcher) {
+      tell(edit searcher, step.kind, owner, place, target, loser)
+    }
   }
+
+  event = script.overflow else return
+  if @check(script.predecessors[births], edit graveyard) { fail still_alive(window, event) }
+  fail Refusal { event, misuse: :too_many_bytes }
 }
 
-fn tell(edit searcher: Searcher, step: Step, place: u64, loser: ObjectRef) {
-  if step.kind is :store { return searcher.store(step.subject, place, step.target) }
-
-  if step.kind is :alloc { searcher.add_object(step.target) }
-  searcher.set_root(step.target, loser)
+fn not_alive(window: Window, event: Int, name: Name) -> Refusal {
+  Refusal { event, misuse: :not_alive(window.events.ids[name]) }
 }
 
-fn Tracker.check(edit self, window: Window, event: Int, step: Step, edit graveyard: Graveyard)
-    fails Refusal {
+fn still_alive(window: Window, event: Int) -> Refusal {
+  Refusal { event, misuse: :still_alive(window.events.ids[window.events.steps[event].target]) }
+}
+
+fn tell(
+  edit searcher: Searcher,
+  kind: StepKind,
+  owner: ObjectRef,
+  place: u64,
+  target: ObjectRef,
+  loser: ObjectRef,
+) {
+  if kind is :store { return searcher.store(owner, place, target) }
+
+  if kind is :alloc { searcher.add_object(target) }
+  searcher.set_root(target, loser)
+}
+
+// Says whether an object is alive or null.
+inline fn Tracker.check(edit self, object: ObjectRef, edit graveyard: Graveyard) -> Bool {
+  @heap.is_surely_alive(object) or @settle_doubt(object, edit graveyard)
+}
+
+fn Tracker.settle_doubt(edit self, object: ObjectRef, edit graveyard: Graveyard) -> Bool {
   if @searcher is none { @sweep(edit graveyard) }
-  misuse: Misuse = match step.kind {
-    :alloc | :overflow if @is_alive(step.subject) => :still_alive(window.events[event].object)
-    :overflow => :too_many_bytes
-    :store if not @is_alive(step.subject) => :not_alive(window.events[event].object)
-    :store if not @is_alive(step.target) => :not_alive(window.events[event].value)
-    :root if not @is_alive(step.target) => :not_alive(window.events[event].value)
-    else => return
-  }
-
-  fail Refusal { event, misuse }
+  @is_alive(object)
 }
 
 // Unless there's a searcher, the heap has to have just been swept.

@@ -39,7 +39,7 @@ fn Rig.replay(edit self, events: [Event]) fails Refusal {
     if @method is :changing { @tracker.search_end = @tracker.steps + 20 }
   }
 
-  @names.resolve(window, edit @script)
+  @names.resolve(window.events, edit @script)
   @tracker.replay(window, @script, edit @graveyard)
 }
 
@@ -63,6 +63,7 @@ fn Rig.run(edit self, events: [Event]) -> List<Death> fails Refusal {
   @tracker.collect(edit @graveyard)
   var deaths = List<Death>()
   @ledger.add(
+    events.size,
     @script,
     @graveyard,
     (time, victims, origins) => for position in victims {

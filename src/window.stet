@@ -3,24 +3,23 @@
 // Any of their events may turn out to have killed something, so they wait here to be annotated. The
 // next collection settles all of them.
 import ./annotation { without_annotation }
-import ./scanner { PackedEvent }
+import ./events { Events, Newborn, Step }
 import ./trace { Event, SyntaxError }
+import ./scanner
 
 const large_place = u32.max_value()
 
 pub type Window {
   // Whole lines, each ending with LF.
   pub text: List<u8> = [],
-  pub readonly events: List<PackedEvent> = [],
+  pub readonly events: Events = Events {},
 
   // The field or root of each event that has large_place instead.
   large_places: Map<Int, u64> = Map(),
 
-  // What's wrong with the line after the last event. Nothing after it has been scanned.
+  // What's wrong with the line after the last event. Nothing after it has been scanned, and its LF
+  // is the last of the events' ends.
   pub readonly mistake: SyntaxError? = none,
-
-  // Where each event's LF is in the text, and then the mistake's.
-  pub readonly ends: List<Int> = [],
 
   // For each line that's blank or only a comment, the number of events before it.
   fillers: List<Int> = [],
@@ -38,13 +37,12 @@ pub fn Window.scan(edit self) {
 // Gives up and returns false at a line that has to be tidied.
 fn Window.scan_lines(edit self, is_tidy: Bool) -> Bool {
   @events.clear()
-  @ends.clear()
   @fillers.clear()
   @mistake = none
   @large_places.clear()
   var at: Size = 0
   loop {
-    at = scanner.scan(@text, at, edit @events, edit @ends)
+    at = scanner.scan(@text, at, edit @events)
     if at == @text.size { break }
     end = at + @text[at..].find_or_end('\n')
     line = @text[at..end]
@@ -52,15 +50,15 @@ fn Window.scan_lines(edit self, is_tidy: Bool) -> Bool {
     if not is_tidy and tidied_line(line).size != line.size { return false }
     parsed = trace.parse(line) catch mistake {
       @mistake = mistake
-      @ends.push(end)
+      @events.ends.push(end)
       break
     }
 
     if parsed is some(event) {
       @add(event)
-      @ends.push(end)
+      @events.ends.push(end)
     } else {
-      @fillers.push(@events.size)
+      @fillers.push(@events.count())
     }
   }
 
@@ -68,32 +66,35 @@ fn Window.scan_lines(edit self, is_tidy: Bool) -> Bool {
 }
 
 fn Window.add(edit self, event: Event) {
-  packed = match event {
-    :alloc(new) => PackedEvent {
-      object: new.object,
-      value: u64(new.bytes),
-      place: @pack(new.root),
-      kind: :alloc,
+  step = match event {
+    :alloc(new) => {
+      name = @events.new_name(new.object)
+      @events.newborns.push(Newborn { name, event: u32(@events.count()), bytes: new.bytes })
+      Step { kind: :alloc, target: name, place: @pack(new.root) }
     }
-    :store(store) => PackedEvent {
-      object: store.object,
-      value: store.target else 0,
-      place: @pack(store.field),
-      kind: if store.target is none { :store_null } else { :store },
+    :store(store) => {
+      @events.stores += 1
+      owner = @events.new_name(store.object)
+      Step {
+        kind: :store,
+        owner,
+        target: @events.new_name(store.target),
+        place: @pack(store.field),
+      }
     }
-    :root(change) => PackedEvent {
-      value: change.target else 0,
+    :root(change) => Step {
+      kind: :root,
+      target: @events.new_name(change.target),
       place: @pack(change.root),
-      kind: if change.target is none { :root_null } else { :root },
     }
   }
 
-  @events.push(packed)
+  @events.steps.push(step)
 }
 
 fn Window.pack(edit self, place: u64) -> u32 {
   if place < large_place { return u32(place) }
-  @large_places[@events.size] = place
+  @large_places[@events.count()] = place
   large_place
 }
 
@@ -106,7 +107,7 @@ fn Window.large_place_of(self, event: Int) -> u64 {
   @large_places.get(event) else panic("a large place is kept when it's packed")
 }
 
-pub fn Window.is_store(self, event: Int) -> Bool { @events[event].kind is :store | :store_null }
+pub fn Window.is_store(self, event: Int) -> Bool { @events.steps[event].kind is :store }
 
 fn tidied(text: [u8]) -> List<u8> {
   var output = List<u8>()
@@ -125,16 +126,18 @@ fn tidied_line(line: [u8]) -> [u8] {
   if shorter.size == bare.size or trace.is_filler(bare) { bare } else { shorter }
 }
 
-pub fn Window.line_count(self) -> Int { @events.size + @fillers.size }
+pub fn Window.line_count(self) -> Int { @events.count() + @fillers.size }
 
 // Events are counted from 0, and lines from 1.
 pub fn Window.line_of(self, event: Int) -> Int {
   event + 1 + @fillers.partition_point(events_before => events_before <= event)
 }
 
-fn Window.start_of(self, event: Int) -> Int { (@text[..@ends[event]].find_last('\n') else -1) + 1 }
+fn Window.start_of(self, event: Int) -> Int {
+  (@text[..@events.ends[event]].find_last('\n') else -1) + 1
+}
 
-pub fn Window.text_of(self, event: Int) -> [u8] { @text[@start_of(event)..@ends[event]] }
+pub fn Window.text_of(self, event: Int) -> [u8] { @text[@start_of(event)..@events.ends[event]] }
 
 // Drops the text of a rejected line, and all that's after it.
 pub fn Window.cut_before(edit self, event: Int) { @text.truncate(@start_of(event)) }

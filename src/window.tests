@@ -1,4 +1,5 @@
 import random
+import ./events { null_name }
 import ./trace { Allocation, RootChange, Store }
 
 fn scanned(text: Str) -> Window {
@@ -10,7 +11,7 @@ fn scanned(text: Str) -> Window {
 test "a line loses one CR and one annotation, but a comment by itself is kept" {
   window = scanned("root r0 1\n # dead: 1\r\nroot r0 1 # dead: 2 # dead: 3\r\n\r\r\n")
   expect window.text == "root r0 1\n # dead: 1\nroot r0 1 # dead: 2\n\r\n".bytes
-  expect window.events.size == 2 and window.line_count() == 4
+  expect window.events.count() == 2 and window.line_count() == 4
 }
 
 test "each event has its line, and so does a mistake" {
@@ -20,14 +21,18 @@ test "each event has its line, and so does a mistake" {
 }
 
 fn Window.event(self, index: Int) -> Event {
-  PackedEvent { object, value, kind, .. } = @events[index]
-  place = @unpack_place(index, @events[index].place)
-  match kind {
-    :alloc => :alloc(Allocation { object, bytes: Int(value), root: place })
-    :store => :store(Store { object, field: place, target: value })
-    :store_null => :store(Store { object, field: place, target: none })
-    :root => :root(RootChange { root: place, target: value })
-    :root_null => :root(RootChange { root: place, target: none })
+  step = @events.steps[index]
+  place = @unpack_place(index, step.place)
+  id = @events.ids[step.target]
+  target = if step.target == null_name { none } else { id }
+  match step.kind {
+    :alloc => {
+      newborn = @events.newborns.first_where(each => each.event == index) else panic("it's listed")
+      expect newborn.name == step.target
+      :alloc(Allocation { object: id, bytes: newborn.bytes, root: place })
+    }
+    :store => :store(Store { object: @events.ids[step.owner], field: place, target })
+    :root => :root(RootChange { root: place, target })
   }
 }
 
@@ -67,12 +72,44 @@ test "the scanner reads each line as the plain parser does" (seed: u64) {
     var window = Window { text: concat([margin, "\n", line, "\n", margin, "\n"]) }
     window.scan()
     expected = trace.parse(line) catch mistake {
-      expect window.mistake == mistake and window.events.is_empty()
+      expect window.mistake == mistake and window.events.count() == 0
       continue
     }
 
     expect window.mistake is none and window.line_count() == 3
-    expect (if window.events.is_empty() { none } else { window.event(0) }) == expected
+    expect (if window.events.count() == 0 { none } else { window.event(0) }) == expected
     if expected is not none { expect window.text_of(0) == tidied_line(line) }
   }
+}
+
+test "no name is used after its id is allocated again, whoever reads the lines" (seed: u64) {
+  var rng = random.new(seed), lines = List<Text>()
+
+  // Those with the same last eight digits compete for one place among the recent ids.
+  ids = ["0", "7", "007", "8", "100000007", "200000007", "00000000000000000007", "{1 << 60}"]
+  pool = ids[..rng.between(1, ids.size)]
+  for _ in 0..rng.below(400) {
+    (a, b) = (pool[rng.below(pool.size)], pool[rng.below(pool.size)])
+    forms = ["alloc {a} 8 r0", "store {a} 0 {b}", "store {a} 0 null", "root r0 {a}"]
+    lines.push("{if rng.chance(0.01) { " " } else { "" }}{forms[rng.below(forms.size)]}\n")
+  }
+
+  window = scanned(lines.join(""))
+  expect window.events.stores == lines.count(line => line.contains("store"))
+  var last_name = null_name, allocated = Map<u64, u32>()
+  for index, step in window.events.steps {
+    expect window.event(index) == trace.parse(lines[index].trim())
+    if step.kind is :alloc {
+      expect step.target == last_name + 1
+      allocated[window.events.ids[step.target]] = step.target
+    }
+
+    for name in [step.owner, step.target] {
+      if name == null_name { continue }
+      expect (allocated.get(window.events.ids[name]) else null_name) <= name <= last_name + 1
+      last_name = max(last_name, name)
+    }
+  }
+
+  expect window.events.count() == lines.size and window.events.ids.size == last_name + 1
 }

@@ -12,8 +12,12 @@
 // These hold for every object that hasn't been swept away:
 // - Its counts cover the roots, and the fields of all such objects.
 // - If it has no support, it's listed as a suspect, and its rank is at least `least_suspect`.
+part usual_steps
+
+import ./events { Step }
 import ./field_table { FieldTable }
-import ./merlin { Graveyard }
+import ./merlin { Graveyard, Stamp }
+import ./names { Script }
 import ./trace { FieldId, RootId }
 
 pub type ObjectRef = index of Heap.objects
@@ -85,11 +89,16 @@ pub inline fn Heap.allocate(edit self, root: RootId, object: ObjectRef) -> Objec
   loser = @swap_root(root, object)
   @remove_root(loser)
   if @last_rank >= @rank_limit { @renumber() }
+  @create(object)
+  @rooted[Int(object) % rooted_size] = object
+  loser
+}
+
+// The new object's one reference is from a root.
+inline fn Heap.create(edit self, object: ObjectRef) {
   @last_rank += 1
   @size += 1
   @objects[object] = Object { rank: u32(@last_rank), supports: 1, references: 1 }
-  @rooted[Int(object) % rooted_size] = object
-  loser
 }
 
 // Returns what the root held before.
@@ -161,18 +170,18 @@ inline fn Heap.set_field(
   field: FieldId,
   target: ObjectRef,
 ) -> ObjectRef {
-  if field < small_fields {
-    edit object = @objects[owner]
-    key = u32(field) + 1
-    usable = first_zero_byte(object.keys ^ (key * 0x0101_0101)) | first_zero_byte(object.keys)
-    if usable != 0 {
-      lane = usable.trailing_zeros() / 8
-      object.keys |= key << (8 * lane)
-      return replace(edit object.targets[lane], target)
-    }
-  }
+  @objects[owner].set_own_field(field, target) else @set_field_in_table(owner, field, target)
+}
 
-  @set_field_in_table(owner, field, target)
+// Returns what the field held before, or none if it has no place in the record.
+inline fn Object.set_own_field(edit self, field: FieldId, target: ObjectRef) -> ObjectRef? {
+  if field >= small_fields { return none }
+  key = u32(field) + 1
+  usable = first_zero_byte(@keys ^ (key * 0x0101_0101)) | first_zero_byte(@keys)
+  if usable == 0 { return none }
+  lane = usable.trailing_zeros() / 8
+  @keys |= key << (8 * lane)
+  replace(edit @targets[lane], target)
 }
 
 // The lowest bit that this sets is in the lowest byte that's 0.

@@ -99,10 +99,12 @@ pub fn random_trace(seed: u64, length: Int) -> List<Event> {
   roots = rng.between(2, 5)
   fields = rng.choice([1, 2, 3, 4, 12]) else panic("there are choices")
   stores_per_allocation = rng.between(1, 6)
+  spacings = [1, 1, 100, 1 << 32]  // Large roots and fields take other paths than small ones.
+  (root_spacing, field_spacing) = (spacings[rng.below(4)], spacings[rng.below(4)])
   for _ in 0..length {
     live = model.live_ids()
-    root = u64(rng.below(roots))
-    field = u64(rng.below(fields))
+    root = u64(rng.below(roots) * root_spacing)
+    field = u64(rng.below(fields) * field_spacing)
     target = if rng.chance(0.1) { none } else { rng.choice(live) }
     event: Event = if rng.choice(live) is some(object)
         and rng.below(stores_per_allocation + 1) > 0 {

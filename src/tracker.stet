@@ -7,7 +7,7 @@
 // would have done anyway. But some traces keep making a suspect of a large structure that survives,
 // and for those we change to a searcher, which costs more for each step and needs no sweeps.
 import ./events { Name, StepKind }
-import ./heap { Heap, ObjectRef, null }
+import ./heap { Heap, ObjectRef, Progress, null }
 import ./liveness { Budget }
 import ./merlin { Graveyard, Stamp }
 import ./names { Script }
@@ -51,52 +51,72 @@ pub type Tracker {
 pub fn Tracker.new() -> Tracker { Tracker {} }
 
 // Stamps each object that loses a reference. A step that's refused changes nothing.
-pub simd fn Tracker.replay(edit self, window: Window, script: Script, edit graveyard: Graveyard)
+pub fn Tracker.replay(edit self, window: Window, script: Script, edit graveyard: Graveyard)
     fails Refusal {
   steps = window.events.steps[..script.overflow else window.events.count()]
   @steps += steps.size
   @excused_work = min(@excused_work, @heap.wasted_work) + waste_per_step * steps.size
   @heap.grow_to(script.object_limit)
   for object in script.objects { @heap.prefetch(object) }
-  var births: u32 = 0
-  for event, step in steps {
-    place = window.unpack_place(event, step.place)
-    owner = script.objects[step.owner]
-    target = script.objects[step.target]
-    var loser = null
-    match step.kind {
-      :store => {
-        if not @check(owner, edit graveyard) { fail not_alive(window, event, step.owner) }
-        if not @check(target, edit graveyard) { fail not_alive(window, event, step.target) }
-        loser = @heap.store(owner, place, target)
-      }
-      :alloc => {
-        predecessor = script.predecessors[births]
-        if not @heap.is_swept(predecessor) and @check(predecessor, edit graveyard) {
-          fail still_alive(window, event)
-        }
-
-        births += 1
-        loser = @heap.allocate(place, target)
-      }
-      :root => {
-        if not @check(target, edit graveyard) { fail not_alive(window, event, step.target) }
-        loser = @heap.set_root(place, target)
-      }
+  var progress = Progress {}
+  loop {
+    if @searcher is none {
+      @heap.replay_usual(steps, script, edit progress, edit graveyard.stamps)
     }
 
-    if loser != null {
-      graveyard.stamps.push(Stamp { object: loser, event: u32(event), births })
-    }
-
-    if edit @searcher is some(searcher) {
-      tell(edit searcher, step.kind, owner, place, target, loser)
-    }
+    if progress.events == steps.size { break }
+    @replay_one(window, script, edit progress, edit graveyard)
   }
 
   event = script.overflow else return
-  if @check(script.predecessors[births], edit graveyard) { fail still_alive(window, event) }
+  predecessor = script.predecessors[progress.births]
+  if @check(predecessor, edit graveyard) { fail still_alive(window, event) }
   fail Refusal { event, misuse: :too_many_bytes }
+}
+
+// Replays the next step, whatever it needs.
+inline fn Tracker.replay_one(
+  edit self,
+  window: Window,
+  script: Script,
+  edit progress: Progress,
+  edit graveyard: Graveyard,
+) fails Refusal {
+  event = progress.events
+  step = window.events.steps[event]
+  place = window.unpack_place(event, step.place)
+  owner = script.objects[step.owner]
+  target = script.objects[step.target]
+  var loser = null
+  match step.kind {
+    :store => {
+      if not @check(owner, edit graveyard) { fail not_alive(window, event, step.owner) }
+      if not @check(target, edit graveyard) { fail not_alive(window, event, step.target) }
+      loser = @heap.store(owner, place, target)
+    }
+    :alloc => {
+      predecessor = script.predecessors[progress.births]
+      if not @heap.is_swept(predecessor) and @check(predecessor, edit graveyard) {
+        fail still_alive(window, event)
+      }
+
+      progress.births += 1
+      loser = @heap.allocate(place, target)
+    }
+    :root => {
+      if not @check(target, edit graveyard) { fail not_alive(window, event, step.target) }
+      loser = @heap.set_root(place, target)
+    }
+  }
+
+  progress.events += 1
+  if loser != null {
+    graveyard.stamps.push(Stamp { object: loser, event: u32(event), births: u32(progress.births) })
+  }
+
+  if edit @searcher is some(searcher) {
+    tell(edit searcher, step.kind, owner, place, target, loser)
+  }
 }
 
 fn not_alive(window: Window, event: Int, name: Name) -> Refusal {

@@ -49,6 +49,16 @@ inline fn IdTable.after(self, at: Int) -> Int {
 
 pub inline fn IdTable.prefetch(self, id: ObjectId) { @buckets.prefetch(@home(id)) }
 
+// Fetches whatever a lookup will read after its first bucket, which should have been fetched by
+// now.
+pub inline fn IdTable.prefetch_rest(self, id: ObjectId) {
+  at = @home(id)
+  bucket = @buckets[at]
+  lane = masks.first_set_bit(bucket.lanes_with(tag_of(id)) | (1 << (width - 1)))
+  @ids.items.prefetch(Int(bucket.objects[lane]) * Int(bucket.bytes[lane] == tag_of(id)))
+  @buckets.prefetch(at + Int(bucket.passed_by() != 0))
+}
+
 pub inline fn IdTable.id_of(self, object: ObjectRef) -> ObjectId { @ids[object] }
 
 inline fn IdTable.locate(self, id: ObjectId) -> (Int, Lane)? {

@@ -54,39 +54,37 @@ pub inline fn Graveyard.retain_from(edit self, first: Int, is_dead: fn(ObjectRef
 }
 
 // Holds a collection's working space, so that the next one can use it again.
-pub type Collector {
-  // For a dead object that no stamp has reached yet, 1 more than its position in `dead`. Else 0.
-  graves: SideTable<ObjectRef, u32> = SideTable.new(),
-  queue: List<u32> = [],
-}
+pub type Collector { queue: List<u32> = [] }
 
 pub fn Collector.new() -> Collector { Collector {} }
 
 // Calls visit for each event that killed something, latest first, with the positions in `dead` of
-// the objects that it killed. Every object has to be below `object_limit`.
+// the objects that it killed. The first time that `reach` is given one of the dead, it has to
+// return 1 more than its position, and otherwise 0.
 pub inline fn Collector.each_killing(
   edit self,
   graveyard: Graveyard,
-  object_limit: Int,
+  reach: fn(ObjectRef) -> u32,
   visit: fn(Stamp, [u32]),
 ) {
-  @graves.items.grow_to(object_limit, 0)
   @queue.grow_to(graveyard.dead.size + 1, 0)
-  edit graves = @graves.items[..]
   edit queue = @queue[..]
-  for position, object in graveyard.dead { graves[Int(object)] = u32(position + 1) }
+
+  // Another core wrote these, and they're about to be read out of order.
+  for at in 0..graveyard.targets.size by 16 { graveyard.targets.prefetch(at) }
+  for at in 0..graveyard.bounds.size by 16 { graveyard.bounds.prefetch(at) }
 
   // The latest stamp goes first, so the first one to reach an object is final.
   for stamp in reverse graveyard.stamps {
-    if graves[Int(stamp.object)] == 0 { continue }
-    queue[0] = replace(edit graves[Int(stamp.object)], 0)
+    queue[0] = reach(stamp.object)
+    if queue[0] == 0 { continue }
     var searched = 0, reached = 1
     while searched < reached {
       position = queue[searched] - 1
       queue[searched] = position
       searched += 1
       for target in graveyard.targets[graveyard.bounds[position]..graveyard.bounds[position + 1]] {
-        grave = replace(edit graves[Int(target)], 0)
+        grave = reach(target)
         queue[reached] = grave
         reached += Int(grave != 0)
       }

@@ -8,7 +8,7 @@ import ./id_table { IdTable }
 import ./trace { ByteCount, ObjectId }
 
 // How many lookups ahead to fetch from the table of ids.
-const lookahead = 16
+const lookahead = 24
 
 // `total` is the bytes that the trace has allocated, including these.
 pub data Birth { object: ObjectRef, event: u32, total: ByteCount }
@@ -49,6 +49,7 @@ pub simd fn Names.resolve(edit self, events: Events, edit script: Script) {
   var births = 0
   for name in 1..ids.size {
     if ids.get(name + lookahead) is some(later) { @ids.prefetch(later) }
+    if ids.get(name + lookahead / 2) is some(later) { @ids.prefetch_rest(later) }
     id = ids[name]
     if events.newborns.get(births) is some(newborn) and newborn.name == name {
       @total_bytes = @total_bytes.checked_add(newborn.bytes) else {
@@ -85,6 +86,7 @@ pub fn Names.id_of(self, object: ObjectRef) -> ObjectId { @ids.id_of(object) }
 
 // Forgets dead objects, so that their places can be used again.
 pub simd fn Names.release(edit self, dead: [ObjectRef]) {
+  for object in dead { @ids.ids.items.prefetch(Int(object)) }
   for index, object in dead {
     if dead.get(index + lookahead) is some(later) { @ids.prefetch(@ids.id_of(later)) }
     @ids.remove(object)

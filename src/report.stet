@@ -46,7 +46,7 @@ pub simd fn Report.add(
     event = time.events - first_event
     var killed = Tally {}
     for position in victims {
-      Origin { bytes, birth } = origins.of(graveyard.dead[position])
+      Origin { bytes, birth } = origins[position]
       killed.add(bytes)
       @by_events.add(time.events - birth.events, bytes)
       @by_bytes.add(time.bytes - birth.bytes, bytes)

@@ -68,7 +68,7 @@ fn Rig.run(edit self, events: [Event]) -> List<Death> fails Refusal {
     @graveyard,
     (time, victims, origins) => for position in victims {
       object = @graveyard.dead[position]
-      Origin { bytes, birth } = origins.of(object)
+      Origin { bytes, birth } = origins[position]
       deaths.push(Death { object: @names.id_of(object), bytes, birth, time })
     },
   )

@@ -229,6 +229,18 @@ inline fn Object.each_own_field(self, visit: fn(FieldId, ObjectRef)) {
   }
 }
 
+// Calls visit with each field's target, and perhaps with some nulls. That takes fewer branches than
+// leaving them out, and the number of fields can't be predicted.
+inline fn Object.each_target(self, tables: [FieldTable], visit: fn(ObjectRef)) {
+  if @keys == in_table {
+    return tables[Int(@targets[0])].each_field((_, target) => visit(target))
+  }
+
+  for lane in 0..2 { visit(@targets[lane]) }
+  if @keys >> 16 == 0 { return }
+  for lane in 2..4 { visit(@targets[lane]) }
+}
+
 // Moves every dead object to the graveyard. This stamps nothing, because the references that they
 // held stopped counting when they died.
 pub fn Heap.sweep(edit self, edit graveyard: Graveyard) {
@@ -242,15 +254,14 @@ pub fn Heap.sweep(edit self, edit graveyard: Graveyard) {
     suspect.rank = dead_rank
     from_outside += object.references
     has_tables |= object.keys == in_table
-    object.each_field(@tables, (_, target) => {
-      graveyard.targets.push(target)
+    object.each_target(@tables, target => {
+      push_if(edit graveyard.targets, target, target != null)
       edit held = @objects[target]
-      held.references -= 1
+      held.references -= u32(target != null)
       from_outside -= Int(held.rank == dead_rank)
-      if object.rank < held.rank {
-        held.supports -= 1
-        if held.supports == 0 { @suspects.push(target) }
-      }
+      was_support = object.rank < held.rank
+      held.supports -= u32(was_support)
+      push_if(edit @suspects, target, was_support & (held.supports == 0))
     })
 
     graveyard.close_grave(suspect)
@@ -265,6 +276,13 @@ pub fn Heap.sweep(edit self, edit graveyard: Graveyard) {
 
   if has_tables { @free_tables_of(graveyard.dead[first..]) }
   @size -= graveyard.dead.size - first
+}
+
+// This takes no branch on whether it's wanted.
+inline fn push_if(edit list: List<ObjectRef>, object: ObjectRef, is_wanted: Bool) {
+  size = list.size + Int(is_wanted)
+  list.push(object)
+  list.truncate(size)
 }
 
 // Ranks the survivors by their distance from the ways in. If we followed one way in at a time, a

@@ -34,20 +34,40 @@ data Digits { high: u64, low: u64 }
 // No id has these digits.
 const no_digits = Digits { high: u64.max_value(), low: u64.max_value() }
 
-// For each value of `slot`, the last id that had it, and that id's name.
-type Recent {
-  digits: [Digits; 1 << recent_bits] = [no_digits; 1 << recent_bits],
-  names: [Name; 1 << recent_bits] = [null_name; 1 << recent_bits],
+// It can only be used for one window, since it remembers that window's names.
+pub type Scanner {
+  // For each value of `slot`, the last id that had it, and that id's name.
+  recent_ids: [Digits; 1 << recent_bits] = [no_digits; 1 << recent_bits],
+  recent_names: [Name; 1 << recent_bits] = [null_name; 1 << recent_bits],
+
+  // What the current run will add to the events. Each new id has 16 bytes, and a line has up to
+  // two.
+  steps: [Step; run_size] = [Step { kind: :alloc }; run_size],
+  ends: [Int; run_size] = [0; run_size],
+  newborns: [Newborn; run_size] = [Newborn {}; run_size],
+  new_ids: [u8; 32 * run_size] = [0; 32 * run_size],
 }
 
-inline fn Digits.slot(self) -> Int { Int((@low *% 0x9e37_79b9_7f4a_7c15) >> (64 - recent_bits)) }
+pub fn Scanner.new() -> Scanner { Scanner {} }
+
+inline fn slot(low_digits: u64) -> Int {
+  Int((low_digits *% 0x9e37_79b9_7f4a_7c15) >> (64 - recent_bits))
+}
+
+// Call this for an id that's allocated by a line that the scanner didn't read.
+pub fn Scanner.forget(edit self, id: u64) {
+  var low: u64 = 0, rest = id
+  for _ in 0..8 {
+    low = (low << 8) | (rest % 10)
+    rest /= 10
+  }
+
+  @recent_ids[slot(low)] = no_digits
+}
 
 // Reads lines from `start` for as long as it can, and returns where it stopped. It stops at any
 // line that has a CR or may be annotated.
-pub simd fn scan(text: [u8], start: Size, edit events: Events) -> Size {
-  var recent = Recent {}
-  var steps = [Step { kind: :alloc }; run_size], ends = [0; run_size]
-  var newborns = [Newborn {}; run_size], named = [u8(0); 32 * run_size]
+pub simd fn Scanner.scan(edit self, text: [u8], start: Size, edit events: Events) -> Size {
   var at: Size = start
   if at < behind { return at }
   loop {
@@ -58,6 +78,9 @@ pub simd fn scan(text: [u8], start: Size, edit events: Events) -> Size {
       around = text[at - behind..at + ahead]
       line = around[behind..]
       head = line.load_le64(0) & 0xffff_ffff_ffff
+
+      // The first three bytes after the head that aren't digits. This sum takes the digits to the
+      // ten largest values of an i8.
       first = masks.bitmask_x64(k => i8.wrap(line[k] +% 70) < 118) & ~0x3f
       second = masks.clear_first_set_bit(first)
       third = masks.clear_first_set_bit(second)
@@ -73,14 +96,14 @@ pub simd fn scan(text: [u8], start: Size, edit events: Events) -> Size {
         c = masks.first_set_bit(third)
         if long_digits(around, b + 1, c) is some(target) {
           end = end_of_line(text, at, line, c) else break
-          owner_name = recent.name(owner, first_name, edit names, edit named)
-          target_name = recent.name(target, first_name, edit names, edit named)
-          steps[count] = Step { kind: :store, owner: owner_name, target: target_name, place }
+          owner_name = @name(owner, first_name, edit names)
+          target_name = @name(target, first_name, edit names)
+          @steps[count] = Step { kind: :store, owner: owner_name, target: target_name, place }
         } else {
           if line.load_le32(b + 1) != null_word { break }
           end = end_of_line(text, at, line, b + 5) else break
-          owner_name = recent.name(owner, first_name, edit names, edit named)
-          steps[count] = Step { kind: :store, owner: owner_name, place }
+          owner_name = @name(owner, first_name, edit names)
+          @steps[count] = Step { kind: :store, owner: owner_name, place }
         }
       } else if head == alloc_head {
         object = long_digits(around, 6, a) else break
@@ -89,20 +112,20 @@ pub simd fn scan(text: [u8], start: Size, edit events: Events) -> Size {
         c = masks.first_set_bit(masks.clear_first_set_bit(third))
         place = short_number(around, b + 2, c) else break
         end = end_of_line(text, at, line, c) else break
-        name = recent.new_name(object, first_name, edit names, edit named)
-        steps[count] = Step { kind: :alloc, target: name, place }
-        newborns[births] = Newborn { name, event: first_event + u32(count), bytes }
+        name = @new_name(object, first_name, edit names)
+        @steps[count] = Step { kind: :alloc, target: name, place }
+        @newborns[births] = Newborn { name, event: first_event + u32(count), bytes }
         births += 1
       } else if head == root_head {
         place = short_number(around, 6, a) else break
         if long_digits(around, a + 1, b) is some(target) {
           end = end_of_line(text, at, line, b) else break
-          name = recent.name(target, first_name, edit names, edit named)
-          steps[count] = Step { kind: :root, target: name, place }
+          name = @name(target, first_name, edit names)
+          @steps[count] = Step { kind: :root, target: name, place }
         } else {
           if line.load_le32(a + 1) != null_word { break }
           end = end_of_line(text, at, line, a + 5) else break
-          steps[count] = Step { kind: :root, place }
+          @steps[count] = Step { kind: :root, place }
         }
 
         roots += 1
@@ -110,47 +133,35 @@ pub simd fn scan(text: [u8], start: Size, edit events: Events) -> Size {
         break
       }
 
-      ends[count] = end
+      @ends[count] = end
       count += 1
       at = end + 1
     }
 
-    events.steps.extend(steps[..count])
-    events.ends.extend(ends[..count])
-    events.newborns.extend(newborns[..births])
+    if count == 0 { return at }
+    events.steps.extend(@steps[..count])
+    events.ends.extend(@ends[..count])
+    events.newborns.extend(@newborns[..births])
     events.stores += count - births - roots
-    add_ids(named, names, edit events.ids)
+    add_ids(@new_ids, names, edit events.ids)
     if count < run_size { return at }
   }
 }
 
-inline fn Recent.name(
-  edit self,
-  digits: Digits,
-  first_name: Name,
-  edit count: Int,
-  edit named: [u8],
-) -> Name {
-  if @digits[digits.slot()].low == digits.low and @digits[digits.slot()].high == digits.high {
-    return @names[digits.slot()]
-  }
-
-  @new_name(digits, first_name, edit count, edit named)
+// `count` is how many new names the run has so far, and they start at `first_name`.
+inline fn Scanner.name(edit self, id: Digits, first_name: Name, edit count: Int) -> Name {
+  at = slot(id.low)
+  if @recent_ids[at].low == id.low and @recent_ids[at].high == id.high { return @recent_names[at] }
+  @new_name(id, first_name, edit count)
 }
 
-inline fn Recent.new_name(
-  edit self,
-  digits: Digits,
-  first_name: Name,
-  edit count: Int,
-  edit named: [u8],
-) -> Name {
+inline fn Scanner.new_name(edit self, id: Digits, first_name: Name, edit count: Int) -> Name {
   name = first_name + Name(count)
-  named.store_le64(16 * count, digits.high)
-  named.store_le64(16 * count + 8, digits.low)
+  @new_ids.store_le64(16 * count, id.high)
+  @new_ids.store_le64(16 * count + 8, id.low)
   count += 1
-  @digits[digits.slot()] = digits
-  @names[digits.slot()] = name
+  @recent_ids[slot(id.low)] = id
+  @recent_names[slot(id.low)] = name
   name
 }
 

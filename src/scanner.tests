@@ -9,9 +9,9 @@ test "the usual lines aren't left to the plain parser" {
     root r99999999 null
 
     """
-  var events = Events {}
+  var scanner = Scanner(), events = Events {}
   text = "{"\n".repeat(behind)}{lines}{"\n".repeat(ahead)}"
-  expect scan(text, behind, edit events) == behind + lines.size
+  expect scanner.scan(text, behind, edit events) == behind + lines.size
   expect events.ids == [0, 140230000000048, 140230000000096, 1, 9999999999999999]
   expect events.newborns == [Newborn { name: 1, event: 0, bytes: 1600016 }]
   expect events.steps == [

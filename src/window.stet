@@ -5,7 +5,7 @@
 import ./annotation { without_annotation }
 import ./events { Events, Newborn, Step }
 import ./trace { Event, SyntaxError }
-import ./scanner
+import ./scanner { Scanner }
 
 const large_place = u32.max_value()
 
@@ -40,9 +40,9 @@ fn Window.scan_lines(edit self, is_tidy: Bool) -> Bool {
   @fillers.clear()
   @mistake = none
   @large_places.clear()
-  var at: Size = 0
+  var reader = Scanner(), at: Size = 0
   loop {
-    at = scanner.scan(@text, at, edit @events)
+    at = reader.scan(@text, at, edit @events)
     if at == @text.size { break }
     end = at + @text[at..].find_or_end('\n')
     line = @text[at..end]
@@ -55,6 +55,7 @@ fn Window.scan_lines(edit self, is_tidy: Bool) -> Bool {
     }
 
     if parsed is some(event) {
+      if event is :alloc(new) { reader.forget(new.object) }
       @add(event)
       @events.ends.push(end)
     } else {

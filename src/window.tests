@@ -86,7 +86,17 @@ test "no name is used after its id is allocated again, whoever reads the lines" 
   var rng = random.new(seed), lines = List<Text>()
 
   // Those with the same last eight digits compete for one place among the recent ids.
-  ids = ["0", "7", "007", "8", "100000007", "200000007", "00000000000000000007", "{1 << 60}"]
+  ids = [
+    "0",
+    "7",
+    "007",
+    "8",
+    "100000007",
+    "200000007",
+    "123456789012345",
+    "00000000000000000007",
+    "{1 << 60}",
+  ]
   pool = ids[..rng.between(1, ids.size)]
   for _ in 0..rng.below(400) {
     (a, b) = (pool[rng.below(pool.size)], pool[rng.below(pool.size)])

@@ -24,5 +24,7 @@
   would mean remembering every object (rule 6), or depend on the last collection (rule 2).
 - An event's `# dead:` comment in the input is dropped, and worked out again.
 - The annotated trace ends each line with LF, whatever the input used.
+- A TRACE file is read up to the size that it had when it was opened. If it shrinks before that's
+  been read, the command fails with exit code 2.
 - `--annotate` refuses to name the same file as TRACE.
 - Of two events that killed as many bytes, the earlier ranks higher.

@@ -16,7 +16,6 @@ pub type Analyzer {
   names: Names = Names(),
   tracker: Tracker = Tracker(),
   pub readonly report: Report,
-  lines: Int = 0,
 }
 
 pub fn Analyzer.new(settings: Settings) -> Analyzer {

@@ -191,10 +191,9 @@ inline fn add_ids(digits: [u8; 32 * run_size], count: Int, edit ids: List<u64>) 
 // Finds the LF of the line at `start`, if only spaces and a comment come after the column.
 inline fn end_of_line(text: [u8], start: Size, line: [u8], column: Int) -> Size? {
   if line[column] == '\n' { return start + column }
-  if line.load_le64(column) == annotation_head { return none }
   var at: Size = start + column
-  while at < text.size - 1 and text[at] == ' ' { at += 1 }
-  if text[at] != '#' { return none }
+  while at < text.size - 8 and text[at] == ' ' { at += 1 }
+  if text[at] != '#' or text.load_le64(at - 1) == annotation_head { return none }
   at += 1
   while at <= text.size - 32 {
     block = text[at..at + 32]

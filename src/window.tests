@@ -14,6 +14,13 @@ test "a line loses one CR and one annotation, but a comment by itself is kept" {
   expect window.events.count() == 2 and window.line_count() == 4
 }
 
+test "an annotation is dropped after any number of spaces, whoever reads the line" {
+  margin = each("", "{"#".repeat(100)}\n")
+  spaces = " ".repeat(each(0..4))
+  expect scanned("{margin}root r0 1{spaces} # dead: 2\n{margin}").text
+    == "{margin}root r0 1{spaces}\n{margin}".bytes
+}
+
 test "each event has its line, and so does a mistake" {
   window = scanned("#\nroot r0 1\nroot r0 2\n\n\nroot r0 3\n\nroot\nroot r0 4\n")
   expect List.filled_by(4, event => window.line_of(event)) == [2, 3, 6, 8]
@@ -39,8 +46,13 @@ fn Window.event(self, index: Int) -> Event {
 // A valid line whose numbers may have any length, with a byte or two changed now and then.
 fn random_line(edit rng: random.Rng) -> List<u8> {
   forms = ["alloc L S rS", "store L S L", "store L S null", "root rS L", "root rS null"]
-  endings = [" # a.c:S", "#", "  # a # b", " # dead: L", " # a # dead: S", " ", "\r", " #\r", " 1"]
-  ending = if rng.chance(0.2) { endings[rng.below(endings.size)] } else { "" }
+  pieces = [" # a.c:S", "#", "  # a # b", " # dead: L", " # dead:", " ", "\r", " #\r", " 1"]
+  var ending = ""
+  while rng.chance(0.4) {
+    ending.add(pieces[rng.below(pieces.size)])
+    if rng.chance(0.1) { ending.add(["x", " "][rng.below(2)].repeat(rng.below(100))) }
+  }
+
   var line = List<u8>()
   for byte in "{forms[rng.below(forms.size)]}{ending}".bytes {
     if byte is 'L' | 'S' {

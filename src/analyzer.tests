@@ -99,3 +99,10 @@ test "the largest numbers get through to the output" {
   expect annotated.contains("r0 # dead: 18446744073709551615\n")
   expect report.contains("1  9,223,372,036,854,775,807  root r0 null")
 }
+
+// For src/memory.tests.
+pub fn footprint(analyzer: Analyzer) -> Int {
+  names.footprint(analyzer.names)
+    + tracker.footprint(analyzer.tracker)
+    + report.footprint(analyzer.report)
+}

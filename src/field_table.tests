@@ -17,3 +17,6 @@ test "fields that are far apart take no room between them" {
   for power in 0..64 { _ = table.put(u64(1) << power, ObjectRef(2)) }
   expect table.size == 64 and table.dense.size <= 64 + 8 * 64
 }
+
+// For src/memory.tests.
+pub fn footprint(table: FieldTable) -> Int { 1 + table.dense.size + (table.sparse?.size else 0) }

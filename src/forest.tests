@@ -44,3 +44,6 @@ test "a long chain is quick to search, as it's cut from the top" {
     expect forest.top(ObjectRef(size - 1)) == ObjectRef(i)
   }
 }
+
+// For src/memory.tests.
+pub fn footprint(forest: Forest) -> Int { forest.nodes.items.size }

@@ -17,7 +17,8 @@ pub type Object {
   is_freed: Bool = false,
 }
 
-// A field exists from the first store to it, so the unused parts of an array cost nothing.
+// A field exists from the first store to it, so the unused parts of an array cost nothing. One
+// that's null may be dropped by a collection.
 pub type Field { id: FieldId, pub readonly target: ObjectRef? = none, pub readonly next: FieldRef? }
 
 pub type Graph {
@@ -29,6 +30,9 @@ pub type Graph {
   free_fields: List<FieldRef> = [],
   pub readonly roots: Map<ObjectRef, Int> = Map(),
   hashed_fields: Map<(ObjectRef, FieldId), FieldRef> = Map(),
+
+  // How many fields were left when the null ones were last dropped.
+  kept_fields: Int = 0,
 }
 
 pub fn Graph.new() -> Graph { Graph {} }
@@ -62,12 +66,13 @@ pub fn Graph.set_field(edit self, field: FieldRef, target: ObjectRef?) { field.t
 pub fn Graph.field(edit self, owner: ObjectRef, id: FieldId) -> FieldRef {
   if @find_field(owner, id) is some(found) { return found }
 
-  field = FieldRef(place(edit @fields, @free_fields.pop(), Field {
-    id,
-    next: @objects[owner].first_field,
-  }))
+  field = FieldRef(place(edit @fields, @free_fields.pop(), Field { id, next: none }))
+  @attach(owner, field)
+  field
+}
 
-  @objects[owner].first_field = field
+fn Graph.attach(edit self, owner: ObjectRef, field: FieldRef) {
+  field.next = replace(edit @objects[owner].first_field, field)
   @objects[owner].field_count += 1
   if @objects[owner].field_count == max_scanned_fields + 1 {
     var at = @objects[owner].first_field
@@ -76,10 +81,8 @@ pub fn Graph.field(edit self, owner: ObjectRef, id: FieldId) -> FieldRef {
       at = each.next
     }
   } else if @objects[owner].field_count > max_scanned_fields {
-    @hashed_fields[(owner, id)] = field
+    @hashed_fields[(owner, field.id)] = field
   }
-
-  field
 }
 
 fn Graph.find_field(self, owner: ObjectRef, id: FieldId) -> FieldRef? {
@@ -102,20 +105,31 @@ pub inline fn Graph.each_reference(self, owner: ObjectRef, visit: fn(FieldRef, O
 // that they held stopped counting when they died.
 pub fn Graph.free(edit self, dead: [ObjectRef]) {
   for object in dead {
-    var at = @objects[object].first_field
-    while at is some(field) {
-      if @objects[object].field_count > max_scanned_fields {
-        @hashed_fields.swap_remove((object, field.id))
-      }
-
-      @free_fields.push(field)
-      at = field.next
-    }
-
+    @drop_fields(object, _ => true)
     @objects[object].is_freed = true
   }
 
   @in_use.retain(object => not @objects[object].is_freed)
+
+  // Without this, a live object would keep every field that the trace had ever written to.
+  if @field_count() > 2 * @kept_fields {
+    for index in 0..@in_use.size { @drop_fields(@in_use[index], field => field.target is none) }
+    @kept_fields = @field_count()
+  }
+}
+
+fn Graph.field_count(self) -> Int { @fields.size - @free_fields.size }
+
+inline fn Graph.drop_fields(edit self, owner: ObjectRef, is_dropped: fn(Field) -> Bool) {
+  was_hashed = replace(edit @objects[owner].field_count, 0) > max_scanned_fields
+  var kept = List<FieldRef>(), at = @objects[owner].first_field.take()
+  while at is some(field) {
+    if was_hashed { @hashed_fields.swap_remove((owner, field.id)) }
+    if is_dropped(@fields[field]) { @free_fields.push(field) } else { kept.push(field) }
+    at = field.next
+  }
+
+  for field in reverse kept { @attach(owner, field) }
 }
 
 // Puts an item in a vacant place if there's one, or else at the end, and returns its position.

@@ -38,3 +38,28 @@ test "a freed object's place is used again, and nothing of it is left" {
 
   expect graph.fields.size == count
 }
+
+test "a collection drops the null fields, and the rest are found again" {
+  var graph = Graph()
+  a = graph.add(1)
+  count = each(1..3 * max_scanned_fields)
+  for i in 0..2 * count {
+    graph.set_field(graph.field(a, u64(i)), if i % 2 == 0 { a } else { none })
+  }
+
+  graph.free([])
+  expect graph.field_count() == count
+  expect graph.hashed_fields.size == if count > max_scanned_fields { count } else { 0 }
+  for i in 0..2 * count {
+    field = graph.field(a, u64(i))
+    expect (graph.fields[field].target == a) == (i % 2 == 0)
+  }
+
+  expect graph.fields.size == 2 * count
+}
+
+// For src/memory.tests.
+pub fn footprint(graph: Graph) -> Int {
+  fields = graph.fields.size + graph.free_fields.size + graph.hashed_fields.size
+  graph.objects.items.size + graph.in_use.size + graph.roots.size + fields
+}

@@ -71,3 +71,9 @@ test "a queue costs little to sweep, even when its links have been ranked the wr
   // and its references count as three.
   expect graveyard.dead.is_empty() and heap.wasted_work <= 3 * (1000 + 2 * 500)
 }
+
+// For src/memory.tests.
+pub fn footprint(heap: Heap) -> Int {
+  tables = heap.tables.sum(table => field_table.footprint(table)) + heap.free_tables.size
+  heap.objects.size + tables + heap.large_roots.size + heap.suspects.size
+}

@@ -30,3 +30,6 @@ test "the table agrees with a Map" (seed: u64) {
   for object in in_use { table.remove(object) }
   expect table.buckets.all(bucket => bucket.bytes == [0; 16])
 }
+
+// For src/memory.tests.
+pub fn footprint(table: IdTable) -> Int { width * table.buckets.size + table.ids.items.size }

@@ -22,3 +22,9 @@ test "only a buried object is reached, and only once" {
   expect origins.reach(object) == 5
   expect origins.reach(object) == 0
 }
+
+// For src/memory.tests.
+pub fn footprint(ledger: Ledger) -> Int {
+  origins = ledger.origins.packed.items.size + ledger.origins.large.size
+  origins + ledger.dead_origins.size + merlin.footprint(ledger.collector)
+}

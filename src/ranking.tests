@@ -19,3 +19,6 @@ test "a line's blanks are tidied, and its comment can't control the terminal" {
 }
 
 expect Ranking(3).text("Killers") == "Killers: none\n"
+
+// For src/memory.tests.
+pub fn footprint(ranking: Ranking) -> Int { ranking.killers.size }

@@ -248,3 +248,8 @@ test "every three events after a ring is built agree with the model" {
   for event in events_of(ring) { model.apply(event) }
   explore(rig, events_of(ring), model, events, 3)
 }
+
+// For src/memory.tests.
+pub fn footprint(tracker: Tracker) -> Int {
+  heap.footprint(tracker.heap) + (tracker.searcher.map(each => searcher.footprint(each)) else 0)
+}

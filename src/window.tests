@@ -135,3 +135,9 @@ test "no name is used after its id is allocated again, whoever reads the lines" 
 
   expect window.events.count() == lines.size and window.events.ids.size == last_name + 1
 }
+
+// For src/memory.tests.
+pub fn footprint(window: Window) -> Int {
+  Events { steps, ids, newborns, ends, .. } = window.events
+  steps.size + ids.size + newborns.size + ends.size + window.large_places.size + window.fillers.size
+}

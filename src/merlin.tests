@@ -1,0 +1,2 @@
+// For src/memory.tests.
+pub fn footprint(collector: Collector) -> Int { collector.queue.size }

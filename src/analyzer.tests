@@ -1,6 +1,7 @@
 import random
 import ./batch { Rejection }
-import ./model { Model, line_for, random_trace }
+import ./model { random_trace }
+import ./model_report { Output, expected_output, lines_for, rows_of }
 
 fn Analyzer.read_lines(edit self, lines: [Text]) -> List<u8> {
   var batch = Batch(@settings.annotates)
@@ -48,35 +49,23 @@ test "garbage doesn't pile up" {
 }
 
 // Returns the annotated trace and the report.
-fn analyze(lines: [Text], interval: Interval) -> (Text, Text) {
-  var analyzer = Analyzer(Settings { interval, annotates: true }), annotated = List<u8>()
+fn analyze(lines: [Text], interval: Interval, top: Limit = default_top) -> (Text, Text) {
+  var analyzer = Analyzer(Settings { interval, annotates: true, top }), annotated = List<u8>()
   for run in lines.chunks(interval) { annotated.append(analyzer.read_lines(run)) }
   (annotated.utf8_lossy(), analyzer.report.text())
 }
 
 test "all that's written agrees with the model, at any interval" (seed: u64) {
-  var rng = random.new(seed), model = Model(), lines = List<Text>(), expected = ""
-  for event in random_trace(seed, 100) {
-    if rng.chance(0.1) {
-      lines.push("# so that lines and events are numbered differently")
-      expected.add("{lines[lines.size - 1]}\n")
-    }
+  var rng = random.new(seed)
+  top = [1, 2, 3, default_top, 1000][rng.below(5)]
+  lines = lines_for(random_trace(seed, 100))
+  texts = lines.map(line => line.text)
+  (annotated, report) = analyze(texts, 1, top)
+  expect Output { annotated, report: rows_of(report) } == expected_output(lines, top)
+  for interval in [3, 20, 1000] { expect analyze(texts, interval, top) == (annotated, report) }
 
-    earlier_deaths = model.deaths.size
-    model.apply(event)
-    ids = model.deaths[earlier_deaths..].map(death => " {death.object}").join("")
-    lines.push(line_for(event))
-    expected.add("{line_for(event)}{if ids.is_empty() { "" } else { " # dead:" }}{ids}\n")
-  }
-
-  (annotated, report) = analyze(lines, 1)
-  expect annotated == expected
-  for interval in [3, 20, 1000] { expect analyze(lines, interval) == (annotated, report) }
-
-  rows = report.lines().map(row => row.words().list().join(" "))
-  dead_bytes = model.deaths.sum(death => death.bytes)
-  expect rows.has("died {model.deaths.size} {dead_bytes.with_commas()}")
-  expect rows.any(row => row.starts_with("alive at the end {model.live_ids().size} "))
+  // Its own annotations are dropped and worked out again.
+  expect analyze(annotated.lines().map(line => "{line}"), 20, top) == (annotated, report)
 }
 
 test "each misuse has its line and its reason" {

@@ -1,5 +1,7 @@
 // These tests run the real main on a simulated machine.
 import server/scenarios { CommandResult, check_all_or_nothing, read_file, run_command, write_file }
+import ./model { random_trace }
+import ./model_report { Output, expected_output, lines_for, rows_of }
 
 const sample = """
   # A holder, and a cycle that it lets go of.
@@ -212,5 +214,16 @@ test "the workers write what one core does, with many windows under way" with sc
         expect run_command("long {options} --every {min_shared_interval}") == alone
       }
     }
+  })
+}
+
+test "what the workers write agrees with the model" (seed: u64) with scenarios {
+  lines = lines_for(random_trace(seed, 4 * min_shared_interval))
+  with_tool(() => {
+    write_file("random", lines.map(line => line.text).join("\n"))
+    result = run_command("random -a out --every {min_shared_interval}")
+    expect result.exit_code == 0
+    expect Output { annotated: read_file("out") else "", report: rows_of(result.stdout) }
+      == expected_output(lines, default_top)
   })
 }

@@ -1,6 +1,6 @@
 import random
 import ./batch { Rejection }
-import ./model { random_trace }
+import ./model { Model, random_trace }
 import ./model_report { Output, expected_output, lines_for, rows_of }
 
 fn Analyzer.read_lines(edit self, lines: [Text]) -> List<u8> {
@@ -66,6 +66,32 @@ test "all that's written agrees with the model, at any interval" (seed: u64) {
 
   // Its own annotations are dropped and worked out again.
   expect analyze(annotated.lines().map(line => "{line}"), 20, top) == (annotated, report)
+}
+
+test "a trace is rejected at its first misuse, and annotated up to there" (seed: u64) {
+  var rng = random.new(seed), model = Model()
+  events = random_trace(seed, 120)
+
+  // Repeating an event is a misuse if an object of its has died since, or it allocates a live one.
+  cut = rng.between(1, 100)
+  for event in events[..cut] { model.apply(event) }
+  repeat = rng.choice(events.filter(event => model.misuse(event) is not none)) else return
+  lines = lines_for(events[..cut].list() + [repeat] + events[cut..].list())
+  before = lines[..lines_for(events[..cut].list() + [repeat]).size - 1]
+  for interval in [1, 3, 20, 1000] {
+    var analyzer = Analyzer(Settings { interval, annotates: true }), batch = Batch(annotates: true)
+    var annotated = List<u8>()
+    for run in lines.chunks(interval) {
+      batch.window.text = concat([run.map(line => line.text).join("\n"), "\n"])
+      analyzer.read(edit batch)
+      annotated.extend(batch.annotated)
+      if batch.rejection is not none { break }
+    }
+
+    reason = (try model.misuse(repeat)).message()
+    expect batch.rejection == Rejection { line: before.size + 1, reason }
+    expect annotated == expected_output(before, default_top).annotated.bytes
+  }
 }
 
 test "each misuse has its line and its reason" {

@@ -94,15 +94,46 @@ pub fn line_for(event: Event) -> Text {
   }
 }
 
+// The ways to number objects. They take different paths through the scanner and the annotations.
+type Numbering = small | addresses | same_low_digits | every_length | largest
+
+fn Numbering.id(self, n: Int) -> u64 {
+  match self {
+    :small => u64(n)
+    :addresses => u64(140_230_000_000_000 + 16 * n)
+    :same_low_digits => u64(100_000_000 * n + 7)
+    :every_length => u64(10).pow(19 - n % 17) + u64(n / 17) - 1
+    :largest => u64.max_value() - u64(n)
+  }
+}
+
+// Equal sizes make ties, and the large ones are on either side of what the ledger can pack.
+const usual_sizes: List<Int> = [0, 8, 16]
+
+const large_sizes: List<Int> = [
+  8,
+  65_533,
+  65_534,
+  65_535,
+  99_999_999,
+  100_000_000,
+  1 << 32,
+  1 << 39,
+]
+
+fn pick(edit rng: random.Rng, choices: [Int]) -> Int { choices[rng.below(choices.size)] }
+
 // Makes a trace that only uses live objects. The seed also picks its style, from a few objects that
 // die at once to twenty in a tangle. Most new objects are linked in, or the heap would stay tiny.
 pub fn random_trace(seed: u64, length: Int) -> List<Event> {
   var rng = random.new(seed), model = Model(), events = List<Event>()
   roots = rng.between(2, 5)
-  fields = rng.choice([1, 2, 3, 4, 12]) else panic("there are choices")
+  fields = pick(edit rng, [1, 2, 3, 4, 12])
   stores_per_allocation = rng.between(1, 6)
   spacings = [1, 1, 100, 1 << 32]  // Large roots and fields take other paths than small ones.
-  (root_spacing, field_spacing) = (spacings[rng.below(4)], spacings[rng.below(4)])
+  (root_spacing, field_spacing) = (pick(edit rng, spacings), pick(edit rng, spacings))
+  numbering = Numbering.all[rng.below(Numbering.all.size)]
+  sizes = [List.filled_by(100, size => size), usual_sizes, large_sizes][rng.below(3)]
   for _ in 0..length {
     live = model.live_ids()
     root = u64(rng.below(roots) * root_spacing)
@@ -119,9 +150,31 @@ pub fn random_trace(seed: u64, length: Int) -> List<Event> {
       }
     } else {
       // Like an address, an id is used again soon after its object dies.
-      var id = u64(rng.below(8))
-      while live.has(id) { id += 1 }
-      :alloc(Allocation { object: id, bytes: rng.below(100), root })
+      var n = rng.below(8)
+      while live.has(numbering.id(n)) { n += 1 }
+      :alloc(Allocation { object: numbering.id(n), bytes: pick(edit rng, sizes), root })
+    }
+
+    model.apply(event)
+    events.push(event)
+  }
+
+  events
+}
+
+// Makes a heap of this many objects, each in a root, and then changes it at random.
+pub fn large_trace(seed: u64, size: Int, length: Int) -> List<Event> {
+  var rng = random.new(seed), model = Model(), events = List<Event>()
+  for n in 0..size + length {
+    live = model.live_ids()
+    root = u64(if n < size { n } else { rng.below(size) })
+    target = if rng.chance(0.1) { none } else { rng.choice(live) }
+    event: Event = if n < size or rng.chance(0.25) {
+      :alloc(Allocation { object: Numbering.addresses.id(n), bytes: rng.below(100), root })
+    } else if rng.choice(live) is some(object) and rng.chance(0.6) {
+      :store(Store { object, field: u64(8 * rng.below(2)), target })
+    } else {
+      :root(RootChange { root, target })
     }
 
     model.apply(event)

@@ -1,6 +1,6 @@
 import random
 import ./ledger { Ledger, Origin }
-import ./model { Death, Model, line_for, random_trace }
+import ./model { Death, Model, large_trace, line_for, random_trace }
 import ./names { Names }
 import ./trace { Event }
 
@@ -204,14 +204,40 @@ test "every object is alive exactly when tracing finds it" (seed: u64) {
   var rig = Rig([Method.sweeps, :search(1 << rng.below(6)), :changing][rng.below(3)])
   interval = rng.choice([3, 40, 1000]) else panic("there are choices")
   questions_in_100 = rng.choice([1, 10, 100]) else panic("there are choices")
-  for index, event in random_trace(seed, 200) {
+  events = random_trace(seed, 200)
+  var ids = Set.of(List.filled_by(30, id => u64(id)))
+  ids.extend(events.filter_map(event => if event is :alloc(new) { new.object } else { none }))
+  for index, event in events {
     rig.replay([event])
     model.apply(event)
     if index % interval == 0 { rig.discard_dead() }
     live = model.live_ids()
-    for id in 0..30 {
-      if rng.below(100) < questions_in_100 { expect rig.is_alive(u64(id)) == live.has(u64(id)) }
+    for id in ids {
+      if rng.below(100) < questions_in_100 { expect rig.is_alive(id) == live.has(id) }
     }
+  }
+}
+
+// The heap remembers only 1,024 of the objects that are in roots, so these compete for places.
+test "a large heap agrees with the model, and a use of any object that just died is refused" {
+  set_time_limit(120s)
+  events = large_trace(1, 1400, 2000)
+  var model = Model(), rig = Rig(:sweeps)
+  for index, event in events {
+    earlier_deaths = model.deaths.size
+    model.apply(event)
+    rig.replay([event])
+    for death in model.deaths[earlier_deaths..] {
+      var misled = copy rig
+      expect misled.replay(events_of("root r0 {death.object}")) fails Refusal { event: 0, .. }
+    }
+
+    if index % 500 == 0 { rig.discard_dead() }
+  }
+
+  expect model.live_ids().size > 1024 and model.deaths.size > 200
+  for interval in [50, 10_000] {
+    for method in methods[..3] { expect deaths_of(events, interval, method) == model.deaths }
   }
 }
 

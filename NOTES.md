@@ -25,6 +25,7 @@
 - An event's `# dead:` comment in the input is dropped, and worked out again.
 - The annotated trace ends each line with LF, whatever the input used.
 - A TRACE file is read up to the size that it had when it was opened. If it shrinks before that's
-  been read, the command fails with exit code 2.
+  been read, the command fails with exit code 2. One that gives its size as 0, as the kernel's
+  files do, is read to its end like a pipe.
 - `--annotate` refuses to name the same file as TRACE.
 - Of two events that killed as many bytes, the earlier ranks higher.

@@ -1,4 +1,5 @@
 // These tests run the real main on a simulated machine.
+import sim
 import server/scenarios { CommandResult, check_all_or_nothing, read_file, run_command, write_file }
 import ./model { random_trace }
 import ./model_report { Output, expected_output, lines_for, rows_of }
@@ -111,6 +112,70 @@ test "a trace that can't be read" with scenarios {
   with_tool(() => {
     expect run_command("x")
       == CommandResult { exit_code: 2, stderr: "merlin: \"x\": no such file or folder\n" }
+  })
+}
+
+// Runs the command once for each of its file operations, and changes the trace just before that
+// one.
+fn results_if_changed(command: Str, before: Str, after: Str) -> List<CommandResult> {
+  var results = List<CommandResult>()
+  loop {
+    write_file("in", before)
+    (result, change) = sim.pause_at_file_operation(
+      results.size + 1,
+      1m,
+      () => run_command(command),
+      _ => write_file("in", after),
+    )
+
+    if change is none { return results }
+    results.push(result)
+  }
+}
+
+// The operations are to open it, get its size, read it and close it.
+test "a trace is read up to the size that it had when it was opened" with scenarios {
+  with_tool(() => {
+    command = each("in", "in --every 1")
+    (short, long) = ("{sample}\n", "{sample}\nroot r0 null\n")
+    (of_short, of_long) = (run_command("", input: short), run_command("", input: long))
+    expect results_if_changed(command, short, long) == [of_long, of_long, of_short, of_short]
+
+    shrank = CommandResult { exit_code: 2, stderr: "merlin: \"in\": it's busy\n" }
+    expect results_if_changed(command, long, short) == [of_short, of_short, shrank, of_long]
+  })
+}
+
+test "a file that says it's empty is read to its end, like a pipe" with scenarios {
+  with_tool(() => {
+    (of_nothing, of_sample) = (run_command("", input: ""), run_command("in"))
+    expect results_if_changed("in", "", sample) == [of_sample, of_sample, of_sample, of_nothing]
+  })
+}
+
+test "a trace that shrinks between two reads has no report, and isn't saved" with scenarios {
+  with_tool(() => {
+    start = "{sample}\n#{"x".repeat(300_000)}"  // This is more than one read.
+    command = each("in -a out", "in -a out --every 1")
+    var failures = 0
+    for operation in 1..=30 {
+      write_file("in", "{start}\nroot r0 null\n")
+      write_file("out", "as it was")
+      (result, change) = sim.pause_at_file_operation(
+        operation,
+        1m,
+        () => run_command(command),
+        _ => write_file("in", start),
+      )
+
+      if operation == 30 { expect change is none }
+      if result.exit_code == 0 { continue }
+      failures += 1
+      expect result == CommandResult { exit_code: 2, stderr: "merlin: \"in\": it's busy\n" }
+      expect read_file("out") == "as it was"
+    }
+
+    expect failures == 2
   })
 }
 

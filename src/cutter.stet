@@ -18,6 +18,8 @@ pub type Cutter {
 
 pub fn Cutter.new(block_size: BlockSize = default_block_size) -> Cutter { Cutter { block_size } }
 
+pub fn is_whole_lines(text: [u8]) -> Bool { text.is_empty() or text[text.size - 1] == '\n' }
+
 // Replaces the text with the next lines: as many as the count, or without one, about a block of
 // them. `read` fills the start of a buffer and returns how much, which is 0 at the end of the
 // input. If it fails, the text has the whole lines that came before the failure.
@@ -28,6 +30,7 @@ pub fn Cutter.next<E>(
   read: fn(edit [u8]) -> Int fails E,
 ) fails E {
   require not @has_ended
+  claim is_whole_lines(text)
 
   {
     if line_count is some(count) {

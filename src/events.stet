@@ -20,7 +20,7 @@ pub data Events {
   steps: List<Step> = [],
   ids: List<ObjectId> = [0],
   newborns: List<Newborn> = [],
-  stores: Int = 0,
+  stores: Size = 0,
 
   // Where each event's LF is in the text.
   ends: List<Int> = [],
@@ -38,5 +38,10 @@ pub inline fn Events.count(self) -> Int { @steps.size }
 
 pub fn Events.new_name(edit self, id: ObjectId?) -> Name {
   @ids.push(id else return null_name)
-  Name(@ids.size - 1)
+  position_in_window(@ids.size - 1)
+}
+
+// Events and names are numbered in 32 bits, which is why src/batch.stet limits a window's lines.
+pub fn position_in_window(count: Size) -> u32 {
+  u32.of(count) else panic("a window has at most 2^30 lines")
 }

@@ -14,6 +14,9 @@ const ahead = 80
 const run_size = 128
 const recent_bits = 9
 
+// A run that starts by here can number its events and names in 32 bits.
+const last_run_start = (1 << 32) - 1 - 2 * run_size
+
 const alloc_head = "alloc ".bytes.load_le64_padded()
 const store_head = "store ".bytes.load_le64_padded()
 const root_head = "root r".bytes.load_le64_padded()
@@ -68,9 +71,16 @@ pub fn Scanner.forget(edit self, id: u64) {
 // Reads lines from `start` for as long as it can, and returns where it stopped. It stops at any
 // line that has a CR or may be annotated.
 pub simd fn Scanner.scan(edit self, text: [u8], start: Size, edit events: Events) -> Size {
+  proved require start <= text.size, events.stores <= events.count()
+  claim never panics
+  claim start <= result <= text.size, events.stores <= events.count()
+
   var at: Size = start
   if at < behind { return at }
   loop {
+    invariant start <= at <= text.size, events.stores <= events.count()
+
+    if max(events.count(), events.ids.size) > last_run_start { return at }
     first_event = u32(events.count())
     first_name = Name(events.ids.size)
     var count = 0, names = 0, births = 0, roots = 0

@@ -3,7 +3,8 @@
 // Any of their events may turn out to have killed something, so they wait here to be annotated. The
 // next collection settles all of them.
 import ./annotation { without_annotation }
-import ./events { Events, Newborn, Step }
+import ./cutter { is_whole_lines }
+import ./events { Events, Newborn, Step, position_in_window }
 import ./trace { Event, SyntaxError }
 import ./scanner { Scanner }
 
@@ -29,6 +30,11 @@ pub fn Window.new() -> Window { Window {} }
 
 // Finds the events in the text.
 pub fn Window.scan(edit self) {
+  require is_whole_lines(@text)
+
+  // No text can crash the scanner or the plain parser, unless it has too many lines for a window.
+  claim never panics except [position_in_window]
+
   if @scan_lines(is_tidy: false) { return }
   @text = tidied(@text)
   _ = @scan_lines(is_tidy: true)
@@ -36,12 +42,19 @@ pub fn Window.scan(edit self) {
 
 // Gives up and returns false at a line that has to be tidied.
 fn Window.scan_lines(edit self, is_tidy: Bool) -> Bool {
+  proved require is_whole_lines(@text)
+  claim never panics except [position_in_window]
+  claim @text == old @text
+  claim result or not @text.is_empty()
+
   @events.clear()
   @fillers.clear()
   @mistake = none
   @large_places.clear()
   var reader = Scanner(), at: Size = 0
   loop {
+    invariant at <= @text.size, @events.stores <= @events.count()
+
     at = reader.scan(@text, at, edit @events)
     if at == @text.size { break }
     end = at + @text[at..].find_or_end('\n')
@@ -70,7 +83,8 @@ fn Window.add(edit self, event: Event) {
   step = match event {
     :alloc(new) => {
       name = @events.new_name(new.object)
-      @events.newborns.push(Newborn { name, event: u32(@events.count()), bytes: new.bytes })
+      position = position_in_window(@events.count())
+      @events.newborns.push(Newborn { name, event: position, bytes: new.bytes })
       Step { kind: :alloc, target: name, place: @pack(new.root) }
     }
     :store(store) => {
@@ -111,6 +125,8 @@ fn Window.large_place_of(self, event: Int) -> u64 {
 pub fn Window.is_store(self, event: Int) -> Bool { @events.steps[event].kind is :store }
 
 fn tidied(text: [u8]) -> List<u8> {
+  claim is_whole_lines(result)
+
   var output = List<u8>()
   for line in text[..text.size - 1].split('\n') {
     output.extend(tidied_line(line))

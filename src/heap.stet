@@ -14,7 +14,7 @@
 // - If it has no support, it's listed as a suspect, and its rank is at least `least_suspect`.
 part usual_steps
 
-import ./events { Step }
+import ./events { Step, StepKind }
 import ./field_table { FieldTable }
 import ./merlin { Graveyard, Stamp }
 import ./names { Script }
@@ -175,13 +175,17 @@ inline fn Heap.set_field(
 
 // Returns what the field held before, or none if it has no place in the record.
 inline fn Object.set_own_field(edit self, field: FieldId, target: ObjectRef) -> ObjectRef? {
+  lane = try @lane_for(field)
+  @keys |= (u32(field) + 1) << (8 * lane)
+  replace(edit @targets[lane], target)
+}
+
+// Finds the lane that has a field, or else the first that's unused.
+inline fn Object.lane_for(self, field: FieldId) -> Int? {
   if field >= small_fields { return none }
   key = u32(field) + 1
   usable = first_zero_byte(@keys ^ (key * 0x0101_0101)) | first_zero_byte(@keys)
-  if usable == 0 { return none }
-  lane = usable.trailing_zeros() / 8
-  @keys |= key << (8 * lane)
-  replace(edit @targets[lane], target)
+  if usable == 0 { none } else { usable.trailing_zeros() / 8 }
 }
 
 // The lowest bit that this sets is in the lowest byte that's 0.

@@ -6,10 +6,10 @@
 // that isn't surely alive, we sweep the heap first. That's usually work that the next collection
 // would have done anyway. But some traces keep making a suspect of a large structure that survives,
 // and for those we change to a searcher, which costs more for each step and needs no sweeps.
-import ./events { Name, StepKind }
-import ./heap { Heap, ObjectRef, Progress, null }
+import ./events { Name }
+import ./heap { Change, Heap, ObjectRef, Progress, null }
 import ./liveness { Budget }
-import ./merlin { Graveyard, Stamp }
+import ./merlin { Graveyard }
 import ./names { Script }
 import ./searcher { Searcher }
 import ./trace { ObjectId }
@@ -87,36 +87,23 @@ inline fn Tracker.replay_one(
   place = window.unpack_place(event, step.place)
   owner = script.objects[step.owner]
   target = script.objects[step.target]
-  var loser = null
   match step.kind {
     :store => {
       if not @check(owner, edit graveyard) { fail not_alive(window, event, step.owner) }
       if not @check(target, edit graveyard) { fail not_alive(window, event, step.target) }
-      loser = @heap.store(owner, place, target)
     }
     :alloc => {
       predecessor = script.predecessors[progress.births]
       if not @heap.is_swept(predecessor) and @check(predecessor, edit graveyard) {
         fail still_alive(window, event)
       }
-
-      progress.births += 1
-      loser = @heap.allocate(place, target)
     }
-    :root => {
-      if not @check(target, edit graveyard) { fail not_alive(window, event, step.target) }
-      loser = @heap.set_root(place, target)
-    }
+    :root => if not @check(target, edit graveyard) { fail not_alive(window, event, step.target) }
   }
 
-  progress.events += 1
-  if loser != null {
-    graveyard.stamps.push(Stamp { object: loser, event: u32(event), births: u32(progress.births) })
-  }
-
-  if edit @searcher is some(searcher) {
-    tell(edit searcher, step.kind, owner, place, target, loser)
-  }
+  change = Change { kind: step.kind, owner, place, target }
+  loser = @heap.apply(change, edit progress, edit graveyard.stamps)
+  if edit @searcher is some(searcher) { tell(edit searcher, change, loser) }
 }
 
 fn not_alive(window: Window, event: Int, name: Name) -> Refusal {
@@ -127,14 +114,8 @@ fn still_alive(window: Window, event: Int) -> Refusal {
   Refusal { event, misuse: :still_alive(window.events.ids[window.events.steps[event].target]) }
 }
 
-fn tell(
-  edit searcher: Searcher,
-  kind: StepKind,
-  owner: ObjectRef,
-  place: u64,
-  target: ObjectRef,
-  loser: ObjectRef,
-) {
+fn tell(edit searcher: Searcher, change: Change, loser: ObjectRef) {
+  Change { kind, owner, place, target } = change
   if kind is :store { return searcher.store(owner, place, target) }
 
   if kind is :alloc { searcher.add_object(target) }

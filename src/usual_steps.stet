@@ -1,11 +1,51 @@
 part of heap
 
 // How much of a window has been replayed.
-pub data Progress { events: Int = 0, births: Int = 0 }
+pub data Progress { events: u32 = 0, births: u32 = 0 }
 
-// Replays steps and stamps their losers, just as the tracker would, and stops before any that's
-// unusual: one that may use a dead object, or needs a table, a Map or new ranks. Without those, the
-// loop is small enough to keep most of its values in registers.
+// A step, with the objects that its names stand for. An allocation's target is the new object.
+pub data Change { kind: StepKind, owner: ObjectRef, place: u64, target: ObjectRef }
+
+// Makes a change, and stamps and returns the object that loses a reference by it, or null.
+pub inline fn Heap.apply(
+  edit self,
+  change: Change,
+  edit progress: Progress,
+  edit stamps: List<Stamp>,
+) -> ObjectRef {
+  Change { kind, owner, place, target } = change
+  loser = match kind {
+    :store => @store(owner, place, target)
+    :root => @set_root(place, target)
+    :alloc => {
+      progress.births += 1
+      @allocate(place, target)
+    }
+  }
+
+  if loser != null {
+    stamps.push(Stamp { object: loser, event: progress.events, births: progress.births })
+  }
+
+  progress.events += 1
+  loser
+}
+
+// A change is unusual if it may use a dead object, or needs a table, a Map or new ranks.
+inline fn Heap.is_usual(self, change: Change, script: Script, births: u32) -> Bool {
+  Change { kind, owner, place, target } = change
+  match kind {
+    :store => @is_surely_alive(owner)
+      and @is_surely_alive(target)
+      and @objects[owner].lane_for(place) is not none
+    :root => place < small_roots and (target == null or @is_surely_alive(target))
+    :alloc =>
+      place < small_roots and @is_swept(script.predecessors[births]) and @last_rank < @rank_limit
+  }
+}
+
+// Replays steps, and stops before any that's unusual. Without those, the loop is small enough to
+// keep most of its values in registers.
 pub simd fn Heap.replay_usual(
   edit self,
   steps: [Step],
@@ -14,41 +54,40 @@ pub simd fn Heap.replay_usual(
   edit stamps: List<Stamp>,
 ) {
   named = script.objects[..]
-  var births = u32(progress.births), event = u32(progress.events)
+  var done = progress
   count = u32(steps.size)
-  while event < count {
-    step = steps[event]
-    target = named[step.target]
-    var loser = null, source_rank: u32 = null_rank
-    if step.kind is :store {
-      owner = named[step.owner]
-      if not (@is_surely_alive(owner) and @is_surely_alive(target)) { break }
-      source_rank = owner.rank
-      loser = @objects[owner].set_own_field(step.place, target) else break
-      if target != null { @objects[target].add_reference(source_rank) }
+  while done.events < count {
+    step = steps[done.events]
+    change = Change { kind: step.kind, owner: null, place: step.place, target: named[step.target] }
+
+    // With a call for each kind, a step takes only one branch on its kind.
+    was_usual = if step.kind is :store {
+      @apply_usual(
+        Change { ..change, kind: :store, owner: named[step.owner] },
+        script,
+        edit done,
+        edit stamps,
+      )
+    } else if step.kind is :alloc {
+      @apply_usual(Change { ..change, kind: :alloc }, script, edit done, edit stamps)
     } else {
-      if step.place >= small_roots { break }
-      if step.kind is :alloc {
-        if not @is_swept(script.predecessors[births]) or @last_rank >= @rank_limit { break }
-        @create(target)
-        births += 1
-      } else if target != null {
-        if not @is_surely_alive(target) { break }
-        @objects[target].add_reference(null_rank)
-      }
-
-      loser = replace(edit @roots[step.place], target)
-      @rooted[Int(loser) % rooted_size] = null
-      @rooted[Int(target) % rooted_size] = target
+      @apply_usual(Change { ..change, kind: :root }, script, edit done, edit stamps)
     }
 
-    if loser != null {
-      stamps.push(Stamp { object: loser, event, births })
-      @remove_reference(source_rank, loser)
-    }
-
-    event += 1
+    if not was_usual { break }
   }
 
-  progress = Progress { events: event, births }
+  progress = done
+}
+
+inline fn Heap.apply_usual(
+  edit self,
+  change: Change,
+  script: Script,
+  edit progress: Progress,
+  edit stamps: List<Stamp>,
+) -> Bool {
+  if not @is_usual(change, script, progress.births) { return false }
+  _ = @apply(change, edit progress, edit stamps)
+  true
 }

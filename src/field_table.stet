@@ -42,6 +42,8 @@ pub spec fn FieldTable.targets(self) -> [ObjectRef] {
   if @sparse is some(sparse) { @dense + sparse.value.values() } else { @dense }
 }
 
+pub spec fn FieldTable.is_empty(self) -> Bool { @dense.size == 0 and @sparse is none }
+
 // Says that one reference to the loser has been replaced by one to the target. Either may be null.
 pub spec fn is_replaced(
   before: [ObjectRef],
@@ -57,7 +59,7 @@ pub spec fn is_replaced(
 }
 
 pub fn FieldTable.new() -> FieldTable {
-  claim result.targets().size == 0
+  claim result.is_empty()
 
   FieldTable {}
 }
@@ -179,7 +181,7 @@ pub inline fn FieldTable.each_field(self, visit: fn(FieldId, ObjectRef)) {
 
 // Keeps a short array's memory, for the next object.
 pub fn FieldTable.clear(edit self) {
-  claim @targets().size == 0
+  claim @is_empty()
 
   var dense = if @dense.size <= free_cells { @dense.take() } else { [] }
   dense.clear()

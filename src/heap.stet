@@ -12,10 +12,10 @@
 // These hold for every object that hasn't been swept away:
 // - Its counts cover the roots, and the fields of all such objects.
 // - If it has no support, it's listed as a suspect, and its rank is at least `least_suspect`.
-part usual_steps
+part usual_steps, heap_rules, heap_lemmas
 
 import ./events { Step, StepKind }
-import ./field_table { FieldTable }
+import ./field_table { FieldTable, is_replaced }
 import ./merlin { Graveyard, Stamp }
 import ./names { Script }
 import ./trace { FieldId, RootId }
@@ -48,6 +48,8 @@ type Object {
   references: u32 = 0,
   targets: [ObjectRef; 4] = [null; 4],
 }
+  claim @keys == in_table or are_valid_keys(@keys)
+  claim every lane in 0..4 { key_at(@keys, lane) != 0 or @targets[lane] == null }
 
 pub type Heap {
   objects: List<Object> = [Object { rank: null_rank }, Object {}],
@@ -71,10 +73,33 @@ pub type Heap {
 }
 
 // The ranks are renumbered when they reach the limit. Tests make it small, so that they do.
-pub fn Heap.new(rank_limit: u32 = u32.max_value()) -> Heap { Heap { rank_limit } }
+pub fn Heap.new(rank_limit: u32 = u32.max_value()) -> Heap {
+  claim result.is_sound()
+
+  heap = Heap { rank_limit }
+  prove every object: ObjectRef { object == null or heap.incoming(object, any_rank) == 0 } by {
+    find_source(heap, object, any_rank)
+  }
+
+  heap
+}
 
 // If this is true, the object is alive or null. Just after a sweep, it's true of all that are.
 pub inline fn Heap.is_surely_alive(self, object: ObjectRef) -> Bool {
+  proved require @is_sound()
+  claim if result { @is_reachable(object) and @has(object) }
+  claim if @is_settled() { result == @is_reachable(object) }
+
+  proof {
+    reachable_objects_are_kept(self)
+    null_is_reachable(self)
+    if @has(object) and @record(object).rank < @least_suspect {
+      supports_lead_to_roots(self, object)
+    }
+
+    if @held_by(null).count_of(object) > 0 { follow(self, null, object) }
+  }
+
   (dead_rank < object.rank < @least_suspect) or @rooted[Int(object) % rooted_size] == object
 }
 
@@ -82,15 +107,41 @@ pub inline fn Heap.is_swept(self, object: ObjectRef) -> Bool { object.rank == de
 
 pub inline fn Heap.prefetch(self, object: ObjectRef) { @objects.prefetch(Int(object)) }
 
-pub fn Heap.grow_to(edit self, object_limit: Int) { @objects.grow_to(object_limit, Object {}) }
+pub fn Heap.grow_to(edit self, object_limit: Int) {
+  require object_limit <= 1 << 32
+  proved require @is_sound()
+  claim @is_sound()
+
+  spec before = self
+  @objects.grow_to(object_limit, Object {})
+  prove every object: ObjectRef { @record(object) == before.record(object) }
+  proof recount_reranked(before, self)
+}
 
 // Puts a new object in a root, and returns what that held before.
 pub inline fn Heap.allocate(edit self, root: RootId, object: ObjectRef) -> ObjectRef {
+  require @is_swept(object)
+  proved require @is_sound()
+  claim @is_sound(), is_relinked(old self, self, null, result, object)
+  claim result == (old self).root(root) and @root(root) == object
+  claim every other: RootId { other == root or @root(other) == (old self).root(other) }
+  claim every id: FieldId { @field(object, id) == null }
+  claim every other: ObjectRef { @has(other) == (other == object or (old self).has(other)) }
+
+  if @last_rank >= @rank_limit { @renumber() }
+  spec before = self
   loser = @swap_root(root, object)
   @remove_root(loser)
-  if @last_rank >= @rank_limit { @renumber() }
   @create(object)
   @rooted[Int(object) % rooted_size] = object
+  proof {
+    find_source(before, loser, any_rank)
+    prove before.given(null, loser, any_rank) > 0 or loser == null
+    find_source(before, object, any_rank)
+    find_source(before, object, @last_rank)
+    recount_relinked(before, self, null, loser, object)
+  }
+
   loser
 }
 
@@ -103,14 +154,27 @@ inline fn Heap.create(edit self, object: ObjectRef) {
 
 // Returns what the root held before.
 pub inline fn Heap.set_root(edit self, root: RootId, target: ObjectRef) -> ObjectRef {
+  proved require @is_sound(), @has(target)
+  claim @is_sound(), is_relinked(old self, self, null, result, target)
+  claim result == (old self).root(root) and @root(root) == target
+  claim every other: RootId { other == root or @root(other) == (old self).root(other) }
+  claim every other: ObjectRef { @has(other) == (old self).has(other) }
+
+  spec before = self
   loser = @swap_root(root, target)
   if target != null { @objects[target].add_reference(null_rank) }
   @remove_root(loser)
   @rooted[Int(target) % rooted_size] = target
+  proof recount_relinked(before, self, null, loser, target)
   loser
 }
 
 inline fn Heap.swap_root(edit self, root: RootId, target: ObjectRef) -> ObjectRef {
+  claim identical(self, Heap { ..old self, roots: @roots, large_roots: @large_roots })
+  claim is_replaced((old self).held_by(null), @held_by(null), result, target)
+  claim result == (old self).root(root) and @root(root) == target
+  claim every other: RootId { other == root or @root(other) == (old self).root(other) }
+
   if root < small_roots { return replace(edit @roots[Int(root)], target) }
   swap_large_root(edit @large_roots, root, target)
 }
@@ -142,10 +206,18 @@ pub inline fn Heap.store(
   field: FieldId,
   target: ObjectRef,
 ) -> ObjectRef {
+  require owner != null
+  proved require @is_sound(), @has(owner), @has(target)
+  claim @is_sound(), is_relinked(old self, self, owner, result, target)
+  claim is_field_set(old self, self, owner, field, result, target)
+  claim every other: ObjectRef { @has(other) == (old self).has(other) }
+
+  spec before = self
   rank = owner.rank
   loser = @set_field(owner, field, target)
   if target != null { @objects[target].add_reference(rank) }
   if loser != null { @remove_reference(rank, loser) }
+  proof recount_relinked(before, self, owner, loser, target)
   loser
 }
 
@@ -170,21 +242,75 @@ inline fn Heap.set_field(
   field: FieldId,
   target: ObjectRef,
 ) -> ObjectRef {
+  proved require owner != null, @has_valid_fields()
+  claim @has_valid_fields(), only_fields_differ(old self, self)
+  claim is_relinked(old self, self, owner, result, target)
+  claim is_field_set(old self, self, owner, field, result, target)
+
   @objects[owner].set_own_field(field, target) else @set_field_in_table(owner, field, target)
 }
 
 // Returns what the field held before, or none if it has no place in the record.
 inline fn Object.set_own_field(edit self, field: FieldId, target: ObjectRef) -> ObjectRef? {
+  claim self == Object { ..old self, keys: @keys, targets: @targets }
+  claim if result is some(loser) {
+    old @keys != in_table
+      and @keys != in_table
+      and is_replaced(old @targets, @targets, loser, target)
+      and loser == own_field(old @keys, old @targets, field)
+      and every id: FieldId {
+        own_field(@keys, @targets, id)
+          == if id == field { target } else { own_field(old @keys, old @targets, id) }
+      }
+  } else {
+    self == old self
+  }
+
   lane = try @lane_for(field)
-  @keys |= (u32(field) + 1) << (8 * lane)
+  @keys = with_key(@keys, lane, u32(field) + 1)
   replace(edit @targets[lane], target)
+}
+
+inline fn with_key(keys: u32, lane: Int, key: u32) -> u32 {
+  proved require 0 <= lane < 4, key < 256, key_at(keys, lane) == 0 or key_at(keys, lane) == key
+  claim every each in 0..4 {
+    key_at(result, each) == if each == lane { key } else { key_at(keys, each) }
+  }
+
+  keys | (key << (8 * lane))
 }
 
 // Finds the lane that has a field, or else the first that's unused.
 inline fn Object.lane_for(self, field: FieldId) -> Int? {
+  claim if result is some(lane) {
+    0 <= lane < 4
+      and field < small_fields
+      and (key_at(@keys, lane) == 0 or key_at(@keys, lane) == field + 1)
+      and every earlier in 0..4 {
+        if earlier < lane {
+          key_at(@keys, earlier) != 0 and key_at(@keys, earlier) != field + 1
+        }
+      }
+  }
+
   if field >= small_fields { return none }
   key = u32(field) + 1
-  usable = first_zero_byte(@keys ^ (key * 0x0101_0101)) | first_zero_byte(@keys)
+  differences = @keys ^ (key * 0x0101_0101)
+  prove every lane in 0..4 {
+    (key_at(differences, lane) == 0) == (key_at(@keys, lane) == key)
+  } by bits
+
+  first_zero_in_either(differences, @keys)
+}
+
+inline fn first_zero_in_either(a: u32, b: u32) -> Int? {
+  claim if result is some(lane) {
+    0 <= lane < 4 and (key_at(a, lane) == 0 or key_at(b, lane) == 0) and every earlier in 0..4 {
+      if earlier < lane { key_at(a, earlier) != 0 and key_at(b, earlier) != 0 }
+    }
+  }
+
+  usable = first_zero_byte(a) | first_zero_byte(b)
   if usable == 0 { none } else { usable.trailing_zeros() / 8 }
 }
 
@@ -197,6 +323,11 @@ fn Heap.set_field_in_table(
   field: FieldId,
   target: ObjectRef,
 ) -> ObjectRef {
+  proved require owner != null, @has_valid_fields()
+  claim @has_valid_fields(), only_fields_differ(old self, self)
+  claim is_relinked(old self, self, owner, result, target)
+  claim is_field_set(old self, self, owner, field, result, target)
+
   if owner.keys != in_table { @move_to_table(owner) }
   edit table = @tables[Int(owner.targets[0])]
   size_before = table.size
@@ -206,14 +337,41 @@ fn Heap.set_field_in_table(
 }
 
 fn Heap.move_to_table(edit self, owner: ObjectRef) {
+  proved require owner != null, @has_valid_fields(), @record(owner).keys != in_table
+  claim @has_valid_fields(), only_fields_differ(old self, self), @record(owner).keys == in_table
+  claim is_relinked(old self, self, owner, null, null)
+  claim every id: FieldId { @field(owner, id) == (old self).field(owner, id) }
+
   position = @free_tables.pop() else @tables.size
   if position == @tables.size { @tables.push(FieldTable()) }
   edit table = @tables[position]
   edit object = @objects[owner]
-  object.each_own_field((id, target) => { _ = table.put(id, target) })
+  object.copy_fields_to(edit table)
   object.keys = in_table
   object.targets[0] = ObjectRef(position)
   @size += table.size
+}
+
+fn Object.copy_fields_to(self, edit table: FieldTable) {
+  proved require @keys != in_table, table.is_empty()
+  claim is_replaced(@targets, table.targets(), null, null)
+  claim every id: FieldId { table.get(id) == own_field(@keys, @targets, id) }
+
+  for lane in 0..4 {
+    invariant is_replaced(@targets[..lane], table.targets(), null, null)
+    invariant every id: FieldId {
+      table.get(id)
+        == if any done in 0..lane { key_at(@keys, done) == id + 1 } {
+          own_field(@keys, @targets, id)
+        } else {
+          null
+        }
+    }
+
+    if @targets[lane] != null {
+      _ = table.put(u8.wrap(@keys >> (8 * lane)) - 1, @targets[lane])
+    }
+  }
 }
 
 // Calls visit with each field that isn't null.
@@ -233,57 +391,169 @@ inline fn Object.each_own_field(self, visit: fn(FieldId, ObjectRef)) {
   }
 }
 
-// Calls visit with each field's target, and perhaps with some nulls. That takes fewer branches than
-// leaving them out, and the number of fields can't be predicted.
-inline fn Object.each_target(self, tables: [FieldTable], visit: fn(ObjectRef)) {
-  if @keys == in_table {
-    return tables[Int(@targets[0])].each_field((_, target) => visit(target))
-  }
-
-  for lane in 0..2 { visit(@targets[lane]) }
-  if @keys >> 16 == 0 { return }
-  for lane in 2..4 { visit(@targets[lane]) }
-}
-
 // Moves every dead object to the graveyard. This stamps nothing, because the references that they
 // held stopped counting when they died.
 pub fn Heap.sweep(edit self, edit graveyard: Graveyard) {
+  proved require @is_sound()
+  claim @is_sound() and @is_settled()
+
+  // It keeps exactly the objects that a root leads to, and leaves their references alone.
+  claim every object: ObjectRef {
+    @has(object) == (old self).is_reachable(object)
+      and @is_reachable(object) == (old self).is_reachable(object)
+      and if @has(object) { @held_by(object) == (old self).held_by(object) }
+  }
+
+  // Each object that it takes away is added to the dead once, and no other is.
+  claim every object: ObjectRef {
+    graveyard.dead.count_of(object)
+      == (old graveyard.dead).count_of(object) + Int((old self).has(object) and not @has(object))
+  }
+
+  spec before = self
+  spec earlier = graveyard.dead
   first = graveyard.dead.size
   var searched = 0, from_outside = 0, has_tables = false
   while searched < @suspects.size {
+    invariant 0 <= searched <= @suspects.size, not @suspects.has(null)
+    invariant has_same_references(before, self)
+    invariant @has_valid_ranks(), @counts_sources_below(any_rank)
+    invariant every object: ObjectRef {
+      if @is_unsupported(object) { @suspects[searched..].has(object) }
+    }
+
+    invariant every object: ObjectRef {
+      before.has(object) or (not @has(object) and @record(object).references == 0)
+    }
+
+    invariant from_outside == @references_to_swept()
+    invariant first <= graveyard.dead.size and graveyard.dead[..first] == earlier
+    invariant every object: ObjectRef {
+      graveyard.dead[first..].count_of(object) == Int(before.has(object) and not @has(object))
+    }
+
     suspect = @suspects[searched]
     searched += 1
-    object = @objects[suspect]
-    if object.rank == dead_rank or object.supports > 0 { continue }
-    suspect.rank = dead_rank
-    from_outside += object.references
-    has_tables |= object.keys == in_table
-    object.each_target(@tables, target => {
-      push_if(edit graveyard.targets, target, target != null)
-      edit held = @objects[target]
-      held.references -= u32(target != null)
-      from_outside -= Int(held.rank == dead_rank)
-      was_support = object.rank < held.rank
-      held.supports -= u32(was_support)
-      push_if(edit @suspects, target, was_support & (held.supports == 0))
-    })
-
+    if suspect.rank == dead_rank or suspect.supports > 0 { continue }
+    has_tables |= suspect.keys == in_table
+    @take_away(suspect, edit from_outside, edit graveyard.targets)
     graveyard.close_grave(suspect)
   }
 
+  spec searched_heap = self
   @suspects.clear()
   @least_suspect = Int.max_value()
+  proof recount_reranked(searched_heap, self)
   if from_outside > 0 {
     @revive(graveyard.dead[first..])
     graveyard.retain_from(first, object => @is_swept(object))
   }
 
+  prove @has_valid_fields() and @refers_to_nothing_swept() and @remembers_only_roots()
+  prove every object: ObjectRef { not @is_unsupported(object) }
+  proof {
+    settled_objects_are_reachable(self)
+    same_reachable(self, before)
+    reachable_objects_are_kept(before)
+  }
+
+  prove every object: ObjectRef {
+    graveyard.dead[first..].count_of(object) == Int(before.has(object) and not @has(object))
+  }
+
+  spec swept_heap = self
   if has_tables { @free_tables_of(graveyard.dead[first..]) }
   @size -= graveyard.dead.size - first
+  proof {
+    recount_reranked(swept_heap, self)
+    same_reachable(swept_heap, self)
+  }
+}
+
+// Takes away an object's references, and lists them. `from_outside` counts the references that are
+// left to the objects that have been taken away.
+inline fn Heap.take_away(
+  edit self,
+  suspect: ObjectRef,
+  edit from_outside: Int,
+  edit targets: List<ObjectRef>,
+) {
+  proved require @has_valid_ranks(), @counts_sources_below(any_rank), suspect != null, @has(suspect)
+  claim @has_valid_ranks(), @counts_sources_below(any_rank), has_same_references(old self, self)
+  claim every object: ObjectRef {
+    @has(object) == (object != suspect and (old self).has(object))
+      and @record(object).references <= (old self).record(object).references
+  }
+
+  claim lists_new_suspects(old self, self)
+  claim from_outside - @references_to_swept() == old from_outside - (old self).references_to_swept()
+
+  spec before = self
+  spec surplus = from_outside - @references_to_swept()
+  object = @objects[suspect]
+  suspect.rank = dead_rank
+  from_outside += object.references
+  spec start = self
+  spec held = @held_by(suspect)
+  if object.keys == in_table {
+    position = Int(object.targets[0])
+    for slot in 0..@tables[position].slot_count() {
+      invariant is_released(start, self, object.rank, held[..slot])
+      invariant from_outside - @references_to_swept() == surplus
+
+      target = @tables[position].target_at(slot)
+      if target != null {
+        @release(object.rank, target, edit from_outside, edit targets)
+      }
+    }
+  } else {
+    // Releasing nulls takes fewer branches than leaving them out, since the number of fields can't
+    // be predicted.
+    for lane in 0..4 {
+      invariant is_released(start, self, object.rank, held[..lane])
+      invariant from_outside - @references_to_swept() == surplus
+
+      if lane == 2 and object.keys >> 16 == 0 { break }
+      @release(object.rank, object.targets[lane], edit from_outside, edit targets)
+    }
+  }
+
+  prove is_released(start, self, object.rank, held)
+  prove every other: ObjectRef {
+    @incoming(other, any_rank) == before.incoming(other, any_rank) - held.count_of(other)
+      and @incoming(other, @record(other).rank)
+        == before.incoming(other, @record(other).rank)
+          - before.given(suspect, other, @record(other).rank)
+  } by {
+    recount(before, self, other, any_rank, any_rank, suspect)
+    recount(before, self, other, @record(other).rank, @record(other).rank, suspect)
+  }
+}
+
+inline fn Heap.release(
+  edit self,
+  source_rank: u32,
+  target: ObjectRef,
+  edit from_outside: Int,
+  edit targets: List<ObjectRef>,
+) {
+  proved require @record(null).rank == null_rank, source_rank > null_rank
+  claim is_released(old self, self, source_rank, [target])
+  claim from_outside - @references_to_swept() == old from_outside - (old self).references_to_swept()
+
+  push_if(edit targets, target, target != null)
+  edit held = @objects[target]
+  held.references -= u32(target != null)
+  from_outside -= Int(held.rank == dead_rank)
+  was_support = source_rank < held.rank
+  held.supports -= u32(was_support)
+  push_if(edit @suspects, target, was_support & (held.supports == 0))
 }
 
 // This takes no branch on whether it's wanted.
 inline fn push_if(edit list: List<ObjectRef>, object: ObjectRef, is_wanted: Bool) {
+  claim list == if is_wanted { old list + [object] } else { old list }
+
   size = list.size + Int(is_wanted)
   list.push(object)
   list.truncate(size)
@@ -292,26 +562,103 @@ inline fn push_if(edit list: List<ObjectRef>, object: ObjectRef, is_wanted: Bool
 // Ranks the survivors by their distance from the ways in. If we followed one way in at a time, a
 // doubly linked queue could end up hanging from its newest item, and be swept again for each one.
 fn Heap.revive(edit self, swept: [ObjectRef]) {
-  if @last_rank + swept.size > @rank_limit { @renumber() }
-  for object in swept {
-    if object.references > 0 { @rank_last(object) }
+  proved require @has_valid_ranks(), @counts_sources_below(any_rank), @suspects.size == 0
+  proved require every object: ObjectRef {
+    not @is_unsupported(object)
+      and if @has(object) {
+        swept.count_of(object) == 0
+      } else {
+        swept.count_of(object) == 1
+          or (swept.count_of(object) == 0 and @record(object).references == 0)
+      }
   }
 
-  tables = @tables.take()
+  claim @has_valid_ranks(), @counts_sources_below(any_rank), @refers_to_nothing_swept()
+  claim has_same_references(old self, self),
+    @suspects.size == 0,
+    @least_suspect == old @least_suspect
+  claim every object: ObjectRef {
+    not @is_unsupported(object) and if (old self).has(object) { @has(object) }
+  }
+
+  spec before = self
+  if @last_rank + swept.size > @rank_limit { @renumber() }
+  spec start = self
+  spec first_rank = @last_rank + 1
+  proof recount_up_to(self, self, any_rank, first_rank)
+  for done, object in swept {
+    invariant @is_reviving(start, first_rank), @counts_sources_below(first_rank)
+    invariant every other: ObjectRef {
+      if swept[done..].count_of(other) > 0 {
+        not @has(other)
+      } else {
+        @has(other) or @record(other).references == 0
+      }
+    }
+
+    spec last = self
+    if object.references > 0 { @rank_last(object) }
+    proof recount_up_to(last, self, first_rank, first_rank)
+  }
+
   var searched = 0, restored = 0
   while searched < @suspects.size {
-    object = @objects[@suspects[searched]]
+    invariant 0 <= searched <= @suspects.size
+    invariant @is_reviving(start, first_rank), @counts_sources_below(first_rank + searched)
+    invariant @refers_to_nothing_swept()
+
+    restored += @put_back(@suspects[searched], proof_only(start), proof_only(first_rank))
     searched += 1
-    object.each_field(tables, (_, target) => {
-      restored += 1
-      @objects[target].add_reference(object.rank)
-      if @is_swept(target) { @rank_last(target) }
-    })
   }
 
-  @tables = tables
+  spec revived = self
   @wasted_work += searched + restored
   @suspects.clear()
+  proof recount_up_to(revived, self, first_rank + searched, any_rank)
+}
+
+// Counts a revived object's references again, and returns how many it has.
+inline fn Heap.put_back(
+  edit self,
+  source: ObjectRef,
+  start: ProofOnly<Heap>,
+  first_rank: ProofOnly<Int>,
+) -> Int {
+  proved require source != null, @has(source), @counts_sources_below(@record(source).rank)
+  proved require @is_reviving(start, first_rank), @refers_to_nothing_swept()
+  claim @counts_sources_below((old self).record(source).rank + 1)
+  claim @is_reviving(start, first_rank),
+    @refers_to_nothing_swept(),
+    @suspects.size >= old @suspects.size
+
+  spec before = self
+  object = @objects[source]
+  var count = 0
+  for slot in 0..object.slot_count(@tables) {
+    invariant @is_reviving(start, first_rank), @suspects.size >= before.suspects.size
+    invariant is_restored(before, self, object.rank, before.held_by(source)[..slot])
+
+    target = object.target_at(slot, @tables)
+    if target == null { continue }
+    count += 1
+    @objects[target].add_reference(object.rank)
+    if @is_swept(target) { @rank_last(target) }
+  }
+
+  proof recount_restored(before, self, source)
+  count
+}
+
+inline fn Object.slot_count(self, tables: [FieldTable]) -> Int {
+  claim result == @held(tables).size
+
+  if @keys == in_table { tables[Int(@targets[0])].slot_count() } else { @targets.size }
+}
+
+inline fn Object.target_at(self, slot: Int, tables: [FieldTable]) -> ObjectRef {
+  claim 0 <= slot < @held(tables).size and result == @held(tables)[slot]
+
+  if @keys == in_table { tables[Int(@targets[0])].target_at(slot) } else { @targets[slot] }
 }
 
 // The list of suspects is empty while we revive, so it serves as the queue.
@@ -323,9 +670,22 @@ inline fn Heap.rank_last(edit self, survivor: ObjectRef) {
 }
 
 fn Heap.free_tables_of(edit self, dead: [ObjectRef]) {
+  proved require @has_valid_fields(), every object in dead { object != null and not @has(object) }
+  claim @has_valid_fields(), only_fields_differ(old self, self)
+  claim every object: ObjectRef {
+    if @has(object) { @held_by(object) == (old self).held_by(object) }
+  }
+
+  spec before = self
   for object in dead {
+    invariant @has_valid_fields(), only_fields_differ(before, self)
+    invariant every other: ObjectRef {
+      if @has(other) { @held_by(other) == before.held_by(other) }
+    }
+
     if object.keys != in_table { continue }
     position = Int(object.targets[0])
+    @objects[object] = Object { ..@objects[object], keys: 0, targets: [null; 4] }
     @size -= @tables[position].size
     @tables[position].clear()
     @free_tables.push(position)
@@ -334,18 +694,62 @@ fn Heap.free_tables_of(edit self, dead: [ObjectRef]) {
 
 // Closes the gaps between the ranks, and keeps their order.
 fn Heap.renumber(edit self) {
+  proved require @has_valid_ranks(), @counts_sources_below(any_rank)
+  claim @has_valid_ranks(), @counts_sources_below(any_rank), only_ranks_differ(old self, self)
+  claim every object: ObjectRef { @has(object) == (old self).has(object) }
+  claim if (old self).lists_suspects() { @lists_suspects() }
+  claim identical(@suspects, old @suspects),
+    @suspects.size > 0 or @least_suspect == old @least_suspect
+
+  spec before = self
+  order = @unswept().sorted_by(each => @objects[each].rank)
+  prove every object: ObjectRef {
+    order.count_of(object) == Int(object != null and @has(object))
+  }
+
+  prove every j in 0..order.size {
+    every i in 0..j { order[i] != order[j] }
+  }
+
+  prove every j in 0..order.size {
+    every i in 0..j { @record(order[i]).rank < @record(order[j]).rank }
+  }
+
   @last_rank = null_rank
-  for object in @unswept().sorted_by(each => @objects[each].rank) {
+  for done, object in order {
+    invariant @last_rank == null_rank + done, only_ranks_differ(before, self)
+    invariant every i in 0..done { @record(order[i]).rank == null_rank + 1 + i }
+    invariant every other: ObjectRef {
+      order[..done].has(other) or @record(other).rank == before.record(other).rank
+    }
+
     @last_rank += 1
     object.rank = u32(@last_rank)
   }
 
-  for suspect in @suspects { @least_suspect = min(@least_suspect, suspect.rank) }
+  spec renumbered = self
+  for done, suspect in @suspects {
+    invariant identical(self, Heap { ..renumbered, least_suspect: @least_suspect })
+    invariant every i in 0..done { @record(@suspects[i]).rank >= @least_suspect }
+    invariant done > 0 or @least_suspect == before.least_suspect
+
+    @least_suspect = min(@least_suspect, suspect.rank)
+  }
+
+  proof recount_reranked(before, self)
 }
 
 pub fn Heap.unswept(self) -> List<ObjectRef> {
+  claim every object: ObjectRef {
+    result.count_of(object) == Int(@record(object).rank > null_rank)
+  }
+
   var objects = List<ObjectRef>()
   for object: ObjectRef, record in @objects {
+    invariant every other: ObjectRef {
+      objects.count_of(other) == Int(Int(other) < Int(object) and @record(other).rank > null_rank)
+    }
+
     if record.rank > null_rank { objects.push(object) }
   }
 

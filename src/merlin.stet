@@ -35,8 +35,17 @@ pub inline fn Graveyard.close_grave(edit self, object: ObjectRef) {
 
 // Drops the objects in dead[first..] that turned out to be alive.
 pub inline fn Graveyard.retain_from(edit self, first: Int, is_dead: fn(ObjectRef) -> Bool) {
+  proved require 0 <= first <= @dead.size
+  claim @dead == (old @dead)[..first] + (old @dead)[first..].filter(is_dead)
+
+  spec before = @dead
   var kept = first, start = @bounds[first]
   for position in first..@dead.size {
+    invariant first <= kept <= position
+      and @dead.size == before.size
+      and @dead[position..] == before[position..]
+    invariant @dead[..kept] == before[..first] + before[first..position].filter(is_dead)
+
     end = @bounds[position + 1]
     if is_dead(@dead[position]) {
       @dead[kept] = @dead[position]

@@ -6,8 +6,8 @@
 // that isn't surely alive, we sweep the heap first. That's usually work that the next collection
 // would have done anyway. But some traces keep making a suspect of a large structure that survives,
 // and for those we change to a searcher, which costs more for each step and needs no sweeps.
-import ./events { Name }
-import ./heap { Change, Heap, ObjectRef, Progress, null }
+import ./events { Name, Step }
+import ./heap { Change, Heap, ObjectRef, Progress, has_same_live_objects, null }
 import ./liveness { Budget }
 import ./merlin { Graveyard }
 import ./names { Script }
@@ -47,6 +47,7 @@ pub type Tracker {
   search_end: Int = 0,
   search_length: Int = 0,
 }
+  claim @heap.is_sound()
 
 pub fn Tracker.new() -> Tracker { Tracker {} }
 
@@ -82,11 +83,24 @@ inline fn Tracker.replay_one(
   edit progress: Progress,
   edit graveyard: Graveyard,
 ) fails Refusal {
+  // Unless a searcher is asked, a step is refused exactly when it misuses an object.
+  claim if old @searcher is none {
+    succeeds == (old @heap).allows(
+      change_at(window, script, old progress.events),
+      script,
+      old progress.births,
+    )
+  }
+
+  claim if fails {
+    has_same_live_objects(old @heap, @heap) and progress == old progress
+  }
+
+  proof heap.has_live_objects(@heap)
   event = progress.events
   step = window.events.steps[event]
-  place = window.unpack_place(event, step.place)
-  owner = script.objects[step.owner]
-  target = script.objects[step.target]
+  change = change_at(window, script, event)
+  Change { owner, target, .. } = change
   match step.kind {
     :store => {
       if not @check(owner, edit graveyard) { fail not_alive(window, event, step.owner) }
@@ -101,9 +115,19 @@ inline fn Tracker.replay_one(
     :root => if not @check(target, edit graveyard) { fail not_alive(window, event, step.target) }
   }
 
-  change = Change { kind: step.kind, owner, place, target }
+  proof heap.has_live_objects(@heap)
   loser = @heap.apply(change, edit progress, edit graveyard.stamps)
   if edit @searcher is some(searcher) { tell(edit searcher, change, loser) }
+}
+
+inline fn change_at(window: Window, script: Script, event: u32) -> Change {
+  Step { kind, owner, place, target } = window.events.steps[event]
+  Change {
+    kind,
+    owner: script.objects[owner],
+    place: window.unpack_place(event, place),
+    target: script.objects[target],
+  }
 }
 
 fn not_alive(window: Window, event: Int, name: Name) -> Refusal {
@@ -122,8 +146,16 @@ fn tell(edit searcher: Searcher, change: Change, loser: ObjectRef) {
   searcher.set_root(target, loser)
 }
 
+// Says that the next check won't rest on a searcher's answer.
+spec fn Tracker.is_exact(self) -> Bool { @searcher is none or @heap.is_settled() }
+
 // Says whether an object is alive or null.
 inline fn Tracker.check(edit self, object: ObjectRef, edit graveyard: Graveyard) -> Bool {
+  claim if result { @heap.has(object) }
+  claim if (old self).is_exact() { result == (old @heap).is_reachable(object) and @is_exact() }
+  claim has_same_live_objects(old @heap, @heap)
+  claim if old @searcher is not none { identical(@heap, old @heap) and @searcher is not none }
+
   @heap.is_surely_alive(object) or @settle_doubt(object, edit graveyard)
 }
 

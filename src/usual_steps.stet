@@ -6,6 +6,24 @@ pub data Progress { events: u32 = 0, births: u32 = 0 }
 // A step, with the objects that its names stand for. An allocation's target is the new object.
 pub data Change { kind: StepKind, owner: ObjectRef, place: u64, target: ObjectRef }
 
+pub spec fn Heap.has_objects_of(self, change: Change) -> Bool {
+  match change.kind {
+    :store => @has(change.owner) and @has(change.target)
+    :root => @has(change.target)
+    :alloc => true
+  }
+}
+
+// Says that a change uses only live objects. An allocation's id has to be free, so the last object
+// that had it has to be dead.
+pub spec fn Heap.allows(self, change: Change, script: Script, births: Int) -> Bool {
+  match change.kind {
+    :store => @is_reachable(change.owner) and @is_reachable(change.target)
+    :root => @is_reachable(change.target)
+    :alloc => script.predecessors.get(births) is some(last) and not @is_reachable(last)
+  }
+}
+
 // Makes a change, and stamps and returns the object that loses a reference by it, or null.
 pub inline fn Heap.apply(
   edit self,
@@ -13,6 +31,9 @@ pub inline fn Heap.apply(
   edit progress: Progress,
   edit stamps: List<Stamp>,
 ) -> ObjectRef {
+  proved require @is_sound(), @has_objects_of(change)
+  claim @is_sound()
+
   Change { kind, owner, place, target } = change
   loser = match kind {
     :store => @store(owner, place, target)
@@ -33,6 +54,14 @@ pub inline fn Heap.apply(
 
 // A change is unusual if it may use a dead object, or needs a table, a Map or new ranks.
 inline fn Heap.is_usual(self, change: Change, script: Script, births: u32) -> Bool {
+  proved require @is_sound()
+  claim if result { @allows(change, script, births) and @has_objects_of(change) }
+
+  proof {
+    reachable_objects_are_kept(self)
+    null_is_reachable(self)
+  }
+
   Change { kind, owner, place, target } = change
   match kind {
     :store => @is_surely_alive(owner)
@@ -53,10 +82,15 @@ pub simd fn Heap.replay_usual(
   edit progress: Progress,
   edit stamps: List<Stamp>,
 ) {
+  proved require @is_sound()
+  claim @is_sound()
+
   named = script.objects[..]
   var done = progress
   count = u32(steps.size)
   while done.events < count {
+    invariant @is_sound()
+
     step = steps[done.events]
     change = Change { kind: step.kind, owner: null, place: step.place, target: named[step.target] }
 
@@ -87,6 +121,10 @@ inline fn Heap.apply_usual(
   edit progress: Progress,
   edit stamps: List<Stamp>,
 ) -> Bool {
+  proved require @is_sound()
+  claim @is_sound()
+  claim if result { (old self).allows(change, script, old progress.births) }
+
   if not @is_usual(change, script, progress.births) { return false }
   _ = @apply(change, edit progress, edit stamps)
   true

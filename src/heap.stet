@@ -10,7 +10,7 @@
 // are dead.
 //
 // src/heap_rules.stet says what always holds of the ranks, the counts and the suspects.
-part usual_steps, sweep, heap_rules, heap_lemmas
+part usual_steps, sweep, heap_rules, heap_lemmas, path_lemmas
 
 import ./events { Step, StepKind }
 import ./field_table { FieldTable, is_replaced }
@@ -90,12 +90,12 @@ pub inline fn Heap.is_surely_alive(self, object: ObjectRef) -> Bool {
 
   proof {
     reachable_objects_are_kept(self)
-    null_is_reachable(self)
+    leads_to_itself(self, null)
     if @has(object) and @record(object).rank < @least_suspect {
       supports_lead_to_roots(self, object)
     }
 
-    if @held_by(null).count_of(object) > 0 { follow(self, null, object) }
+    if @refers_to(null, object) { follow(self, null, null, object) }
   }
 
   (dead_rank < object.rank < @least_suspect) or @rooted[Int(object) % rooted_size] == object
@@ -121,9 +121,9 @@ pub inline fn Heap.allocate(edit self, root: RootId, object: ObjectRef) -> Objec
   require @is_swept(object)
   proved require @is_sound()
   claim @is_sound(), is_relinked(old self, self, null, result, object)
-  claim result == (old self).root(root) and @root(root) == object
-  claim every other: RootId { other == root or @root(other) == (old self).root(other) }
-  claim every id: FieldId { @field(object, id) == null }
+  claim is_root_set(old self, self, root, result, object)
+  claim @held_by(object) == [null, null, null, null],
+    every id: FieldId { @field(object, id) == null }
   claim every other: ObjectRef { @has(other) == (other == object or (old self).has(other)) }
 
   if @last_rank >= @rank_limit { @renumber() }
@@ -154,8 +154,7 @@ inline fn Heap.create(edit self, object: ObjectRef) {
 pub inline fn Heap.set_root(edit self, root: RootId, target: ObjectRef) -> ObjectRef {
   proved require @is_sound(), @has(target)
   claim @is_sound(), is_relinked(old self, self, null, result, target)
-  claim result == (old self).root(root) and @root(root) == target
-  claim every other: RootId { other == root or @root(other) == (old self).root(other) }
+  claim is_root_set(old self, self, root, result, target)
   claim every other: ObjectRef { @has(other) == (old self).has(other) }
 
   spec before = self
@@ -170,8 +169,7 @@ pub inline fn Heap.set_root(edit self, root: RootId, target: ObjectRef) -> Objec
 inline fn Heap.swap_root(edit self, root: RootId, target: ObjectRef) -> ObjectRef {
   claim identical(self, Heap { ..old self, roots: @roots, large_roots: @large_roots })
   claim is_replaced((old self).held_by(null), @held_by(null), result, target)
-  claim result == (old self).root(root) and @root(root) == target
-  claim every other: RootId { other == root or @root(other) == (old self).root(other) }
+  claim is_root_set(old self, self, root, result, target)
 
   if root < small_roots { return replace(edit @roots[Int(root)], target) }
   swap_large_root(edit @large_roots, root, target)

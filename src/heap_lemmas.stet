@@ -35,27 +35,6 @@ proof fn recount(
   )
 }
 
-proof fn null_is_reachable(heap: Heap) {
-  claim heap.is_reachable(null)
-
-  unfold heap.is_reachable(null)
-  prove heap.is_within(null, Distance { references: 0 }.references)
-}
-
-proof fn follow(heap: Heap, source: ObjectRef, object: ObjectRef) {
-  require heap.is_reachable(source), heap.held_by(source).count_of(object) > 0
-  claim heap.is_reachable(object)
-
-  unfold heap.is_reachable(source)
-  unfold heap.is_reachable(object)
-  prove every distance: Distance {
-    if heap.is_within(source, distance.references) { heap.is_reachable(object) }
-  } by {
-    further = Distance { references: max(distance.references, 0) + 1 }
-    prove heap.is_within(object, further.references)
-  }
-}
-
 // Supports lead to lower and lower ranks, so they end at a root unless they meet a suspect.
 proof fn supports_lead_to_roots(heap: Heap, object: ObjectRef) {
   require heap.has_valid_ranks(), heap.counts_sources_below(any_rank), heap.has(object)
@@ -66,7 +45,7 @@ proof fn supports_lead_to_roots(heap: Heap, object: ObjectRef) {
   decreases heap.record(object).rank
   claim heap.is_reachable(object)
 
-  null_is_reachable(heap)
+  leads_to_itself(heap, null)
   if object == null { return }
   rank = heap.record(object).rank
   find_source(heap, object, rank)
@@ -74,27 +53,7 @@ proof fn supports_lead_to_roots(heap: Heap, object: ObjectRef) {
     if heap.given(source, object, rank) != 0 { heap.is_reachable(object) }
   } by {
     supports_lead_to_roots(heap, source)
-    follow(heap, source, object)
-  }
-}
-
-proof fn near_objects_are_kept(heap: Heap, object: ObjectRef, references: Int) {
-  require heap.has_valid_ranks(),
-    heap.counts_sources_below(any_rank),
-    heap.refers_to_nothing_swept()
-  require heap.is_within(object, references)
-  decreases max(references, 0)
-  claim heap.has(object)
-
-  if object == null { return }
-  find_source(heap, object, any_rank)
-  prove every source: ObjectRef {
-    if heap.held_by(source).count_of(object) > 0 and heap.is_within(source, references - 1) {
-      heap.has(object)
-    }
-  } by {
-    near_objects_are_kept(heap, source, references - 1)
-    prove heap.given(source, object, any_rank) > 0
+    follow(heap, null, source, object)
   }
 }
 
@@ -104,51 +63,18 @@ proof fn reachable_objects_are_kept(heap: Heap) {
     heap.refers_to_nothing_swept()
   claim every object: ObjectRef {
     if heap.is_reachable(object) { heap.has(object) }
-  } by {
-    unfold heap.is_reachable(object)
-    prove every distance: Distance {
-      if heap.is_within(object, distance.references) { heap.has(object) }
-    } by {
-      near_objects_are_kept(heap, object, distance.references)
-    }
   }
-}
 
-// Says that every object that's reachable in the first heap holds the same in the second.
-spec fn has_same_paths(a: Heap, b: Heap) -> Bool {
-  every object: ObjectRef {
-    if a.is_reachable(object) { a.held_by(object) == b.held_by(object) }
-  }
-}
-
-proof fn same_distances(a: Heap, b: Heap, object: ObjectRef, references: Int) {
-  require has_same_paths(a, b)
-  decreases max(references, 0)
-  claim a.is_within(object, references) == b.is_within(object, references)
-
-  if object == null or references <= 0 { return }
   prove every source: ObjectRef {
-    a.is_within(source, references - 1) == b.is_within(source, references - 1)
-      and if a.is_within(source, references - 1) { a.held_by(source) == b.held_by(source) }
-  } by {
-    same_distances(a, b, source, references - 1)
-    unfold a.is_reachable(source)
-    nearer = Distance { references: references - 1 }
-    prove if a.is_within(source, nearer.references) { a.is_reachable(source) }
-  }
-}
-
-proof fn same_reachable(a: Heap, b: Heap) {
-  require has_same_paths(a, b)
-  claim every object: ObjectRef { a.is_reachable(object) == b.is_reachable(object) } by {
-    unfold a.is_reachable(object)
-    unfold b.is_reachable(object)
-    prove every distance: Distance {
-      a.is_within(object, distance.references) == b.is_within(object, distance.references)
-    } by {
-      same_distances(a, b, object, distance.references)
+    every object: ObjectRef {
+      if heap.has(source) and heap.refers_to(source, object) { heap.has(object) }
     }
+  } by {
+    find_source(heap, object, any_rank)
+    prove heap.given(source, object, any_rank) > 0
   }
+
+  stays_in(heap, null, object => heap.has(object))
 }
 
 // Replacing a reference only changes the counts of its loser and its target.

@@ -69,18 +69,42 @@ spec fn Heap.record(self, object: ObjectRef) -> Object {
 spec data Distance { references: Int }
 
 // Says that a root leads to the object. It counts null as reachable.
-pub spec fn Heap.is_reachable(self, object: ObjectRef) -> Bool {
+pub spec fn Heap.is_reachable(self, object: ObjectRef) -> Bool { @leads_to(null, object) }
+
+// Says that a chain of references, which may be empty, goes from the start to the object.
+pub spec fn Heap.leads_to(self, start: ObjectRef, object: ObjectRef) -> Bool {
   opaque
-  any distance: Distance { @is_within(object, distance.references) }
+  any distance: Distance { @is_within(start, object, distance.references) }
 }
 
-spec fn Heap.is_within(self, object: ObjectRef, references: Int) -> Bool {
+spec fn Heap.is_within(self, start: ObjectRef, object: ObjectRef, references: Int) -> Bool {
   decreases max(references, 0)
 
-  object == null
+  object == start
     or (references > 0 and any source: ObjectRef {
-      @held_by(source).count_of(object) > 0 and @is_within(source, references - 1)
+      @refers_to(source, object) and @is_within(start, source, references - 1)
     })
+}
+
+spec fn Heap.refers_to(self, source: ObjectRef, object: ObjectRef) -> Bool {
+  object != null and @held_by(source).count_of(object) > 0
+}
+
+// What the Merlin method rests on. The objects that an event kills are exactly those that its loser
+// leads to, and that no root does. It brings nothing to life but a new object.
+pub spec fn is_explained_by(
+  before: Heap,
+  after: Heap,
+  loser: ObjectRef,
+  newborn: ObjectRef?,
+) -> Bool {
+  every object: ObjectRef {
+    if after.is_reachable(object) {
+      before.is_reachable(object) or newborn == object
+    } else {
+      before.is_reachable(object) == (loser != null and after.leads_to(loser, object))
+    }
+  }
 }
 
 // Says that the object hasn't been swept away. It may be dead all the same.
@@ -175,9 +199,7 @@ spec fn Heap.lists_suspects(self) -> Bool {
 
 spec fn Heap.remembers_only_roots(self) -> Bool {
   every object: ObjectRef {
-    if object != null and @rooted[Int(object) % rooted_size] == object {
-      @held_by(null).count_of(object) > 0
-    }
+    if object != null and @rooted[Int(object) % rooted_size] == object { @refers_to(null, object) }
   }
 }
 
@@ -192,6 +214,19 @@ pub spec fn is_field_set(
 ) -> Bool {
   before.field(owner, id) == loser and every other: FieldId {
     after.field(owner, other) == if other == id { target } else { before.field(owner, other) }
+  }
+}
+
+// Says the same of a root.
+pub spec fn is_root_set(
+  before: Heap,
+  after: Heap,
+  id: RootId,
+  loser: ObjectRef,
+  target: ObjectRef,
+) -> Bool {
+  before.root(id) == loser and every other: RootId {
+    after.root(other) == if other == id { target } else { before.root(other) }
   }
 }
 

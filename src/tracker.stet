@@ -188,6 +188,8 @@ fn Tracker.start_searching(edit self) {
 
 // Moves every dead object to the graveyard.
 pub fn Tracker.collect(edit self, edit graveyard: Graveyard) {
+  claim every object: ObjectRef { @heap.has(object) == (old @heap).is_reachable(object) }
+
   edit searcher = @searcher else return @sweep(edit graveyard)
   first = graveyard.dead.size
   @heap.sweep(edit graveyard)

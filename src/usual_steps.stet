@@ -14,14 +14,20 @@ pub spec fn Heap.has_objects_of(self, change: Change) -> Bool {
   }
 }
 
-// Says that a change uses only live objects. An allocation's id has to be free, so the last object
-// that had it has to be dead.
-pub spec fn Heap.allows(self, change: Change, script: Script, births: Int) -> Bool {
+pub spec fn Heap.uses_only_live_objects(self, change: Change) -> Bool {
   match change.kind {
     :store => @is_reachable(change.owner) and @is_reachable(change.target)
     :root => @is_reachable(change.target)
-    :alloc => script.predecessors.get(births) is some(last) and not @is_reachable(last)
+    :alloc => true
   }
+}
+
+// An allocation's id also has to be free, so the last object that had it has to be dead.
+pub spec fn Heap.allows(self, change: Change, script: Script, births: Int) -> Bool {
+  @uses_only_live_objects(change)
+    and if change.kind is :alloc {
+      script.predecessors.get(births) is some(last) and not @is_reachable(last)
+    }
 }
 
 // Makes a change, and stamps and returns the object that loses a reference by it, or null.
@@ -33,7 +39,35 @@ pub inline fn Heap.apply(
 ) -> ObjectRef {
   proved require @is_sound(), @has_objects_of(change)
   claim @is_sound()
+  claim progress == Progress {
+    events: old progress.events + 1,
+    births: old progress.births + u32(change.kind is :alloc),
+  }
 
+  // The loser is what the field or the root held, and it alone is stamped, with this event.
+  claim match change.kind {
+    :store => is_field_set(old self, self, change.owner, change.place, result, change.target)
+    :root | :alloc => is_root_set(old self, self, change.place, result, change.target)
+  }
+
+  claim stamps
+    == if result == null {
+      old stamps
+    } else {
+      old stamps + [Stamp { object: result, event: old progress.events, births: progress.births }]
+    }
+
+  // That stamp leads to every object that the change kills, and to no other dead one.
+  claim if (old self).uses_only_live_objects(change) {
+    is_explained_by(
+      old self,
+      self,
+      result,
+      if change.kind is :alloc { change.target } else { none },
+    )
+  }
+
+  spec before = self
   Change { kind, owner, place, target } = change
   loser = match kind {
     :store => @store(owner, place, target)
@@ -42,6 +76,18 @@ pub inline fn Heap.apply(
       progress.births += 1
       @allocate(place, target)
     }
+  }
+
+  proof if before.uses_only_live_objects(change) {
+    leads_to_itself(before, null)
+    explain_deaths(
+      before,
+      self,
+      if kind is :store { owner } else { null },
+      loser,
+      target,
+      if kind is :alloc { target } else { none },
+    )
   }
 
   if loser != null {
@@ -59,7 +105,7 @@ inline fn Heap.is_usual(self, change: Change, script: Script, births: u32) -> Bo
 
   proof {
     reachable_objects_are_kept(self)
-    null_is_reachable(self)
+    leads_to_itself(self, null)
   }
 
   Change { kind, owner, place, target } = change

@@ -1,7 +1,7 @@
 // The slow and obvious way to find death times, which is to trace the whole heap after every event.
 // It's written from the spec, and shares only types with the program.
 import random
-import ./ledger { Time }
+import ./origins { Time }
 import ./trace { Allocation, Event, RootChange, Store }
 import ./tracker { Misuse }
 

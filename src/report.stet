@@ -2,9 +2,10 @@
 import unicode
 import ./annotation { Obituary }
 import ./histogram { Histogram, Tally }
-import ./ledger { Ledger, Origin }
+import ./ledger { Ledger }
 import ./merlin { Graveyard }
 import ./names { Script }
+import ./origins { Origin }
 import ./ranking { Limit, Ranking }
 import ./trace { ObjectId }
 import ./window { Window }

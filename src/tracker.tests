@@ -1,7 +1,8 @@
 import random
-import ./ledger { Ledger, Origin }
+import ./ledger { Ledger }
 import ./model { Death, Model, large_trace, line_for, random_trace }
 import ./names { Names }
+import ./origins { Origin }
 import ./trace { Event }
 
 // A tracker, with the stages that it needs before and after it.

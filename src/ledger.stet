@@ -13,6 +13,7 @@ pub type Ledger {
   dead_origins: List<Origin> = [],
   collector: Collector = Collector(),
 }
+  claim @origins.has_no_graves()
 
 pub fn Ledger.new() -> Ledger { Ledger {} }
 
@@ -25,10 +26,16 @@ pub inline fn Ledger.add(
   graveyard: Graveyard,
   visit: fn(Time, [u32], [Origin]),
 ) {
+  // Every dead object has been dated, and none is listed twice.
+  claim every position in 0..graveyard.dead.size { graveyard.last_stamp(position) >= 0 }
+  claim graveyard.lists_each_once()
+
   @origins.grow_to(script.object_limit)
   start = @now
   var total = start.bytes
   for index, each in script.births {
+    invariant @origins.has_no_graves()
+
     if script.births.get(index + lookahead) is some(later) { @origins.prefetch(later.object) }
     birth = Time { events: start.events + each.event + 1, bytes: each.total }
     @origins.put(each.object, Origin { bytes: each.total - total, birth })
@@ -37,14 +44,28 @@ pub inline fn Ledger.add(
 
   for stamp in graveyard.stamps { @origins.prefetch(stamp.object) }
   @dead_origins.clear()
-  for position, object in graveyard.dead { @dead_origins.push(@origins.bury(object, position)) }
+  proof origins.none_are_undated(@origins)
+  for position, object in graveyard.dead {
+    invariant @origins.undated_count() == position, graveyard.has_all_graves(@origins)
+    invariant every i in 0..position { @origins.grave_of(graveyard.dead[i]) == i + 1 }
+
+    @dead_origins.push(@origins.bury(object, position))
+  }
+
   @now = Time { events: start.events + event_count, bytes: total }
-  @collector.each_killing(
-    graveyard,
-    object => @origins.reach(object),
-    (stamp, victims) => {
-      bytes = if stamp.births == 0 { start.bytes } else { script.births[stamp.births - 1].total }
-      visit(Time { events: start.events + stamp.event + 1, bytes }, victims, @dead_origins)
-    },
-  )
+  @collector.prepare(graveyard)
+  var undated = graveyard.dead.size
+  for index, stamp in reverse graveyard.stamps {
+    invariant graveyard.is_dated_from(index, @origins), undated == @origins.undated_count()
+
+    count = @collector.push_stamp(graveyard, index, edit @origins)
+    if count == 0 { continue }
+    undated -= count
+    bytes = if stamp.births == 0 { start.bytes } else { script.births[stamp.births - 1].total }
+    time = Time { events: start.events + stamp.event + 1, bytes }
+    visit(time, @collector.queue[..count], @dead_origins)
+  }
+
+  if undated != 0 { panic("some stamp leads to every dead object") }
+  proof origins.none_are_undated(@origins)
 }

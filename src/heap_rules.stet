@@ -266,6 +266,20 @@ spec fn only_ranks_differ(a: Heap, b: Heap) -> Bool {
   }
 }
 
+// Says that a graveyard is an earlier one with some of the heap's objects added, each with what it
+// refers to.
+pub spec fn Heap.has_graves_in(self, graveyard: Graveyard, earlier: Graveyard) -> Bool {
+  graveyard.starts_like(earlier, earlier.dead.size)
+    and graveyard.stamps == earlier.stamps
+    and every position in earlier.dead.size..graveyard.dead.size {
+      graveyard.targets_of(position) == without_nulls(@held_by(graveyard.dead[position]))
+    }
+}
+
+spec fn without_nulls(objects: [ObjectRef]) -> [ObjectRef] {
+  objects.filter(object => object != null)
+}
+
 spec fn Heap.references_to_swept(self) -> Int {
   @objects.sum(object => if object.rank == dead_rank { Int(object.references) } else { 0 })
 }

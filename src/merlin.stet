@@ -23,11 +23,30 @@ pub data Graveyard {
   bounds: List<u32> = [0],
 }
 
+// Says that the bounds divide all of the targets among the dead.
+pub spec fn Graveyard.is_valid(self) -> Bool {
+  @bounds.size == @dead.size + 1
+    and @bounds[@dead.size] == @targets.size
+    and every j in 0..@bounds.size {
+      every i in 0..j { @bounds[i] <= @bounds[j] }
+    }
+}
+
+// Says that the first few of the dead, and what they referred to, are the same in both.
+pub spec fn Graveyard.starts_like(self, other: Graveyard, count: Int) -> Bool {
+  0 <= count <= min(@dead.size, other.dead.size)
+    and @dead[..count] == other.dead[..count]
+    and every position in 0..count { @targets_of(position) == other.targets_of(position) }
+}
+
 pub fn Graveyard.clear(edit self) {
+  claim @is_valid() and @dead.size == 0 and @stamps.size == 0
+
   @stamps.clear()
   @dead.clear()
   @targets.clear()
-  @bounds.truncate(1)
+  @bounds.clear()
+  @bounds.push(0)
 }
 
 // Call this after adding the object's targets.
@@ -38,16 +57,26 @@ pub inline fn Graveyard.close_grave(edit self, object: ObjectRef) {
 
 // Drops the objects in dead[first..] that turned out to be alive.
 pub inline fn Graveyard.retain_from(edit self, first: Int, is_dead: fn(ObjectRef) -> Bool) {
-  proved require 0 <= first <= @dead.size
+  proved require 0 <= first <= @dead.size, @is_valid()
   claim @dead == (old @dead)[..first] + (old @dead)[first..].filter(is_dead)
+  claim @is_valid(), @starts_like(old self, first), @stamps == old @stamps
+  claim every position in first..@dead.size {
+    any was in first..old @dead.size {
+      @dead[position] == (old @dead)[was] and @targets_of(position) == (old self).targets_of(was)
+    }
+  }
 
-  spec before = @dead
+  spec before = self
+  spec var moved_from: [Int] = range_list(0, first)
   var kept = first, start = @bounds[first]
   for position in first..@dead.size {
-    invariant first <= kept <= position
-      and @dead.size == before.size
-      and @dead[position..] == before[position..]
-    invariant @dead[..kept] == before[..first] + before[first..position].filter(is_dead)
+    invariant first <= kept <= position, moved_from.size == kept, start == before.bounds[position]
+    invariant @is_compacted(before, position, moved_from)
+    invariant every i, was in moved_from {
+      if i < first { was == i } else { was >= first }
+    }
+
+    invariant @dead[..kept] == before.dead[..first] + before.dead[first..position].filter(is_dead)
 
     end = @bounds[position + 1]
     if is_dead(@dead[position]) {
@@ -55,6 +84,7 @@ pub inline fn Graveyard.retain_from(edit self, first: Int, is_dead: fn(ObjectRef
       @targets.copy_items(start, @bounds[kept], end - start)
       @bounds[kept + 1] = @bounds[kept] + (end - start)
       kept += 1
+      spec moved_from = moved_from + [position]
     }
 
     start = end

@@ -175,3 +175,24 @@ proof fn dates_nothing_more(
 
   stays_in(graveyard, start, graveyard.dead.map(object => now.grave_of(object) == 0))
 }
+
+// Says that the first graves have been moved down from these positions, and that those from `next`
+// on are as they were.
+spec fn Graveyard.is_compacted(self, before: Graveyard, next: Int, moved_from: [Int]) -> Bool {
+  kept = moved_from.size
+  @dead.size == before.dead.size
+    and @bounds.size == before.bounds.size
+    and @targets.size == before.targets.size
+    and kept <= next <= @dead.size < @bounds.size
+    and @bounds[kept] <= before.bounds[next]
+    and (every i in next..@dead.size {
+      @dead[i] == before.dead[i] and @bounds[i + 1] == before.bounds[i + 1]
+    })
+    and (every i in before.bounds[next]..@targets.size { @targets[i] == before.targets[i] })
+    and (every j in 0..kept + 1 {
+      every i in 0..j { @bounds[i] <= @bounds[j] }
+    })
+    and every i, was in moved_from {
+      0 <= was < next and @dead[i] == before.dead[was] and @targets_of(i) == before.targets_of(was)
+    }
+}

@@ -3,8 +3,8 @@ part of heap
 // Moves every dead object to the graveyard. This stamps nothing, because the references that they
 // held stopped counting when they died.
 pub fn Heap.sweep(edit self, edit graveyard: Graveyard) {
-  proved require @is_sound()
-  claim @is_sound() and @is_settled()
+  proved require @is_sound(), graveyard.is_valid()
+  claim @is_sound() and @is_settled(), graveyard.is_valid()
 
   // It keeps exactly the objects that a root leads to, and leaves their references alone.
   claim every object: ObjectRef {
@@ -19,8 +19,11 @@ pub fn Heap.sweep(edit self, edit graveyard: Graveyard) {
       == (old graveyard.dead).count_of(object) + Int((old self).has(object) and not @has(object))
   }
 
+  // Each is listed with what it referred to, and the rest of the graveyard is as it was.
+  claim (old self).has_graves_in(graveyard, old graveyard)
+
   spec before = self
-  spec earlier = graveyard.dead
+  spec earlier = graveyard
   first = graveyard.dead.size
   var searched = 0, from_outside = 0, has_tables = false
   while searched < @suspects.size {
@@ -36,7 +39,7 @@ pub fn Heap.sweep(edit self, edit graveyard: Graveyard) {
     }
 
     invariant from_outside == @references_to_swept()
-    invariant first <= graveyard.dead.size and graveyard.dead[..first] == earlier
+    invariant graveyard.is_valid(), before.has_graves_in(graveyard, earlier)
     invariant every object: ObjectRef {
       graveyard.dead[first..].count_of(object) == Int(before.has(object) and not @has(object))
     }
@@ -95,6 +98,7 @@ inline fn Heap.take_away(
   }
 
   claim lists_new_suspects(old self, self)
+  claim targets == old targets + without_nulls((old self).held_by(suspect))
   claim from_outside - @references_to_swept() == old from_outside - (old self).references_to_swept()
 
   spec before = self
@@ -103,11 +107,13 @@ inline fn Heap.take_away(
   suspect.rank = dead_rank
   from_outside += object.references
   spec start = self
+  spec listed = targets
   spec held = @held_by(suspect)
   if object.keys == in_table {
     position = Int(object.targets[0])
     for slot in 0..@tables[position].slot_count() {
       invariant is_released(start, self, object.rank, held[..slot])
+      invariant targets == listed + without_nulls(held[..slot])
       invariant from_outside - @references_to_swept() == surplus
 
       target = @tables[position].target_at(slot)
@@ -120,6 +126,7 @@ inline fn Heap.take_away(
     // be predicted.
     for lane in 0..4 {
       invariant is_released(start, self, object.rank, held[..lane])
+      invariant targets == listed + without_nulls(held[..lane])
       invariant from_outside - @references_to_swept() == surplus
 
       if lane == 2 and object.keys >> 16 == 0 { break }
@@ -148,6 +155,7 @@ inline fn Heap.release(
 ) {
   proved require @record(null).rank == null_rank, source_rank > null_rank
   claim is_released(old self, self, source_rank, [target])
+  claim targets == old targets + without_nulls([target])
   claim from_outside - @references_to_swept() == old from_outside - (old self).references_to_swept()
 
   push_if(edit targets, target, target != null)

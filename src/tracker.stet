@@ -54,6 +54,9 @@ pub fn Tracker.new() -> Tracker { Tracker {} }
 // Stamps each object that loses a reference. A step that's refused changes nothing.
 pub fn Tracker.replay(edit self, window: Window, script: Script, edit graveyard: Graveyard)
     fails Refusal {
+  proved require graveyard.is_valid()
+  claim graveyard.is_valid()
+
   steps = window.events.steps[..script.overflow else window.events.count()]
   @steps += steps.size
   @excused_work = min(@excused_work, @heap.wasted_work) + waste_per_step * steps.size
@@ -61,6 +64,8 @@ pub fn Tracker.replay(edit self, window: Window, script: Script, edit graveyard:
   for object in script.objects { @heap.prefetch(object) }
   var progress = Progress {}
   loop {
+    invariant graveyard.is_valid()
+
     if @searcher is none {
       @heap.replay_usual(steps, script, edit progress, edit graveyard.stamps)
     }
@@ -83,6 +88,9 @@ inline fn Tracker.replay_one(
   edit progress: Progress,
   edit graveyard: Graveyard,
 ) fails Refusal {
+  proved require graveyard.is_valid()
+  claim graveyard.is_valid()
+
   // Unless a searcher is asked, a step is refused exactly when it misuses an object.
   claim if old @searcher is none {
     succeeds == (old @heap).allows(
@@ -151,6 +159,8 @@ spec fn Tracker.is_exact(self) -> Bool { @searcher is none or @heap.is_settled()
 
 // Says whether an object is alive or null.
 inline fn Tracker.check(edit self, object: ObjectRef, edit graveyard: Graveyard) -> Bool {
+  proved require graveyard.is_valid()
+  claim graveyard.is_valid()
   claim if result { @heap.has(object) }
   claim if (old self).is_exact() { result == (old @heap).is_reachable(object) and @is_exact() }
   claim has_same_live_objects(old @heap, @heap)
@@ -160,6 +170,8 @@ inline fn Tracker.check(edit self, object: ObjectRef, edit graveyard: Graveyard)
 }
 
 fn Tracker.settle_doubt(edit self, object: ObjectRef, edit graveyard: Graveyard) -> Bool {
+  proved require graveyard.is_valid()
+
   if @searcher is none { @sweep(edit graveyard) }
   @is_alive(object)
 }
@@ -176,6 +188,8 @@ inline fn Tracker.is_alive(edit self, object: ObjectRef) -> Bool {
 
 // Even a trace that suits sweeps may waste a few of the whole heap, as when it moves a large array.
 fn Tracker.sweep(edit self, edit graveyard: Graveyard) {
+  proved require graveyard.is_valid()
+
   @heap.sweep(edit graveyard)
   if @heap.wasted_work > @excused_work + waste_per_step * @heap.size { @start_searching() }
 }
@@ -188,6 +202,8 @@ fn Tracker.start_searching(edit self) {
 
 // Moves every dead object to the graveyard.
 pub fn Tracker.collect(edit self, edit graveyard: Graveyard) {
+  proved require graveyard.is_valid()
+  claim graveyard.is_valid()
   claim every object: ObjectRef { @heap.has(object) == (old @heap).is_reachable(object) }
 
   edit searcher = @searcher else return @sweep(edit graveyard)

@@ -28,9 +28,53 @@ pub table SyntaxError | message: Str {
   extra_words         | "expected the end of the line"
 }
 
+// A line's words, up to any comment.
+pub spec fn words_of(line: [u8]) -> List<List<u8>> { line[..line.find_or_end('#')].word_list() }
+
+// The format, as README.md gives it.
+pub spec fn spells(words: List<List<u8>>, event: Event) -> Bool {
+  match event {
+    :alloc(new) => words.size == 4
+      and words[0] == "alloc"
+      and is_number(words[1], new.object)
+      and is_number(words[2], new.bytes)
+      and is_root(words[3], new.root)
+    :store(store) => words.size == 4
+      and words[0] == "store"
+      and is_number(words[1], store.object)
+      and is_number(words[2], store.field)
+      and is_target(words[3], store.target)
+    :root(change) => words.size == 3
+      and words[0] == "root"
+      and is_root(words[1], change.root)
+      and is_target(words[2], change.target)
+  }
+}
+
+pub spec fn is_number(word: [u8], number: Int) -> Bool {
+  word.size > 0
+    and (every byte in word { '0' <= byte <= '9' })
+    and value_of_digits(word, 10) == number
+}
+
+spec fn is_root(word: [u8], root: RootId) -> Bool {
+  word.size > 0 and word[0] == 'r' and is_number(word[1..], root)
+}
+
+spec fn is_target(word: [u8], target: ObjectId?) -> Bool {
+  if target is some(object) { is_number(word, object) } else { word == "null" }
+}
+
 // Returns the line's event, or none if the line is blank or only a comment.
 pub fn parse(line: [u8]) -> Event? fails SyntaxError {
   claim never panics
+
+  // It accepts every line in the format, and no other but a blank one or a comment.
+  claim every event: Event {
+    (succeeds and result == event) == spells(words_of(line), event)
+  }
+
+  claim (succeeds and result is none) == (words_of(line).size == 0)
 
   var words = line[..line.find_or_end('#')].words()
   keyword = try words.next()

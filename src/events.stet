@@ -28,7 +28,8 @@ pub data Events {
 
 pub fn Events.clear(edit self) {
   @steps.clear()
-  @ids.truncate(1)
+  @ids.clear()
+  @ids.push(0)
   @newborns.clear()
   @stores = 0
   @ends.clear()

@@ -6,7 +6,7 @@ import ./annotation { without_annotation }
 import ./cutter { is_whole_lines }
 import ./events { Events, Newborn, Step, position_in_window }
 import ./trace { Event, SyntaxError }
-import ./scanner { Scanner }
+import ./scanner { Scanner, tape_of }
 
 const large_place = u32.max_value()
 
@@ -54,6 +54,7 @@ fn Window.scan_lines(edit self, is_tidy: Bool) -> Bool {
   var reader = Scanner(), at: Size = 0
   loop {
     invariant at <= @text.size, @events.stores <= @events.count()
+    invariant tape_of(@events).is_aligned(), reader.has_names_in(@events.ids)
 
     at = reader.scan(@text, at, edit @events)
     if at == @text.size { break }

@@ -6,7 +6,7 @@
 // that isn't surely alive, we sweep the heap first. That's usually work that the next collection
 // would have done anyway. But some traces keep making a suspect of a large structure that survives,
 // and for those we change to a searcher, which costs more for each step and needs no sweeps.
-import ./events { Name, Step }
+import ./events { Name }
 import ./heap { Change, Heap, ObjectRef, Progress, has_same_live_objects, null }
 import ./liveness { Budget }
 import ./merlin { Graveyard }
@@ -129,13 +129,8 @@ inline fn Tracker.replay_one(
 }
 
 inline fn change_at(window: Window, script: Script, event: u32) -> Change {
-  Step { kind, owner, place, target } = window.events.steps[event]
-  Change {
-    kind,
-    owner: script.objects[owner],
-    place: window.unpack_place(event, place),
-    target: script.objects[target],
-  }
+  step = window.events.steps[event]
+  heap.change_for(step, window.unpack_place(event, step.place), script)
 }
 
 fn not_alive(window: Window, event: Int, name: Name) -> Refusal {

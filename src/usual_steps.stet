@@ -6,6 +6,11 @@ pub data Progress { events: u32 = 0, births: u32 = 0 }
 // A step, with the objects that its names stand for. An allocation's target is the new object.
 pub data Change { kind: StepKind, owner: ObjectRef, place: u64, target: ObjectRef }
 
+pub inline fn change_for(step: Step, place: u64, script: Script) -> Change {
+  owner = if step.kind is :store { script.objects[step.owner] } else { null }
+  Change { kind: step.kind, owner, place, target: script.objects[step.target] }
+}
+
 pub spec fn Heap.has_objects_of(self, change: Change) -> Bool {
   match change.kind {
     :store => @has(change.owner) and @has(change.target)
@@ -102,6 +107,7 @@ pub inline fn Heap.apply(
 inline fn Heap.is_usual(self, change: Change, script: Script, births: u32) -> Bool {
   proved require @is_sound()
   claim if result { @allows(change, script, births) and @has_objects_of(change) }
+  claim if result { change.place < small_roots }
 
   proof {
     reachable_objects_are_kept(self)
@@ -131,27 +137,20 @@ pub simd fn Heap.replay_usual(
   proved require @is_sound()
   claim @is_sound()
 
-  named = script.objects[..]
   var done = progress
   count = u32(steps.size)
   while done.events < count {
     invariant @is_sound()
 
     step = steps[done.events]
-    change = Change { kind: step.kind, owner: null, place: step.place, target: named[step.target] }
 
     // With a call for each kind, a step takes only one branch on its kind.
     was_usual = if step.kind is :store {
-      @apply_usual(
-        Change { ..change, kind: :store, owner: named[step.owner] },
-        script,
-        edit done,
-        edit stamps,
-      )
+      @apply_usual(Step { ..step, kind: :store }, script, edit done, edit stamps)
     } else if step.kind is :alloc {
-      @apply_usual(Change { ..change, kind: :alloc }, script, edit done, edit stamps)
+      @apply_usual(Step { ..step, kind: :alloc }, script, edit done, edit stamps)
     } else {
-      @apply_usual(Change { ..change, kind: :root }, script, edit done, edit stamps)
+      @apply_usual(Step { ..step, kind: :root }, script, edit done, edit stamps)
     }
 
     if not was_usual { break }
@@ -162,15 +161,23 @@ pub simd fn Heap.replay_usual(
 
 inline fn Heap.apply_usual(
   edit self,
-  change: Change,
+  step: Step,
   script: Script,
   edit progress: Progress,
   edit stamps: List<Stamp>,
 ) -> Bool {
   proved require @is_sound()
   claim @is_sound()
-  claim if result { (old self).allows(change, script, old progress.births) }
 
+  // It only applies a step that the tracker would accept, and whose place needs no unpacking.
+  claim if result {
+    step.place < small_roots
+      and (old self).allows(change_for(step, step.place, script), script, old progress.births)
+  } else {
+    identical(self, old self) and progress == old progress and stamps == old stamps
+  }
+
+  change = change_for(step, step.place, script)
   if not @is_usual(change, script, progress.births) { return false }
   _ = @apply(change, edit progress, edit stamps)
   true

@@ -47,6 +47,9 @@ pub type Schedule {
   has_read_all: Bool = false,
   is_stopped: Bool = false,
 }
+  // However far the reader could get ahead, only so many windows are under way.
+  claim @started[Int(Stage.read)] - @finished_windows <= max_batches
+  claim every job in @waiting { job.stage is not :read }
 
 pub fn Schedule.new(settings: Settings) -> Schedule { Schedule { settings } }
 
@@ -56,6 +59,13 @@ type Answer = work(Job) | go_home
 
 // Returns none if the worker has to wait.
 fn Schedule.take_job(edit self, worker: Worker) -> Answer? {
+  // A stage that has state gets each window in turn, and always on the same worker.
+  claim if result is some(:work(given)) and given.stage.owner is some(owner) {
+    owner == worker
+      and given.number == (old @started)[Int(given.stage)]
+      and @started[Int(given.stage)] == given.number + 1
+  }
+
   if @is_stopped { return :go_home }
   job = if worker is :reader and @may_read() {
     batch = @spare.pop() else Box.of(Batch(@settings.annotates))

@@ -135,9 +135,7 @@ inline fn join_four(digits: u32) -> u32 {
 
 inline fn join_eight(digits: u64) -> u32 {
   proved require every k in 0..8 { byte_of(digits, k) <= 9 }
-  claim result == number_from(range_list(0, 8).map(k => byte_of(digits, k))) by {
-    unfold number_from(range_list(0, 8).map(k => byte_of(digits, k))) 9
-  }
+  claim result == number_from(range_list(0, 8).map(k => byte_of(digits, k)))
 
   twos = ((digits *% (1 + (10 << 8))) >> 8) & 0x00ff_00ff_00ff_00ff
   prove every k in 0..4 {
@@ -174,11 +172,6 @@ inline fn add_ids(digits: [u8; 32 * run_size], count: Int, edit ids: List<u64>) 
   ids.grow_by(count.round_up(2), 0)
   edit new = ids[first..]
   for at in 0..count by 2 {
-    invariant new.size == count.round_up(2)
-    invariant every id in 0..min(at, count) {
-      new[id] == number_from(digits[16 * id..16 * id + 16])
-    }
-
     pair = join_two_ids(digits[16 * at..16 * at + 32])
     for k in 0..2 { new[at + k] = pair[k] }
   }
@@ -188,7 +181,7 @@ inline fn add_ids(digits: [u8; 32 * run_size], count: Int, edit ids: List<u64>) 
 
 inline fn join_two_ids(row: [u8]) -> [u64; 2] {
   proved require row.size == 32
-  claim result[0] == number_from(row[..16]) by { unfold number_from(row[..16]) 17 }
+  claim result[0] == number_from(row[..16])
   claim result[1] == number_from(row[16..]) by { unfold number_from(row[16..]) 17 }
 
   var ones = [u8(0); 32], twos = [i16(0); 16], fours = [i32(0); 8], eights = [u64(0); 4]

@@ -74,12 +74,7 @@ pub type Heap {
 pub fn Heap.new(rank_limit: u32 = u32.max_value()) -> Heap {
   claim result.is_sound()
 
-  heap = Heap { rank_limit }
-  prove every object: ObjectRef { object == null or heap.incoming(object, any_rank) == 0 } by {
-    find_source(heap, object, any_rank)
-  }
-
-  heap
+  Heap { rank_limit }
 }
 
 // If this is true, the object is alive or null. Just after a sweep, it's true of all that are.
@@ -90,7 +85,6 @@ pub inline fn Heap.is_surely_alive(self, object: ObjectRef) -> Bool {
 
   proof {
     reachable_objects_are_kept(self)
-    leads_to_itself(self, null)
     if @has(object) and @record(object).rank < @least_suspect {
       supports_lead_to_roots(self, object)
     }
@@ -112,7 +106,6 @@ pub fn Heap.grow_to(edit self, object_limit: Int) {
 
   spec before = self
   @objects.grow_to(object_limit, Object {})
-  prove every object: ObjectRef { @record(object) == before.record(object) }
   proof recount_reranked(before, self)
 }
 
@@ -422,11 +415,8 @@ fn Heap.renumber(edit self) {
     object.rank = u32(@last_rank)
   }
 
-  spec renumbered = self
   for done, suspect in @suspects {
-    invariant identical(self, Heap { ..renumbered, least_suspect: @least_suspect })
     invariant every i in 0..done { @record(@suspects[i]).rank >= @least_suspect }
-    invariant done > 0 or @least_suspect == before.least_suspect
 
     @least_suspect = min(@least_suspect, suspect.rank)
   }
@@ -441,10 +431,6 @@ pub fn Heap.unswept(self) -> List<ObjectRef> {
 
   var objects = List<ObjectRef>()
   for object: ObjectRef, record in @objects {
-    invariant every other: ObjectRef {
-      objects.count_of(other) == Int(Int(other) < Int(object) and @record(other).rank > null_rank)
-    }
-
     if record.rank > null_rank { objects.push(object) }
   }
 

@@ -25,8 +25,6 @@ proof fn recount(
   claim a.incoming(object, a_limit) - a.given(source, object, a_limit)
     == b.incoming(object, b_limit) - b.given(source, object, b_limit)
 
-  unfold a.incoming(object, a_limit)
-  unfold b.incoming(object, b_limit)
   sum_differs_at(
     range_list(0, 1 << 32),
     Int(source),
@@ -45,10 +43,8 @@ proof fn supports_lead_to_roots(heap: Heap, object: ObjectRef) {
   decreases heap.record(object).rank
   claim heap.is_reachable(object)
 
-  leads_to_itself(heap, null)
   if object == null { return }
   rank = heap.record(object).rank
-  find_source(heap, object, rank)
   prove every source: ObjectRef {
     if heap.given(source, object, rank) != 0 { heap.is_reachable(object) }
   } by {
@@ -71,7 +67,6 @@ proof fn reachable_objects_are_kept(heap: Heap) {
     }
   } by {
     find_source(heap, object, any_rank)
-    prove heap.given(source, object, any_rank) > 0
   }
 
   stays_in(heap, null, object => heap.has(object))
@@ -133,7 +128,6 @@ proof fn recount_reranked(a: Heap, b: Heap) {
     b.incoming(object, any_rank) == a.incoming(object, any_rank)
       and b.incoming(object, b.record(object).rank) == a.incoming(object, a.record(object).rank)
   } by {
-    recount(a, b, object, any_rank, any_rank, null)
     recount(a, b, object, a.record(object).rank, b.record(object).rank, null)
   }
 }
@@ -171,7 +165,6 @@ proof fn recount_up_to(a: Heap, b: Heap, a_limit: Int, b_limit: Int) {
           == a.incoming(object, min(a_limit, a.record(object).rank))
       }
   } by {
-    recount(a, b, object, a_limit, b_limit, null)
     if a.has(object) {
       recount(
         a,

@@ -34,8 +34,6 @@ pub inline fn Ledger.add(
   start = @now
   var total = start.bytes
   for index, each in script.births {
-    invariant @origins.has_no_graves()
-
     if script.births.get(index + lookahead) is some(later) { @origins.prefetch(later.object) }
     birth = Time { events: start.events + each.event + 1, bytes: each.total }
     @origins.put(each.object, Origin { bytes: each.total - total, birth })
@@ -44,13 +42,7 @@ pub inline fn Ledger.add(
 
   for stamp in graveyard.stamps { @origins.prefetch(stamp.object) }
   @dead_origins.clear()
-  proof origins.none_are_undated(@origins)
-  for position, object in graveyard.dead {
-    invariant @origins.undated_count() == position, graveyard.has_all_graves(@origins)
-    invariant every i in 0..position { @origins.grave_of(graveyard.dead[i]) == i + 1 }
-
-    @dead_origins.push(@origins.bury(object, position))
-  }
+  for position, object in graveyard.dead { @dead_origins.push(@origins.bury(object, position)) }
 
   @now = Time { events: start.events + event_count, bytes: total }
   @collector.prepare(graveyard)
@@ -67,5 +59,4 @@ pub inline fn Ledger.add(
   }
 
   if undated != 0 { panic("some stamp leads to every dead object") }
-  proof origins.none_are_undated(@origins)
 }

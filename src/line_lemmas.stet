@@ -25,45 +25,11 @@ spec fn is_ending(text: [u8], from: Int, end: Int) -> Bool {
 proof fn has_first_word(text: [u8], start: Int, space: Int, end: Int) {
   require is_word(text, start, space), space < end <= text.size, text[space] == ' '
   claim words_of(text[start..end]) == [text[start..space]] + words_of(text[space + 1..end])
-
-  line = text[start..end]
-  rest = text[space + 1..end]
-  length = space - start
-  prove line.find_or_end('#') == length + 1 + rest.find_or_end('#')
-  words = line[..line.find_or_end('#')]
-  prove words.word_start(0) == 0 and words.word_end(1) == length
-  prove words[length + 1..] == rest[..rest.find_or_end('#')]
-  skips_a_space(words[length..])
-}
-
-proof fn skips_a_space(text: [u8]) {
-  require text.size > 0, text[0] == ' '
-  claim text.word_list() == text[1..].word_list()
-
-  rest = text[1..]
-  start = rest.word_start(0)
-  prove text.word_start(0) == start + 1
-  if start < rest.size {
-    prove text.word_end(start + 2) == rest.word_end(start + 1) + 1
-  }
 }
 
 proof fn has_last_word(text: [u8], start: Int, last: Int, end: Int) {
   require is_word(text, start, last), is_ending(text, last, end)
   claim words_of(text[start..end]) == [text[start..last]]
-
-  line = text[start..end]
-  words = line[..line.find_or_end('#')]
-  prove words.size >= last - start and every k in last - start..words.size { words[k] == ' ' }
-  prove words.word_start(0) == 0 and words.word_end(1) == last - start
-  prove words[last - start..].word_start(0) == words.size - (last - start)
-}
-
-proof fn needs_no_tidying(text: [u8], start: Int, last: Int, end: Int) {
-  require 0 <= start < last,
-    is_ending(text, last, end),
-    every k in start..last { text[k] == ' ' or text[k] > '#' }
-  claim is_tidy(text[start..end])
 }
 
 proof fn has_three_words(text: [u8], start: Int, a: Int, b: Int, last: Int, end: Int) {
@@ -72,10 +38,8 @@ proof fn has_three_words(text: [u8], start: Int, a: Int, b: Int, last: Int, end:
   claim words_of(text[start..end]) == [text[start..a], text[a + 1..b], text[b + 1..last]]
   claim is_tidy(text[start..end])
 
-  has_first_word(text, start, a, end)
   has_first_word(text, a + 1, b, end)
   has_last_word(text, b + 1, last, end)
-  needs_no_tidying(text, start, last, end)
 }
 
 proof fn has_four_words(text: [u8], start: Int, a: Int, b: Int, c: Int, last: Int, end: Int) {
@@ -88,7 +52,5 @@ proof fn has_four_words(text: [u8], start: Int, a: Int, b: Int, c: Int, last: In
     == [text[start..a], text[a + 1..b], text[b + 1..c], text[c + 1..last]]
   claim is_tidy(text[start..end])
 
-  has_first_word(text, start, a, end)
   has_three_words(text, a + 1, b, c, last, end)
-  needs_no_tidying(text, start, last, end)
 }

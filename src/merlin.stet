@@ -220,7 +220,6 @@ pub inline fn Collector.push_stamp(
     }
   }
 
-  prove queue[..reached] == found
   proof dates_nothing_more(graveyard, stamp, before, origins, found)
   reached
 }

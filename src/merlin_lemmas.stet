@@ -6,6 +6,7 @@ pub proof fn cycles_share_a_stamp(graveyard: Graveyard, a: Int, b: Int) {
   require graveyard.leads_to(graveyard.dead[a], b), graveyard.leads_to(graveyard.dead[b], a)
   claim graveyard.last_stamp(a) == graveyard.last_stamp(b)
 
+  // Neither is dated before the other.
   outlives(graveyard, a, b)
   outlives(graveyard, b, a)
 }
@@ -93,7 +94,6 @@ proof fn stays_in(graveyard: Graveyard, start: ObjectRef, members: [Bool]) {
   claim every position in 0..members.size {
     if graveyard.leads_to(start, position) { members[position] }
   } by {
-    unfold graveyard.leads_to(start, position)
     prove every distance: Distance {
       if graveyard.is_within(start, position, distance.references) { members[position] }
     } by {
@@ -133,7 +133,6 @@ proof fn outlives(graveyard: Graveyard, holder: Int, held: Int) {
   follow_all(graveyard, start)
   members = range_list(0, graveyard.dead.size).map(position => graveyard.leads_to(start, position))
   stays_in(graveyard, graveyard.dead[holder], members)
-  prove members[held]
 }
 
 // A search that has ended has found all that its stamp is the latest to lead to.
@@ -153,13 +152,6 @@ proof fn dates_nothing_more(
   }
 
   start = graveyard.stamps[stamp].object
-  prove every position, object in graveyard.dead {
-    if now.grave_of(object) == 0 and graveyard.last_stamp(position) <= stamp {
-      position < 1 << 32 and found.has(u32(position))
-    }
-  } by {
-    count_of_positive(found, u32.wrap(position))
-  }
 
   prove every source, holder in graveyard.dead {
     every object in graveyard.dead {

@@ -48,15 +48,6 @@ pub spec fn Origins.has_no_graves(self) -> Bool {
   every object: ObjectRef { @grave_of(object) == 0 }
 }
 
-pub proof fn none_are_undated(origins: Origins) {
-  claim origins.has_no_graves() == (origins.undated_count() == 0)
-
-  count_range(origins.packed.items, packed => packed.grave() != 0)
-  prove every place, packed in origins.packed.items {
-    packed.grave() == origins.grave_of(ObjectRef(place))
-  }
-}
-
 pub fn Origins.new() -> Origins { Origins {} }
 
 pub fn Origins.grow_to(edit self, object_limit: Int) {

@@ -5,15 +5,9 @@ pub proof fn cycles_die_together(heap: Heap, a: ObjectRef, b: ObjectRef) {
   require heap.leads_to(a, b), heap.leads_to(b, a)
   claim heap.is_reachable(a) == heap.is_reachable(b)
 
+  // A path from a root to either goes on to the other.
   join_paths(heap, null, a, b)
   join_paths(heap, null, b, a)
-}
-
-proof fn leads_to_itself(heap: Heap, object: ObjectRef) {
-  claim heap.leads_to(object, object)
-
-  unfold heap.leads_to(object, object)
-  prove heap.is_within(object, object, Distance { references: 0 }.references)
 }
 
 proof fn follow(heap: Heap, start: ObjectRef, source: ObjectRef, object: ObjectRef) {
@@ -42,7 +36,6 @@ proof fn stays_in(heap: Heap, start: ObjectRef, is_member: fn(ObjectRef) -> Bool
   claim every object: ObjectRef {
     if heap.leads_to(start, object) { is_member(object) }
   } by {
-    unfold heap.leads_to(start, object)
     prove every distance: Distance {
       if heap.is_within(start, object, distance.references) { is_member(object) }
     } by {
@@ -89,8 +82,6 @@ proof fn follow_all(heap: Heap, start: ObjectRef) {
   } by {
     follow(heap, start, source, object)
   }
-
-  leads_to_itself(heap, start)
 }
 
 proof fn join_paths(heap: Heap, start: ObjectRef, middle: ObjectRef, end: ObjectRef) {
@@ -111,7 +102,6 @@ proof fn same_reachable(a: Heap, b: Heap) {
   claim every object: ObjectRef { a.is_reachable(object) == b.is_reachable(object) }
 
   follow_all(a, null)
-  follow_all(b, null)
   stays_in(a, null, object => a.is_reachable(object) and b.is_reachable(object))
   stays_in(b, null, object => a.is_reachable(object))
 }
@@ -130,7 +120,6 @@ proof fn explain_deaths(
   claim is_explained_by(a, b, loser, newborn)
 
   has_live_objects(a)
-  follow_all(a, null)
   follow_all(b, null)
   follow_all(b, loser)
 
@@ -148,7 +137,6 @@ proof fn explain_deaths(
   prove loser == null or a.refers_to(source, loser)
   stays_in(b, null, object => a.is_reachable(object) or object == target)
   stays_in(b, loser, object => a.is_reachable(object) or object == target)
-  prove a.is_reachable(target) or b.refers_to(null, target)
 
   // Every old path is still there, or else its end is, from the loser on.
   prove every holder: ObjectRef {

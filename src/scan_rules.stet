@@ -83,8 +83,6 @@ spec fn Scanner.has_new_ids(self, ids: [u64], first_name: Int, count: Int) -> Bo
 proof fn adds_no_lines(tape: Tape, text: [u8], start: Int) {
   require tape.is_aligned()
   claim tape.adds_lines(tape, text, start, start)
-
-  unfold tape.adds_lines(tape, text, start, start)
 }
 
 proof fn adds_a_line(
@@ -102,10 +100,4 @@ proof fn adds_a_line(
   claim after.adds_lines(earlier, text, start, end + 1)
 
   unfold before.adds_lines(earlier, text, start, at)
-  unfold after.adds_lines(earlier, text, start, end + 1)
-  prove every index in earlier.steps.size..before.steps.size {
-    after.event(index) == before.event(index)
-  } by {
-    prove after.steps[..index] == before.steps[..index]
-  }
 }

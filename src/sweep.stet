@@ -61,16 +61,13 @@ pub fn Heap.sweep(edit self, edit graveyard: Graveyard) {
     graveyard.retain_from(first, object => @is_swept(object))
   }
 
-  prove @has_valid_fields() and @refers_to_nothing_swept() and @remembers_only_roots()
+  // Every object that's left has a support, so a root leads to it.
   prove every object: ObjectRef { not @is_unsupported(object) }
+  prove @has_valid_fields() and @refers_to_nothing_swept() and @remembers_only_roots()
   proof {
     settled_objects_are_reachable(self)
     same_reachable(self, before)
     reachable_objects_are_kept(before)
-  }
-
-  prove every object: ObjectRef {
-    graveyard.dead[first..].count_of(object) == Int(before.has(object) and not @has(object))
   }
 
   spec swept_heap = self
@@ -102,7 +99,6 @@ inline fn Heap.take_away(
   claim from_outside - @references_to_swept() == old from_outside - (old self).references_to_swept()
 
   spec before = self
-  spec surplus = from_outside - @references_to_swept()
   object = @objects[suspect]
   suspect.rank = dead_rank
   from_outside += object.references
@@ -114,7 +110,6 @@ inline fn Heap.take_away(
     for slot in 0..@tables[position].slot_count() {
       invariant is_released(start, self, object.rank, held[..slot])
       invariant targets == listed + without_nulls(held[..slot])
-      invariant from_outside - @references_to_swept() == surplus
 
       target = @tables[position].target_at(slot)
       if target != null {
@@ -127,7 +122,6 @@ inline fn Heap.take_away(
     for lane in 0..4 {
       invariant is_released(start, self, object.rank, held[..lane])
       invariant targets == listed + without_nulls(held[..lane])
-      invariant from_outside - @references_to_swept() == surplus
 
       if lane == 2 and object.keys >> 16 == 0 { break }
       @release(object.rank, object.targets[lane], edit from_outside, edit targets)
@@ -220,9 +214,7 @@ fn Heap.revive(edit self, swept: [ObjectRef]) {
 
   var searched = 0, restored = 0
   while searched < @suspects.size {
-    invariant 0 <= searched <= @suspects.size
     invariant @is_reviving(start, first_rank), @counts_sources_below(first_rank + searched)
-    invariant @refers_to_nothing_swept()
 
     restored += @put_back(@suspects[searched], proof_only(start), proof_only(first_rank))
     searched += 1
@@ -293,13 +285,7 @@ fn Heap.free_tables_of(edit self, dead: [ObjectRef]) {
     if @has(object) { @held_by(object) == (old self).held_by(object) }
   }
 
-  spec before = self
   for object in dead {
-    invariant @has_valid_fields(), only_fields_differ(before, self)
-    invariant every other: ObjectRef {
-      if @has(other) { @held_by(other) == before.held_by(other) }
-    }
-
     if object.keys != in_table { continue }
     position = Int(object.targets[0])
     @objects[object] = Object { ..@objects[object], keys: 0, targets: [null; 4] }

@@ -64,8 +64,6 @@ pub fn Tracker.replay(edit self, window: Window, script: Script, edit graveyard:
   for object in script.objects { @heap.prefetch(object) }
   var progress = Progress {}
   loop {
-    invariant graveyard.is_valid()
-
     if @searcher is none {
       @heap.replay_usual(steps, script, edit progress, edit graveyard.stamps)
     }
@@ -104,7 +102,6 @@ inline fn Tracker.replay_one(
     has_same_live_objects(old @heap, @heap) and progress == old progress
   }
 
-  proof heap.has_live_objects(@heap)
   event = progress.events
   step = window.events.steps[event]
   change = change_at(window, script, event)

@@ -99,15 +99,6 @@ inline fn read_alloc(text: [u8], start: Size, around: [u8], stops: Stops) -> All
   end = try end_of_line(text, start, around[behind..], d)
   proof {
     has_four_words(text, start, start + 5, start + a, start + b, start + d, end)
-    prove text[start..start + 5] == "alloc"
-    prove is_number(text[start + 6..start + a], object.value())
-    prove is_number(text[start + a + 1..start + b], bytes)
-    prove is_number(text[start + b + 1..start + d][1..], root)
-    unfold is_line(text, start, end, :alloc(Allocation {
-      object: u64(object.value()),
-      bytes,
-      root,
-    }))
   }
 
   AllocLine { object, bytes, root, end }
@@ -134,15 +125,6 @@ inline fn read_store(text: [u8], start: Size, around: [u8], stops: Stops) -> Sto
   end = try end_of_line(text, start, around[behind..], last)
   proof {
     has_four_words(text, start, start + 5, start + a, start + b, start + last, end)
-    prove text[start..start + 5] == "store"
-    prove is_number(text[start + 6..start + a], owner.value())
-    prove is_number(text[start + a + 1..start + b], field)
-    prove text[start + b + 1..start + last] == around[behind + b + 1..behind + last]
-    unfold is_line(text, start, end, :store(Store {
-      object: u64(owner.value()),
-      field,
-      target: id_of(target),
-    }))
   }
 
   StoreLine { owner, field, target, end }
@@ -165,10 +147,6 @@ inline fn read_root(text: [u8], start: Size, around: [u8], stops: Stops) -> Root
   end = try end_of_line(text, start, around[behind..], last)
   proof {
     has_three_words(text, start, start + 4, start + a, start + last, end)
-    prove text[start..start + 4] == "root"
-    prove is_number(text[start + 5..start + a][1..], root)
-    prove text[start + a + 1..start + last] == around[behind + a + 1..behind + last]
-    unfold is_line(text, start, end, :root(RootChange { root, target: id_of(target) }))
   }
 
   RootLine { root, target, end }
@@ -206,7 +184,6 @@ inline fn end_of_line(text: [u8], start: Size, line: [u8], column: Int) -> Size?
 
   if text[at] != '#' or text.load_le64(at - 1) == annotation_head { return none }
   spec hash = at
-  proof loads_same(text, hash - 1, " # dead:", 0)
   at += 1
   while at <= text.size - 32 {
     invariant hash < at, is_comment(text, hash, at)

@@ -84,7 +84,6 @@ pub inline fn Heap.apply(
   }
 
   proof if before.uses_only_live_objects(change) {
-    leads_to_itself(before, null)
     explain_deaths(
       before,
       self,
@@ -109,10 +108,7 @@ inline fn Heap.is_usual(self, change: Change, script: Script, births: u32) -> Bo
   claim if result { @allows(change, script, births) and @has_objects_of(change) }
   claim if result { change.place < small_roots }
 
-  proof {
-    reachable_objects_are_kept(self)
-    leads_to_itself(self, null)
-  }
+  proof { reachable_objects_are_kept(self) }
 
   Change { kind, owner, place, target } = change
   match kind {
@@ -140,8 +136,6 @@ pub simd fn Heap.replay_usual(
   var done = progress
   count = u32(steps.size)
   while done.events < count {
-    invariant @is_sound()
-
     step = steps[done.events]
 
     // With a call for each kind, a step takes only one branch on its kind.

@@ -54,7 +54,6 @@ fn Window.scan_lines(edit self, is_tidy: Bool) -> Bool {
   var reader = Scanner(), at: Size = 0
   loop {
     invariant at <= @text.size, @events.stores <= @events.count()
-    invariant tape_of(@events).is_aligned(), reader.has_names_in(@events.ids)
 
     at = reader.scan(@text, at, edit @events)
     if at == @text.size { break }

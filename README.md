@@ -68,14 +68,14 @@ stages (src/batch.stet), and four cores work on different windows at once (src/p
 | read | Cuts the input into runs of whole lines | cutter |
 | scan | Reads the usual lines with vector code, and the rest with a plain parser | scanner, trace |
 | resolve | Finds the object that each number stands for | names, id_table |
-| replay | Applies the events to a heap, stamps objects, and finds the dead | tracker, heap |
+| replay | Applies the events to a heap, stamps objects, and finds the dead | tracker, heap, sweep |
 | release | Frees the dead objects' numbers and places | names |
-| settle | Dates each death, and adds it to the report | ledger, merlin, report |
+| settle | Dates each death, and adds it to the report | ledger, origins, merlin, report |
 | annotate | Adds the deaths to the lines | annotation |
 | write | Prints or saves those lines, or reports a rejected one | main, early_sync |
 
 A collection doesn't trace the live heap. It sweeps outward from the objects that may have lost
-their last path from a root, and puts back any that turn out to have another (src/heap.stet).
+their last path from a root, and puts back any that turn out to have another (src/sweep.stet).
 
 Stamps can't catch a trace that brings a dead object back before the next collection. So a use of an
 object that isn't surely alive makes it sweep first. If sweeps keep putting back a large structure,
@@ -104,23 +104,68 @@ linked list's only root jumps from end to end, which took 2 ms a jump for 10,000
 
 ## What's proved and what's tested
 
-Proved:
-- No line of input can crash the plain parser. The scanner, which gets the lines first and reads
-  most of them by itself, is only tested.
+The proofs cover a stage at a time. No one proof goes from the trace to the output, so that each
+death time is the one that tracing would find is tested as a whole, and proved in these parts.
+
+### Proved
+
+Reading (src/trace.stet, src/scanner.stet, src/window.stet):
+- No line of input can crash the scanner or the plain parser. The one panic that's left there is for
+  a window of billions of events, and windows are cut at 2^30 lines, which isn't proved.
+- The plain parser returns an event for exactly the lines that spell one in the format above.
+- Each line that the scanner reads becomes the event that the plain parser would return, and has no
+  CR or old annotation left in it. Adding the plain parser's own events to a window, tidying its
+  lines and numbering them are only tested. So is that a name isn't used past its id's next
+  allocation.
+
+Finding the dead (src/sweep.stet, src/usual_steps.stet, src/tracker.stet):
+- A collection keeps exactly the objects that a root leads to. It lists each one that it takes away
+  once, with what that object referred to.
+- An event sets its field or root, leaves every other reference alone, and stamps the object that
+  was there. The quick loop and the tracker both do that by the same function.
+- If an event uses only live objects, it kills exactly the unreachable objects that its stamp leads
+  to, and brings no dead one back. Objects that reach one another are alive or dead together.
+- An event is refused exactly when it uses an object that no root leads to, or allocates the number
+  of one that a root does lead to. That doesn't cover the times when the forest of paths is in use,
+  whose answers are only tested. Finding the object that a number stands for is only tested too, as
+  are the limit on bytes and the line in the message.
+
+Dating them (src/merlin.stet, src/origins.stet):
+- Each dead object is given once to the latest stamp that leads to it among the dead, so the members
+  of a dead cycle get the same one. That this stamp is the event that killed it is Merlin's argument
+  from the facts above. That last step, and turning a stamp into a time, are only tested.
+- An object's size and birth read back as they were recorded, however they're packed.
 - Adding a lifetime to a histogram counts the object and its bytes in the one row whose range has
   that lifetime. Working out the lifetime, and printing the rows, are only tested.
 
-Only tested:
-- Death times, and which objects can be used, match a model that traces after every event. That's
-  tried on random traces, and on every three events that can follow a small ring.
-- The scanner reads generated lines, well formed or not, just as the plain parser does.
-- The output is the same however often it collects, and on one core or several.
-- The members of a cycle die at the same event.
+Sharing the work (src/pipeline.stet):
+- A stage that has state is given the windows in order and on one worker, and at most ten windows
+  are under way.
+
+Apart from the first, these are about calls that return. They don't show that the program ends.
+
+### Checked as it runs
+
+It stops with a panic if any of these is false:
+- A new object gets a place that's free, and nothing is stored in null.
+- No object dies twice, and some stamp leads to every dead one.
+- Indexes and sums after the scan are in range, unless the compiler can tell that they are.
+- The heap holds at most 2^32 objects or references at once, which would take tens of gigabytes at
+  the least.
+
+### Only tested
+
+- The annotated trace and every row of the report match a model that traces after every event, at
+  several intervals, and on one core or several. That's tried on random traces of up to 1,024
+  events, with ids of every length and sizes up to 2^39 bytes.
+- Death times, and which objects can be used, also match it with the forest of paths in use, on a
+  heap of 1,400 objects, and on every three events that can follow a small ring.
+- A misuse in a random trace is rejected at its line, and the lines before it are annotated.
+- Memory doesn't grow with the length of the trace. The test counts the items in the stages'
+  collections, over twelve traces with a small heap (src/memory.tests). A new collection has to be
+  added to those counts by hand. The sizes in the table above were measured by hand.
+- A TRACE file that grows is read to its first size, and one that shrinks fails.
 - The built program gets every death right in nine traces of about a million events, and rejects
   each when a use of a dead object is added (test/scale.py).
 - Its output for three server traces of a million events is the same at four intervals.
 - The ranking matches a sort, and the annotated file is saved whole or not at all.
-
-Indexes and sums outside the plain parser are checked as it runs, unless the compiler can tell that
-they're safe. It stops with a panic if the heap ever holds more than 2^32 objects or references at
-once, which would take tens of gigabytes at the least.

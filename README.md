@@ -165,7 +165,7 @@ It stops with a panic if any of these is false:
   collections, over twelve traces with a small heap (src/memory.tests). A new collection has to be
   added to those counts by hand. The sizes in the table above were measured by hand.
 - A TRACE file that grows is read to its first size, and one that shrinks fails.
-- The built program gets every death right in nine traces of about a million events, and rejects
+- The built program gets every death right in ten traces of about a million events, and rejects
   each when a use of a dead object is added (test/scale.py).
 - Its output for three server traces of a million events is the same at four intervals.
 - The ranking matches a sort, and the annotated file is saved whole or not at all.

@@ -51,6 +51,16 @@ test "a dead object's table is used again, and nothing of it is left" {
   }
 }
 
+test "a live array that's been cleared gives back its room" {
+  var heap = Heap()
+  array = heap.add(0)
+  for target in [array, null] {
+    for i in 0..10_000 { _ = heap.store(array, u64(8 * i), target) }
+  }
+
+  expect footprint(heap) < 200
+}
+
 test "a queue costs little to sweep, even when its links have been ranked the wrong way" {
   var heap = Heap(), graveyard = Graveyard {}, tail = heap.add(0)
   queue = heap.add(1)

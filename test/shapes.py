@@ -65,6 +65,20 @@ def wide_array(n):
         items[index] = new
 
 
+def emptied_array(n):
+    """A large array is filled and cleared, and then handed from one new holder to the next."""
+    size = n // 2
+    yield "alloc 0 16 r2"
+    yield f"alloc 1 {32 * size} r0"
+    for target in [0, "null"]:
+        for i in range(size):
+            yield f"store 1 {32 * i} {target}"
+    for holder in range(2, size):
+        yield f"alloc {holder} 16 r1"
+        yield f"store {holder} 0 1"
+        yield f"root r0 {holder}" + (dead([holder - 1]) if holder > 2 else "")
+
+
 def temporaries(n):
     """Short-lived objects all point at the end of a long list, and reuse a few ids."""
     size = n // 10
@@ -155,7 +169,8 @@ def tangle(n):
 
 
 SHAPES = [
-    long_list, queue, round_robin, wide_array, temporaries, lru_cache, document, graph_walk, tangle
+    long_list, queue, round_robin, wide_array, emptied_array, temporaries, lru_cache, document,
+    graph_walk, tangle,
 ]
 
 if __name__ == "__main__":

@@ -18,5 +18,8 @@ test "fields that are far apart take no room between them" {
   expect table.size == 64 and table.dense.size <= 64 + 8 * 64
 }
 
-// For src/memory.tests.
-pub fn footprint(table: FieldTable) -> Int { 1 + table.dense.size + (table.sparse?.size else 0) }
+// For src/memory.tests. A Map keeps the room of its removed entries, and doesn't say how much. So
+// this counts it as having all the fields that there were when it was last built.
+pub fn footprint(table: FieldTable) -> Int {
+  1 + table.dense.size + (table.sparse.map(sparse => max(sparse.size, table.arranged_size)) else 0)
+}

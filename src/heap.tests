@@ -61,6 +61,25 @@ test "a live array that's been cleared gives back its room" {
   expect footprint(heap) < 200
 }
 
+// A sweep walks all of an object's room, but is only charged for its references. So this bounds the
+// time that sweeps can waste, as well as the memory.
+test "the heap's room follows the references that it has now, whatever it once had" (seed: u64) {
+  var rng = random.new(seed), heap = Heap(), references = Set<(ObjectRef, FieldId)>()
+  owners = List.filled_by(rng.between(1, 3), place => heap.add(place))
+  spacing = [1, 4, 8, 64, 4096][rng.below(5)]
+  var ids = List.filled_by(rng.between(1, 1000), i => u64(spacing * i))
+  for _ in 0..8 {
+    owner = owners[rng.below(owners.size)]
+    target = if rng.chance(0.5) { owner } else { null }
+    if rng.chance(0.3) { rng.shuffle(edit ids) } else { ids.reverse() }
+    for id in ids[rng.below(min(ids.size, 20))..] {
+      _ = heap.store(owner, id, target)
+      if target == null { references.swap_remove((owner, id)) } else { references.add((owner, id)) }
+      expect footprint(heap) <= 200 * owners.size + 20 * references.size
+    }
+  }
+}
+
 test "a queue costs little to sweep, even when its links have been ranked the wrong way" {
   var heap = Heap(), graveyard = Graveyard {}, tail = heap.add(0)
   queue = heap.add(1)

@@ -1,7 +1,8 @@
 // The fields of an object that has too many to keep in its own record.
 //
 // Fields are usually evenly spaced offsets, and those are kept in an array. Any that would leave
-// it mostly empty are kept in a Map, so the unused parts of a large object cost nothing.
+// it mostly empty are kept in a Map, so the unused parts of a large object cost nothing. That goes
+// for the parts that have been cleared too, since a sweep looks at every cell.
 import ./heap { ObjectRef, null }
 import ./trace { FieldId }
 
@@ -66,6 +67,11 @@ pub fn FieldTable.new() -> FieldTable {
 
 inline fn FieldTable.most_cells(self) -> Int { free_cells + cells_per_field * @size }
 
+// Half of the fields have to go before this is true again, which pays for arranging the rest.
+inline fn FieldTable.has_room_to_spare(self) -> Bool {
+  max(@dense.size, cells_per_field * @arranged_size) > 2 * @most_cells()
+}
+
 // Returns where a field would be in an array of this length.
 inline fn FieldTable.cell_of(self, id: FieldId, length: Int) -> Int? {
   cell = id >> @shift
@@ -85,6 +91,7 @@ pub inline fn FieldTable.put(edit self, id: FieldId, target: ObjectRef) -> Objec
   cell = @cell_of(id, @dense.size) else return @put_sparse(id, target)
   before = replace(edit @dense[cell], target)
   @size += Int(target != null) - Int(before != null)
+  if target == null and @has_room_to_spare() { @arrange() }
   before
 }
 
@@ -98,11 +105,11 @@ fn FieldTable.put_sparse(edit self, id: FieldId, target: ObjectRef) -> ObjectRef
   before = if target == null { sparse.swap_remove(id) } else { sparse.put(id, target) }
   if not sparse.is_empty() { @sparse = sparse }
   @size += Int(target != null) - Int(before is not none)
-  if @size > 2 * @arranged_size { @arrange() }
+  if @size > 2 * @arranged_size or @has_room_to_spare() { @arrange() }
   before else null
 }
 
-// Works out the spacing again, and moves all the fields that it can into the array.
+// Works out the spacing again, and moves all the fields that it can into a new array.
 fn FieldTable.arrange(edit self) {
   claim every id: FieldId { @get(id) == (old self).get(id) }
   claim is_replaced((old self).targets(), @targets(), null, null)

@@ -26,6 +26,13 @@ expect_exit 0 "$PROGRAM" in --annotate annotated
 expect_text annotated 'root r0 null # dead: 1'
 expect_exit 2 "$PROGRAM" in --annotate in
 
+# The trace isn't overwritten when it comes by standard input either, but another file is.
+cp in original
+expect_exit 2 "$PROGRAM" --annotate in < in
+expect_text err 'names the trace itself'
+cmp in original
+expect_exit 0 "$PROGRAM" --annotate annotated < in
+
 printf 'root r1 1\n' >> in
 expect_exit 1 "$PROGRAM" in
 expect_text err 'line 3: object 1 is dead'

@@ -26,12 +26,22 @@ expect_exit 0 "$PROGRAM" in --annotate annotated
 expect_text annotated 'root r0 null # dead: 1'
 expect_exit 2 "$PROGRAM" in --annotate in
 
-# The trace isn't overwritten when it comes by standard input either, but another file is.
+# However the trace comes in, and whatever it's called, it isn't overwritten. Another file is.
 cp in original
-expect_exit 2 "$PROGRAM" --annotate in < in
-expect_text err 'names the trace itself'
-cmp in original
-expect_exit 0 "$PROGRAM" --annotate annotated < in
+ln in hard
+ln -s in soft
+for trace in '' - /dev/stdin in hard soft; do
+  for output in in ./in hard soft; do
+    expect_exit 2 "$PROGRAM" $trace --annotate $output < in
+    expect_text err 'names the trace itself'
+    cmp $output original
+  done
+
+  expect_exit 0 "$PROGRAM" $trace --annotate annotated < in
+done
+
+# Standard input isn't the trace if there's a TRACE.
+expect_exit 0 "$PROGRAM" in --annotate annotated < annotated
 
 printf 'root r1 1\n' >> in
 expect_exit 1 "$PROGRAM" in

@@ -27,5 +27,5 @@
 - A TRACE file is read up to the size that it had when it was opened. If it shrinks before that's
   been read, the command fails with exit code 2. One that gives its size as 0, as the kernel's
   files do, is read to its end like a pipe.
-- `--annotate` refuses to name the same file as TRACE.
+- `--annotate` refuses to name the file that the trace is read from, as TRACE or by `< FILE`.
 - Of two events that killed as many bytes, the earlier ranks higher.

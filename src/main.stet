@@ -4,7 +4,7 @@ part early_sync
 import cli
 import cores
 import io
-import system { Disk, FileId, Fs, FsError, OpenFile, Overwrite }
+import system { Disk, FileId, Fs, FsError, OpenFile, Overwrite, Stdin }
 import tasks
 import ./analyzer { Analyzer, Interval, Settings, default_top }
 import ./batch { Batch, Rejection }
@@ -125,10 +125,14 @@ fn run_on_all_cores(options: Options, settings: Settings, sync_step: Int) {
   }
 }
 
+// With no path, the trace is standard input, which may have been redirected from a file.
+fn is_trace(file: Path, trace: Path?) -> Bool {
+  if trace is some(path) { return io.is_same_file(path, file) }
+  Stdin.stat_file() is :ok(input) and io.stat(file) is some(stat) and stat.is_same_file(input)
+}
+
 fn run(options: Options, sync_step: Int) {
-  if options.trace?.path() is some(from)
-      and options.annotated?.path() is some(to)
-      and io.is_same_file(from, to) {
+  if options.annotated?.path() is some(file) and is_trace(file, options.trace?.path()) {
     fail OverwritesTrace {}
   }
 

@@ -187,6 +187,20 @@ test "the annotated trace can be printed, and read again" with scenarios {
   })
 }
 
+test "an old annotation is dropped, though the line has been edited around it" with scenarios {
+  with_tool(() => {
+    (edited, kept) = each(
+      (" # dead: 1 # why?", " # why?"),
+      ("\t# dead: 1", "\t"),
+      ("# dead: 1", ""),
+      (" # dead: 1\t", ""),
+      (" # dead: 1 # dead: 2", ""),
+    )
+
+    expect run_command("-a -", input: "alloc 1 8 r0{edited}\n").stdout == "alloc 1 8 r0{kept}\n"
+  })
+}
+
 test "a rejected trace is printed up to that line, and isn't saved" with scenarios {
   with_tool(() => {
     input = "{sample}\nstore 1 0 3\nalloc 6 8 r0\n"

@@ -1,6 +1,6 @@
 import random
 import ./batch { Rejection }
-import ./model { Model, random_trace }
+import ./model { Model, line_for, random_trace }
 import ./model_report { Output, expected_output, lines_for, rows_of }
 
 fn Analyzer.read_lines(edit self, lines: [Text]) -> List<u8> {
@@ -66,6 +66,37 @@ test "all that's written agrees with the model, at any interval" (seed: u64) {
 
   // Its own annotations are dropped and worked out again.
   expect analyze(annotated.lines().map(line => "{line}"), 20, top) == (annotated, report)
+}
+
+// What someone who reads a line would take from it: its event, and then each of its comments.
+fn parts_of(line: Str) -> List<Text> { line.split('#').map(part => "{part.trim()}") }
+
+test "the only deaths in the output are true, and the other comments are kept" (seed: u64) {
+  var rng = random.new(seed), model = Model(), lines = List<Text>(), expected = List<List<Text>>()
+  notes = ["", "why?", "dead: code", "dead: 1 or 2", "not dead: 1"]
+  stale = ["dead:", "dead: 1", "dead: 7 140230000000016"]
+  gaps = ["", " ", " ", "  ", "\t"]
+  for event in random_trace(seed, 60) {
+    var line = line_for(event), parts = parts_of(line_for(event))
+    while rng.chance(0.6) {
+      is_note = rng.chance(0.5)
+      comment = try rng.choice(if is_note { notes[..] } else { stale[..] })
+      line.add("{try rng.choice(gaps)}# {comment}")
+      if is_note { parts.push(comment) }
+    }
+
+    earlier_deaths = model.deaths.size
+    model.apply(event)
+    victims = model.deaths[earlier_deaths..].map(death => "{death.object}")
+    if not victims.is_empty() { parts.push("dead: {victims.join(" ")}") }
+    lines.push("{line}{try rng.choice(gaps)}{if rng.chance(0.1) { "\r" } else { "" }}")
+    expected.push(parts)
+  }
+
+  (annotated, report) = analyze(lines, 1)
+  expect annotated.lines().map(line => parts_of(line)) == expected
+  for interval in [5, 1000] { expect analyze(lines, interval) == (annotated, report) }
+  expect analyze(annotated.lines().map(line => "{line}"), 1000) == (annotated, report)
 }
 
 test "a trace is rejected at its first misuse, and annotated up to there" (seed: u64) {

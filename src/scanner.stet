@@ -6,7 +6,6 @@
 part digits, usual_lines, scan_rules, line_lemmas
 
 import masks
-import ./annotation { without_annotation }
 import ./events { Events, Name, Newborn, Step, null_name }
 import ./trace { Allocation, Event, RootChange, Store, is_number, spells, words_of }
 

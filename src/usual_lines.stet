@@ -23,7 +23,9 @@ pub spec fn is_line(text: [u8], start: Int, end: Int, event: Event) -> Bool {
 }
 
 spec fn is_tidy(line: [u8]) -> Bool {
-  not line.has('\n') and not line.has('\r') and without_annotation(line) == line
+  not line.has('\n')
+    and not line.has('\r')
+    and every at in 0..line.size { not appears_at(line, "# dead:", at) }
 }
 
 // The first four bytes after a line's head that aren't digits.

@@ -22,7 +22,8 @@
   every line before the rejected one is printed, with its deaths.
 - The message for a dead object is the same as for one that was never allocated. Telling them apart
   would mean remembering every object (rule 6), or depend on the last collection (rule 2).
-- An event's `# dead:` comment in the input is dropped, and worked out again.
+- An event's `# dead:` comments in the input are dropped, and worked out again. Such a comment has
+  only numbers and blanks, up to the next `#` or the end of the line. Other comments are kept.
 - The annotated trace ends each line with LF, whatever the input used.
 - A TRACE file is read up to the size that it had when it was opened. If it shrinks before that's
   been read, the command fails with exit code 2. One that gives its size as 0, as the kernel's

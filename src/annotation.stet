@@ -2,17 +2,37 @@
 import ./trace { ObjectId }
 
 const marker = " # dead:"
-const id_list = ascii_set(" 0123456789")
+const id_list = ascii_set(" \t\r0123456789")
 
 // An object that died at an event of the window. `born` counts events from the start of the trace.
 pub data Obituary { object: ObjectId, born: Int, event: Int }
 
 // An annotated trace can be edited and read again, and its old annotations may no longer be true.
-pub fn without_annotation(line: [u8]) -> [u8] {
-  at = line.find_last('#') else return line
-  before = line[..at].strip_suffix(" ") else return line
-  ids = line[before.size..].strip_prefix(marker) else return line
-  if ids.skip(0, id_list) == ids.size { before } else { line }
+// Each # starts a new comment here, since a note may have been added after an annotation.
+pub fn has_annotation(line: [u8]) -> Bool {
+  comments = line.cut('#').1 else return false
+  comments.split('#').any(comment => is_annotation(comment))
+}
+
+// The comment comes without its #.
+fn is_annotation(comment: [u8]) -> Bool {
+  ids = comment.strip_prefix(" dead:") else return false
+  ids.skip(0, id_list) == ids.size
+}
+
+// An annotation at the end of the line also loses the space that `annotate` puts before it.
+pub fn add_without_annotations(edit output: List<u8>, line: [u8]) {
+  (event, comments) = line.cut('#')
+  output.extend(event)
+  var ends_with_annotation = false
+  for comment in (comments else return).split('#') {
+    ends_with_annotation = is_annotation(comment)
+    if ends_with_annotation { continue }
+    output.push('#')
+    output.extend(comment)
+  }
+
+  if ends_with_annotation and output.ends_with(" ") { output.pop() }
 }
 
 // Writes the text, with the objects that died at each event, oldest first. `ends` says where each

@@ -1,3 +1,10 @@
+fn without_annotation(line: Str) -> Text {
+  var output = List<u8>()
+  add_without_annotations(edit output, line)
+  expect has_annotation(line) == (output != line.bytes)
+  output.utf8_lossy()
+}
+
 test "an earlier annotation is dropped, and other comments are kept" {
   expect without_annotation("root r0 1 # dead: 2 3") == "root r0 1"
   expect without_annotation("root r0 1  # why # dead: 2") == "root r0 1  # why"

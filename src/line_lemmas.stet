@@ -9,7 +9,7 @@ spec fn is_word(text: [u8], start: Int, end: Int) -> Bool {
 spec fn is_comment(text: [u8], hash: Int, end: Int) -> Bool {
   0 < hash < end <= text.size
     and text[hash] == '#'
-    and not appears_at(text, " # dead:", hash - 1)
+    and not appears_at(text, "# dead:", hash)
     and every k in hash + 1..end { text[k] != '#' and text[k] != '\r' and text[k] != '\n' }
 }
 

@@ -3,7 +3,7 @@ part of scanner
 const alloc_head = "alloc ".bytes.load_le64_padded()
 const store_head = "store ".bytes.load_le64_padded()
 const root_head = "root r".bytes.load_le64_padded()
-const annotation_head = " # dead:".bytes.load_le64(0)
+const annotation_head = "# dead:".bytes.load_le64_padded()
 const null_word = "null".bytes.load_le32(0)
 
 type Column = Int where 0 <= it <= 68
@@ -184,7 +184,7 @@ inline fn end_of_line(text: [u8], start: Size, line: [u8], column: Int) -> Size?
     at += 1
   }
 
-  if text[at] != '#' or text.load_le64(at - 1) == annotation_head { return none }
+  if text[at] != '#' or text.load_le64(at - 1) >> 8 == annotation_head { return none }
   spec hash = at
   at += 1
   while at <= text.size - 32 {

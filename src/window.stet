@@ -2,7 +2,7 @@
 //
 // Any of their events may turn out to have killed something, so they wait here to be annotated. The
 // next collection settles all of them.
-import ./annotation { without_annotation }
+import ./annotation { add_without_annotations, has_annotation }
 import ./cutter { is_whole_lines }
 import ./events { Events, Newborn, Step, position_in_window }
 import ./trace { Event, SyntaxError }
@@ -60,7 +60,7 @@ fn Window.scan_lines(edit self, is_tidy: Bool) -> Bool {
     end = at + @text[at..].find_or_end('\n')
     line = @text[at..end]
     at = end + 1
-    if not is_tidy and tidied_line(line).size != line.size { return false }
+    if not is_tidy and (line.ends_with("\r") or is_annotated(line)) { return false }
     parsed = trace.parse(line) catch mistake {
       @mistake = mistake
       @events.ends.push(end)
@@ -124,24 +124,27 @@ fn Window.large_place_of(self, event: Int) -> u64 {
 
 pub fn Window.is_store(self, event: Int) -> Bool { @events.steps[event].kind is :store }
 
+// Drops the CR of each CR LF, and the events' annotations.
 fn tidied(text: [u8]) -> List<u8> {
   claim is_whole_lines(result)
 
   var output = List<u8>()
   for line in text[..text.size - 1].split('\n') {
-    output.extend(tidied_line(line))
+    bare = line.strip_suffix("\r") else line
+    if is_annotated(bare) {
+      add_without_annotations(edit output, bare)
+    } else {
+      output.extend(bare)
+    }
+
     output.push('\n')
   }
 
   output
 }
 
-// Drops the CR of a CR LF, and an event's annotation.
-fn tidied_line(line: [u8]) -> [u8] {
-  bare = line.strip_suffix("\r") else line
-  shorter = without_annotation(bare)
-  if shorter.size == bare.size or trace.is_filler(bare) { bare } else { shorter }
-}
+// A line that's only a comment is never annotated, whatever it says.
+fn is_annotated(line: [u8]) -> Bool { has_annotation(line) and not trace.is_filler(line) }
 
 pub fn Window.line_count(self) -> Int { @events.count() + @fillers.size }
 

@@ -8,9 +8,9 @@ fn scanned(text: Str) -> Window {
   window
 }
 
-test "a line loses one CR and one annotation, but a comment by itself is kept" {
+test "a line loses one CR and its annotations, but a comment by itself is kept" {
   window = scanned("root r0 1\n # dead: 1\r\nroot r0 1 # dead: 2 # dead: 3\r\n\r\r\n")
-  expect window.text == "root r0 1\n # dead: 1\nroot r0 1 # dead: 2\n\r\n".bytes
+  expect window.text == "root r0 1\n # dead: 1\nroot r0 1\n\r\n".bytes
   expect window.events.count() == 2 and window.line_count() == 4
 }
 
@@ -90,7 +90,9 @@ test "the scanner reads each line as the plain parser does" (seed: u64) {
 
     expect window.mistake is none and window.line_count() == 3
     expect (if window.events.count() == 0 { none } else { window.event(0) }) == expected
-    if expected is not none { expect window.text_of(0) == tidied_line(line) }
+    if expected is not none {
+      expect concat([window.text_of(0), "\n"]) == tidied(concat([line, "\n"]))
+    }
   }
 }
 

@@ -53,6 +53,7 @@ pub fn Origins.new() -> Origins { Origins {} }
 pub fn Origins.grow_to(edit self, object_limit: Int) {
   require object_limit <= 1 << 32
   claim every object: ObjectRef { @grave_of(object) == (old self).grave_of(object) }
+  claim every object: ObjectRef { @keeps(old self, object) }
 
   @packed.items.grow_to(object_limit, Packed { size: 0 })
 }
@@ -68,17 +69,20 @@ pub spec fn Origins.has(self, object: ObjectRef, origin: Origin) -> Bool {
     and origin.birth.bytes == (Int(packed.high_bytes) << 32) + packed.low_bytes
 }
 
+// Says that an object still has any origin that it had before.
+spec fn Origins.keeps(self, before: Origins, object: ObjectRef) -> Bool {
+  every origin: Origin {
+    if before.has(object, origin) { @has(object, origin) }
+  }
+}
+
 // An entry in `large` may outlast its object, but there's at most one for each place in the heap.
 pub inline fn Origins.put(edit self, object: ObjectRef, origin: Origin) {
   claim if (old self).has_no_graves() { @has_no_graves() }
 
   // However it's packed, it reads back, and so do the others.
   claim @has(object, origin)
-  claim every other: ObjectRef {
-    every earlier: Origin {
-      if other != object and (old self).has(other, earlier) { @has(other, earlier) }
-    }
-  }
+  claim every other: ObjectRef { other == object or @keeps(old self, other) }
 
   Time { events, bytes } = origin.birth
   if origin.bytes < buried and (events | bytes) >> 40 == 0 {
@@ -120,6 +124,7 @@ pub inline fn Origins.bury(edit self, object: ObjectRef, position: Int) -> Origi
   }
 
   claim @undated_count() == (old self).undated_count() + 1
+  claim every other: ObjectRef { other == object or @keeps(old self, other) }
 
   origin = @of(object)
   @packed[object] = Packed { low_events: u32(position + 1), size: buried }
@@ -134,6 +139,9 @@ pub inline fn Origins.reach(edit self, object: ObjectRef) -> u32 {
   }
 
   claim @undated_count() == (old self).undated_count() - Int(result != 0)
+
+  // It's called on live objects too, whose births are kept where a grave would be.
+  claim every each: ObjectRef { @keeps(old self, each) }
 
   edit packed = @packed[object]
   grave = packed.low_events * u32(packed.size == buried)

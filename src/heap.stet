@@ -103,6 +103,9 @@ pub fn Heap.grow_to(edit self, object_limit: Int) {
   require object_limit <= 1 << 32
   proved require @is_sound()
   claim @is_sound()
+  claim every object: ObjectRef {
+    @has(object) == (old self).has(object) and has_same_fields(old self, self, object)
+  }
 
   spec before = self
   @objects.grow_to(object_limit, Object {})

@@ -48,6 +48,17 @@ pub spec fn Heap.root(self, id: RootId) -> ObjectRef {
   if id < small_roots { @roots[Int(id)] } else { @large_roots.get(id) else null }
 }
 
+// Says that each of an object's fields holds what it did, or for null, that each root does.
+pub spec fn has_same_fields(before: Heap, after: Heap, object: ObjectRef) -> Bool {
+  every id: u64 {
+    if object == null {
+      after.root(id) == before.root(id)
+    } else {
+      after.field(object, id) == before.field(object, id)
+    }
+  }
+}
+
 // Says that one of the source's references was replaced, and that no other object's changed.
 pub spec fn is_relinked(
   before: Heap,
@@ -58,7 +69,9 @@ pub spec fn is_relinked(
 ) -> Bool {
   is_replaced(before.held_by(source), after.held_by(source), loser, target)
     and every other: ObjectRef {
-      if other != source and before.has(other) { after.held_by(other) == before.held_by(other) }
+      if other != source and before.has(other) {
+        after.held_by(other) == before.held_by(other) and has_same_fields(before, after, other)
+      }
     }
 }
 

@@ -13,6 +13,10 @@ pub fn Heap.sweep(edit self, edit graveyard: Graveyard) {
       and if @has(object) { @held_by(object) == (old self).held_by(object) }
   }
 
+  claim every object: ObjectRef {
+    if @has(object) { has_same_fields(old self, self, object) }
+  }
+
   // Each object that it takes away is added to the dead once, and no other is.
   claim every object: ObjectRef {
     graveyard.dead.count_of(object)
@@ -282,7 +286,9 @@ fn Heap.free_tables_of(edit self, dead: [ObjectRef]) {
   proved require @has_valid_fields(), every object in dead { object != null and not @has(object) }
   claim @has_valid_fields(), only_fields_differ(old self, self)
   claim every object: ObjectRef {
-    if @has(object) { @held_by(object) == (old self).held_by(object) }
+    if @has(object) {
+      @held_by(object) == (old self).held_by(object) and has_same_fields(old self, self, object)
+    }
   }
 
   for object in dead {

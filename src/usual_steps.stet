@@ -55,6 +55,14 @@ pub inline fn Heap.apply(
     :root | :alloc => is_root_set(old self, self, change.place, result, change.target)
   }
 
+  // No other object's fields change, and nor do the roots in a store.
+  claim every other: ObjectRef {
+    if (old self).has(other)
+        and other != (if change.kind is :store { change.owner } else { null }) {
+      has_same_fields(old self, self, other)
+    }
+  }
+
   claim stamps
     == if result == null {
       old stamps

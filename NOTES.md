@@ -6,6 +6,14 @@
   two apart, so that it answers either reading.
 - Is it a use of a dead object to allocate its number again? Here it isn't: the number names a new
   object, since real traces name objects by their addresses.
+- Will real traces move the only root of a large cyclic structure far in one event? Each such move
+  may search the whole structure, so the time is quadratic (README.md, "Speed"). The search is what
+  keeps rule 4 exact. The alternative is an option that checks uses only at collections, which would
+  miss a dead object that's brought back before the next one.
+- Should `--annotate FILE > FILE` be refused? Today it saves the annotated trace and exits with 0,
+  and the report is lost.
+- Should Ctrl-C remove the unfinished `--annotate` file? Today FILE is left as it was, but a hidden
+  `.FILE.*.saving~` stays beside it until FILE is next saved.
 
 ## Rules that must always hold
 1. An object dies at the first event after which no root leads to it, just as tracing after every

@@ -84,8 +84,8 @@ it checks each use against a forest of known paths from the roots instead, and c
 
 ## Speed
 
-These times are for four cores. The server trace is the load in TICKET.md, and is what
-`python3 test/server.py 20000000` prints: 664 MB, with a million live objects.
+These times are for four cores. The server trace is what `python3 test/server.py 20000000` prints:
+664 MB, with a million live objects.
 
 | Trace | Events | Time | Memory |
 |-|-|-|-|
@@ -100,7 +100,8 @@ On one core, the server's report takes 1.5 s.
 
 It's slower when the only way into a large cyclic structure keeps moving, as in the random graphs,
 because each move needs a search. At worst each event searches the whole heap, as when a doubly
-linked list's only root jumps from end to end, which took 2 ms a jump for 10,000 objects.
+linked list's only root jumps from end to end, which took 2 ms a jump for 10,000 objects. A tree
+with parent pointers is such a structure too: with 100,000 objects, 100,000 jumps took 10 s.
 
 ## What's proved and what's tested
 
@@ -122,7 +123,7 @@ Finding the dead (src/sweep.stet, src/usual_steps.stet, src/tracker.stet):
 - A collection keeps exactly the objects that a root leads to. It lists each one that it takes away
   once, with what that object referred to.
 - An event sets its field or root, leaves every other reference alone, and stamps the object that
-  was there. The quick loop and the tracker both do that by the same function.
+  was there. That the replay loops apply every event, once and in order, is only tested.
 - If an event uses only live objects, it kills exactly the unreachable objects that its stamp leads
   to, and brings no dead one back. Objects that reach one another are alive or dead together.
 - An event is refused exactly when it uses an object that no root leads to, or allocates the number
@@ -134,7 +135,8 @@ Dating them (src/merlin.stet, src/origins.stet):
 - Each dead object is given once to the latest stamp that leads to it among the dead, so the members
   of a dead cycle get the same one. That this stamp is the event that killed it is Merlin's argument
   from the facts above. That last step, and turning a stamp into a time, are only tested.
-- An object's size and birth read back as they were recorded, however they're packed.
+- An object's size and birth read back as they were recorded, however they're packed. That the right
+  ones are recorded is only tested.
 - Adding a lifetime to a histogram counts the object and its bytes in the one row whose range has
   that lifetime. Working out the lifetime, and printing the rows, are only tested.
 
@@ -164,8 +166,13 @@ It stops with a panic if any of these is false:
 - Memory doesn't grow with the length of the trace. The test counts the items in the stages'
   collections, over twelve traces with a small heap (src/memory.tests). A new collection has to be
   added to those counts by hand. The sizes in the table above were measured by hand.
+- An object whose fields are cleared gives back their room. How much room a Map keeps can't be seen,
+  so the test estimates that.
+- Old annotations are dropped and other comments are kept, in any order on a line.
 - A TRACE file that grows is read to its first size, and one that shrinks fails.
 - The built program gets every death right in ten traces of about a million events, and rejects
   each when a use of a dead object is added (test/scale.py).
 - Its output for three server traces of a million events is the same at four intervals.
-- The ranking matches a sort, and the annotated file is saved whole or not at all.
+- The ranking matches a sort.
+- The annotated file is saved whole or not at all, and isn't saved over a trace that comes as TRACE
+  or by `< FILE`.

@@ -1,19 +1,7 @@
 # Notes
 
 ## Open questions
-- SPEC.md gives no trace format, so README.md defines one. Is there an existing one to match?
-- Do "the single stores that killed the most bytes" include changes to roots? The report ranks the
-  two apart, so that it answers either reading.
-- Is it a use of a dead object to allocate its number again? Here it isn't: the number names a new
-  object, since real traces name objects by their addresses.
-- Will real traces move the only root of a large cyclic structure far in one event? Each such move
-  may search the whole structure, so the time is quadratic (README.md, "Speed"). The search is what
-  keeps rule 4 exact. The alternative is an option that checks uses only at collections, which would
-  miss a dead object that's brought back before the next one.
-- Should `--annotate FILE > FILE` be refused? Today it saves the annotated trace and exits with 0,
-  and the report is lost.
-- Should Ctrl-C remove the unfinished `--annotate` file? Today FILE is left as it was, but a hidden
-  `.FILE.*.saving~` stays beside it until FILE is next saved.
+None.
 
 ## Rules that must always hold
 1. An object dies at the first event after which no root leads to it, just as tracing after every
@@ -23,7 +11,15 @@
 4. A trace is rejected at the first line that uses a dead object, even if no collection has noticed
    the death yet. A trace that uses only live objects is never rejected for that.
 5. Every object is counted once: it dies once, or it's still reachable at the end.
-6. Memory follows the live heap, and not the length of the trace.
+6. Memory follows the live heap, and not the length of the trace. With `--sites`, it may also grow
+   with the number of different sites.
+7. For each `--nursery` size, every allocated byte is in exactly one of four classes: died young,
+   promoted, too large or still young. The bytes promoted are just those that tracing the heap at
+   each of that nursery's collections would find alive in it.
+8. With every site listed, the site tables add up to the report's totals and to the first nursery's
+   promoted bytes.
+9. The tables of nurseries and sites are the same for a trace and its annotated copy, and by rule 2,
+   for any `--every`.
 
 ## Other rules that a user would notice
 - A rejected trace has no report, and leaves the `--annotate` file as it was. With `--annotate -`,
@@ -38,3 +34,7 @@
   files do, is read to its end like a pipe.
 - `--annotate` refuses to name the file that the trace is read from, as TRACE or by `< FILE`.
 - Of two events that killed as many bytes, the earlier ranks higher.
+- An object of 0 bytes fits in a full nursery. A size that's given twice has two rows.
+- Sites are told apart by their bytes, so two that differ only in control characters, or in bytes
+  that aren't UTF-8, have a row each, though they may look alike. A comment that says `(none)` is
+  the same site as no comment.

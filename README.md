@@ -29,6 +29,12 @@ trace. With an N below 256 it uses only one core.
 The exit code is 1 if the trace is rejected, and 2 for a wrong option or a file that can't be read
 or written.
 
+Two warnings about the annotated file:
+- Don't send the report to the same file. `-a FILE > FILE` saves the annotated trace and exits with
+  0, and the report is lost.
+- A run that's stopped, as by Ctrl-C, leaves FILE as it was. But a hidden `.FILE.*.saving~` stays
+  beside it, with all that had been written, until FILE is next saved.
+
 ## The trace
 
 | Line | Event |

@@ -61,6 +61,31 @@ to be allocated again.
   source location there. Root changes have a list of their own, which includes any allocation that
   killed something by replacing a root.
 
+## Sizing a nursery
+
+`--nursery SIZE` adds a table of what a nursery of that size would have done. SIZE is from 1 to
+2^63 - 1 bytes, in decimal, and may end in K, M or G, which are powers of 1,024. Repeat the option
+to try several sizes in one pass. Each has a row, in the order given, and doesn't affect the others.
+
+    tmp/merlin app.trace --nursery 512K --nursery 4M
+
+Each allocation takes room in the nursery, which only a collection frees. If an object doesn't fit
+in what's left, the nursery is first collected: its objects that are alive just before that event
+are promoted, and it's empty again. Nothing is collected at the end. These collections have nothing
+to do with the command's own, which `--every` sets.
+
+| Column | What it says |
+|-|-|
+| `died young` | The bytes that died while they were in the nursery |
+| `promoted` | The bytes that a collection found alive in it |
+| `too large` | The bytes of objects larger than SIZE, which bypass it and cause no collection |
+| `still young` | The bytes that are alive in it at the end |
+| `worst` | The most bytes that one collection promoted, or 0 |
+| `survival` | promoted ÷ (promoted + died young), rounded down, or `-` if both are 0 |
+
+A real nursery may promote more, since dead old objects can hold young ones. A real collector treats
+the old generation as alive until it collects that too.
+
 ## How it works
 
 An object is stamped whenever it loses a reference. A collection finds the dead objects and pushes
@@ -76,7 +101,7 @@ stages (src/batch.stet), and four cores work on different windows at once (src/p
 | resolve | Finds the object that each number stands for | names, id_table |
 | replay | Applies the events to a heap, stamps objects, and finds the dead | tracker, heap, sweep |
 | release | Frees the dead objects' numbers and places | names |
-| settle | Dates each death, and adds it to the report | ledger, origins, merlin, report |
+| settle | Dates each death, and adds it to the report | ledger, origins, merlin, report, tuning, nursery |
 | annotate | Adds the deaths to the lines | annotation |
 | write | Prints or saves those lines, or reports a rejected one | main, early_sync |
 

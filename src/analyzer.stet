@@ -1,15 +1,24 @@
 // Takes a trace a window at a time, and collects after each.
 import ./batch { Batch }
 import ./names { Names }
+import ./nursery { Capacity }
 import ./ranking { Limit }
 import ./report { Report }
 import ./tracker { Tracker }
+import ./tuning { Tuning }
 
 pub const default_top = 10
 
 pub type Interval = Int where it >= 1, "has to be at least 1"
 
-pub data Settings { interval: Interval? = none, annotates: Bool = false, top: Limit = default_top }
+pub data Settings {
+  interval: Interval? = none,
+  annotates: Bool = false,
+  top: Limit = default_top,
+  nurseries: List<Capacity> = [],
+}
+
+pub fn Settings.new_report(self) -> Report { Report(@top, Tuning.of(@nurseries)) }
 
 pub type Analyzer {
   settings: Settings,
@@ -19,7 +28,7 @@ pub type Analyzer {
 }
 
 pub fn Analyzer.new(settings: Settings) -> Analyzer {
-  Analyzer { settings, report: Report(settings.top) }
+  Analyzer { settings, report: settings.new_report() }
 }
 
 pub fn Analyzer.wanted_lines(self) -> Int? { @settings.interval else @tracker.wanted_lines() }

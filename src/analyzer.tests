@@ -2,6 +2,7 @@ import random
 import ./batch { Rejection }
 import ./model { Model, line_for, random_trace }
 import ./model_report { Output, expected_output, lines_for, rows_of }
+import ./model_tuning { expected_tuning }
 
 fn Analyzer.read_lines(edit self, lines: [Text]) -> List<u8> {
   var batch = Batch(@settings.annotates)
@@ -50,7 +51,12 @@ test "garbage doesn't pile up" {
 
 // Returns the annotated trace and the report.
 fn analyze(lines: [Text], interval: Interval, top: Limit = default_top) -> (Text, Text) {
-  var analyzer = Analyzer(Settings { interval, annotates: true, top }), annotated = List<u8>()
+  analyze_with(Settings { top }, lines, interval)
+}
+
+fn analyze_with(settings: Settings, lines: [Text], interval: Interval) -> (Text, Text) {
+  var analyzer = Analyzer(Settings { ..settings, interval, annotates: true })
+  var annotated = List<u8>()
   for run in lines.chunks(interval) { annotated.append(analyzer.read_lines(run)) }
   (annotated.utf8_lossy(), analyzer.report.text())
 }
@@ -66,6 +72,39 @@ test "all that's written agrees with the model, at any interval" (seed: u64) {
 
   // Its own annotations are dropped and worked out again.
   expect analyze(annotated.lines().map(line => "{line}"), 20, top) == (annotated, report)
+}
+
+// Some of these are just an object's size, or a sum of a few, and the last holds a whole trace.
+const capacities: List<Capacity> = [
+  1,
+  8,
+  16,
+  24,
+  99,
+  250,
+  1000,
+  65_534,
+  200_000_000,
+  1 << 39,
+  1 << 41,
+  1 << 50,
+]
+
+test "the tables for tuning agree with the model, and change nothing else" (seed: u64) {
+  var rng = random.new(seed)
+  nurseries = List.filled_by(rng.between(1, 4), _ => capacities[rng.below(capacities.size)])
+  settings = Settings { nurseries }
+  lines = lines_for(random_trace(seed, 100))
+  texts = lines.map(line => line.text)
+  (annotated, report) = analyze_with(settings, texts, 1)
+  (usual_annotated, usual_report) = analyze(texts, 1000)
+  expect annotated == usual_annotated
+  expect rows_of(report) == rows_of(usual_report) + expected_tuning(lines, nurseries)
+  for interval in [3, 20, 1000] {
+    expect analyze_with(settings, texts, interval) == (annotated, report)
+  }
+
+  expect analyze_with(settings, annotated.lines().map(line => "{line}"), 20) == (annotated, report)
 }
 
 // What someone who reads a line would take from it: its event, and then each of its comments.

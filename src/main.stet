@@ -9,6 +9,7 @@ import tasks
 import ./analyzer { Analyzer, Interval, Settings, default_top }
 import ./batch { Batch, Rejection }
 import ./cutter { Cutter }
+import ./nursery { NurserySize }
 import ./pipeline { Jobs, Schedule, Worker }
 import ./ranking { Limit }
 
@@ -16,15 +17,24 @@ import ./ranking { Limit }
 const min_shared_interval = 256
 
 // Finds the event at which each object in a heap trace became unreachable.
+//
+// --nursery adds a table of the bytes that would die young in a nursery of SIZE bytes, and those
+// that would be promoted. It's collected whenever an object doesn't fit, and one that's larger than
+// SIZE bypasses it. A real nursery may promote more, since dead old objects can hold young ones.
 data Options {
-  trace: cli.FileOrDash?,      // the trace to read, instead of standard input
-  annotated: cli.FileOrDash?,  // save the trace with its deaths, or with -, print only that
-  top: Limit = default_top,    // list this many stores, and this many root changes
-  interval: Interval?,         // collect after every N lines, which only affects time and memory
+  trace: cli.FileOrDash?,        // the trace to read, instead of standard input
+  annotated: cli.FileOrDash?,    // save the trace with its deaths, or with -, print only that
+  top: Limit = default_top,      // list this many stores, and this many root changes
+  interval: Interval?,           // collect after every N lines, which only affects time and memory
+  nurseries: List<NurserySize>,  // try a nursery of this size, such as 4096, 512K, 4M or 1G
 }
 
 Options is cli.Cli {
-  trace as "TRACE", annotated as "-a --annotate FILE", top as "--top N", interval as "--every N"
+  trace as "TRACE",
+  annotated as "-a --annotate FILE",
+  top as "--top N",
+  interval as "--every N",
+  nurseries as "--nursery SIZE"
 }
 
 data OverwritesTrace {}
@@ -140,6 +150,7 @@ fn run(options: Options, sync_step: Int) {
     interval: options.interval,
     annotates: options.annotated is not none,
     top: options.top,
+    nurseries: options.nurseries.map(size => size.bytes),
   }
 
   if cores.count() == 1 or (options.interval is some(lines) and lines < min_shared_interval) {

@@ -35,7 +35,11 @@ fn move_way_in(turn: Int) -> Text { "store 0 0 {ring_size - turn % ring_size}\ns
 test "a longer trace with the same live heap takes no more room" {
   habit = each(Habit.all)
   is_searching = each(false, true)
-  var program = Analyzer(Settings { annotates: true }), work = Batch(annotates: true)
+
+  // The small nursery is collected at each allocation, and the large one never is.
+  settings =
+    each(Settings { annotates: true }, Settings { annotates: true, nurseries: [8, 1 << 40] })
+  var program = Analyzer(settings), work = Batch(annotates: true)
   var footprints = List<Int>()
   for window in 0..200 {
     work.window.text.clear()

@@ -21,6 +21,8 @@ pub fn Model.live_ids(self) -> List<u64> { @live.map(object => object.id) }
 
 pub fn Model.live_sizes(self) -> List<Int> { @live.map(object => object.bytes) }
 
+pub fn Model.live_births(self) -> List<Int> { @live.map(object => object.birth.events) }
+
 // Says why this event can't come next, if it can't.
 pub fn Model.misuse(self, event: Event) -> Misuse? {
   live = @live_ids()

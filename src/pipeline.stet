@@ -8,7 +8,6 @@ import ./analyzer { Settings }
 import ./batch { Batch }
 import ./cutter { Cutter }
 import ./names { Names }
-import ./report { Report }
 import ./tracker { Tracker }
 
 const max_batches = 10
@@ -166,7 +165,7 @@ pub fn run_replayer() {
 // Passes on the annotated trace in pieces, and returns the report. It's the only worker that fails,
 // so the failure is always the one that's first in the trace.
 pub fn run_reporter(settings: Settings, write: fn([u8]) fails io.Error) -> Text {
-  var report = Report(settings.top), is_complete = false
+  var report = settings.new_report(), is_complete = false
   serve(:reporter, (stage, edit batch) => {
     if stage is :settle { return batch.settle(edit report) }
     batch.finish(write)

@@ -8,6 +8,7 @@ import ./names { Script }
 import ./origins { Origin }
 import ./ranking { Limit, Ranking }
 import ./trace { ObjectId }
+import ./tuning { Tuning }
 import ./window { Window }
 
 data Killing { event: Int, killed: Tally }
@@ -23,10 +24,11 @@ pub type Report {
 
   // These include allocations, which kill by replacing what a root held.
   top_root_changes: Ranking,
+  tuning: Tuning?,
 }
 
-pub fn Report.new(top: Limit) -> Report {
-  Report { top_stores: Ranking(top), top_root_changes: Ranking(top) }
+pub fn Report.new(top: Limit, take tuning: Tuning?) -> Report {
+  Report { top_stores: Ranking(top), top_root_changes: Ranking(top), tuning }
 }
 
 // Adds the next window. If it's given the dead objects' ids, it also writes an obituary for each,
@@ -39,7 +41,8 @@ pub simd fn Report.add(
   dead_ids: [ObjectId],
   edit obituaries: List<Obituary>,
 ) {
-  first_event = @ledger.now.events + 1
+  start = @ledger.now
+  first_event = start.events + 1
   store_bar = @top_stores.bar()
   root_bar = @top_root_changes.bar()
   var contenders = List<Killing>()
@@ -56,6 +59,7 @@ pub simd fn Report.add(
       }
     }
 
+    if edit @tuning is some(tuning) { tuning.add_killing(time, victims, origins) }
     if killed.bytes > min(store_bar, root_bar)
         and killed.bytes > (if window.is_store(event) { store_bar } else { root_bar }) {
       contenders.push(Killing { event, killed })
@@ -67,13 +71,14 @@ pub simd fn Report.add(
     ranking.offer(@lines + window.line_of(each.event), each.killed, window.text_of(each.event))
   }
 
+  if edit @tuning is some(tuning) { tuning.finish_window(start, script) }
   @lines += window.line_count()
   @allocations += script.births.size
   @stores += window.events.stores
 }
 
 pub fn Report.text(self) -> Text {
-  sections = [
+  var sections: List<Text> = [
     @totals(),
     @by_events.text("Lifetimes in events"),
     @by_bytes.text("Lifetimes in bytes allocated"),
@@ -81,6 +86,7 @@ pub fn Report.text(self) -> Text {
     @top_root_changes.text("Root changes that killed the most bytes"),
   ]
 
+  if @tuning is some(tuning) { sections.append(tuning.tables()) }
   sections.join("\n")
 }
 

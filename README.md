@@ -22,9 +22,11 @@ The last of those prints:
     alloc 5 24 r1 # dead: 4
     store 1 0 null  # cache.clear() # dead: 2 3
 
-`--top N` sets how many stores are listed. `--every N` collects after every N lines, which changes
-the time and the memory, and never the output. By default it collects after about each 256 KB of the
-trace. With an N below 256 it uses only one core.
+`--top N` sets how many stores, root changes and sites are listed.
+
+`--every N` collects after every N lines, which changes the time and the memory, and never the
+output. By default it collects after about each 256 KB of the trace. With an N below 256 it uses
+only one core.
 
 The exit code is 1 if the trace is rejected, and 2 for a wrong option or a file that can't be read
 or written.
@@ -86,6 +88,22 @@ to do with the command's own, which `--every` sets.
 A real nursery may promote more, since dead old objects can hold young ones. A real collector treats
 the old generation as alive until it collects that too.
 
+## Reporting by site
+
+`--sites` adds up the events by their comments, where a tracer can put a source location. An event's
+site is all the text after its first `#`, without any old annotations. It's trimmed, and each run of
+blanks becomes one space. If nothing is left, the site is `(none)`.
+
+- **Sites that allocated the most bytes** has each site's `objects` and `bytes`, and the bytes that
+  are `alive` at the end. `mean life` is the mean of its dead objects' lifetimes in bytes allocated,
+  rounded down, or `-` if none died.
+- **Sites that killed the most bytes** has each site's `events` of any kind that killed something,
+  and the `objects` and `bytes` that they killed.
+
+A table leaves out the sites that did nothing of its kind. The most bytes come first, ties are in
+the byte order of their sites, and `--top` limits each table. Memory grows with the number of
+different sites, so keep counters and times out of the comments.
+
 ## How it works
 
 An object is stamped whenever it loses a reference. A collection finds the dead objects and pushes
@@ -101,7 +119,7 @@ stages (src/batch.stet), and four cores work on different windows at once (src/p
 | resolve | Finds the object that each number stands for | names, id_table |
 | replay | Applies the events to a heap, stamps objects, and finds the dead | tracker, heap, sweep |
 | release | Frees the dead objects' numbers and places | names |
-| settle | Dates each death, and adds it to the report | ledger, origins, merlin, report, tuning, nursery |
+| settle | Dates each death, and adds it to the report | ledger, origins, merlin, report, tuning, nursery, sites |
 | annotate | Adds the deaths to the lines | annotation |
 | write | Prints or saves those lines, or reports a rejected one | main, early_sync |
 

@@ -16,9 +16,12 @@ pub data Settings {
   annotates: Bool = false,
   top: Limit = default_top,
   nurseries: List<Capacity> = [],
+  lists_sites: Bool = false,
 }
 
-pub fn Settings.new_report(self) -> Report { Report(@top, Tuning.of(@nurseries)) }
+pub fn Settings.new_report(self) -> Report {
+  Report(@top, Tuning.of(@nurseries, @lists_sites, @top))
+}
 
 pub type Analyzer {
   settings: Settings,

@@ -2,7 +2,7 @@ import random
 import ./batch { Rejection }
 import ./model { Model, line_for, random_trace }
 import ./model_report { Output, expected_output, lines_for, rows_of }
-import ./model_tuning { expected_tuning }
+import ./model_tuning { expected_tuning, lines_with_sites }
 
 fn Analyzer.read_lines(edit self, lines: [Text]) -> List<u8> {
   var batch = Batch(@settings.annotates)
@@ -92,14 +92,17 @@ const capacities: List<Capacity> = [
 
 test "the tables for tuning agree with the model, and change nothing else" (seed: u64) {
   var rng = random.new(seed)
-  nurseries = List.filled_by(rng.between(1, 4), _ => capacities[rng.below(capacities.size)])
-  settings = Settings { nurseries }
-  lines = lines_for(random_trace(seed, 100))
+  nurseries = List.filled_by(rng.below(4), _ => capacities[rng.below(capacities.size)])
+  lists_sites = nurseries.is_empty() or rng.chance(0.7)
+  top = [1, 2, 3, 1000, 1000][rng.below(5)]
+  settings = Settings { top, nurseries, lists_sites }
+  lines = lines_with_sites(random_trace(seed, 100), seed)
   texts = lines.map(line => line.text)
   (annotated, report) = analyze_with(settings, texts, 1)
-  (usual_annotated, usual_report) = analyze(texts, 1000)
+  (usual_annotated, usual_report) = analyze(texts, 1000, top)
   expect annotated == usual_annotated
-  expect rows_of(report) == rows_of(usual_report) + expected_tuning(lines, nurseries)
+  expect rows_of(report)
+    == rows_of(usual_report) + expected_tuning(lines, nurseries, lists_sites, top)
   for interval in [3, 20, 1000] {
     expect analyze_with(settings, texts, interval) == (annotated, report)
   }

@@ -80,7 +80,11 @@ pub fn Batch.release(edit self, edit names: Names) {
 }
 
 pub fn Batch.settle(edit self, edit report: Report) {
-  if edit @rejection is some(rejection) { rejection.line += report.lines }
+  if edit @rejection is some(rejection) {
+    rejection.line += report.lines
+    report.stop_tuning()
+  }
+
   @obituaries.clear()
   report.add(@window, @script, @graveyard, @dead_ids, edit @obituaries)
 }

@@ -21,12 +21,16 @@ const min_shared_interval = 256
 // --nursery adds a table of the bytes that would die young in a nursery of SIZE bytes, and those
 // that would be promoted. It's collected whenever an object doesn't fit, and one that's larger than
 // SIZE bypasses it. A real nursery may promote more, since dead old objects can hold young ones.
+//
+// --sites adds tables of the sites that allocated the most bytes, and that killed the most. An
+// event's site is the text after its first #.
 data Options {
   trace: cli.FileOrDash?,        // the trace to read, instead of standard input
   annotated: cli.FileOrDash?,    // save the trace with its deaths, or with -, print only that
-  top: Limit = default_top,      // list this many stores, and this many root changes
+  top: Limit = default_top,      // list this many stores, root changes and sites
   interval: Interval?,           // collect after every N lines, which only affects time and memory
   nurseries: List<NurserySize>,  // try a nursery of this size, such as 4096, 512K, 4M or 1G
+  sites: Bool,                   // add up the bytes by site
 }
 
 Options is cli.Cli {
@@ -151,6 +155,7 @@ fn run(options: Options, sync_step: Int) {
     annotates: options.annotated is not none,
     top: options.top,
     nurseries: options.nurseries.map(size => size.bytes),
+    lists_sites: options.sites,
   }
 
   if cores.count() == 1 or (options.interval is some(lines) and lines < min_shared_interval) {

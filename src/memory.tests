@@ -11,7 +11,7 @@ type Habit = new_ids | large_objects | new_roots | new_fields | wide_objects | r
 fn turn_of(habit: Habit, turn: Int) -> Text {
   id = 1000 + turn
   match habit {
-    :new_ids => "alloc {id} 8 r1\nstore 0 {1 + turn % 3} {id}\n# a comment\n"
+    :new_ids => "alloc {id} 8 r1 # new {turn % 5}\nstore 0 {1 + turn % 3} {id}\n# a comment\n"
     :large_objects => "alloc {id} {100_000 + turn} r1\nstore {id} 0 {id}\n"
     :new_roots => "alloc {id} 8 r{id << 32}\nroot r{id << 32} null\n"
     :new_fields => "store 0 {8 * id} 0\nstore 0 {8 * id} null\n"
@@ -37,8 +37,10 @@ test "a longer trace with the same live heap takes no more room" {
   is_searching = each(false, true)
 
   // The small nursery is collected at each allocation, and the large one never is.
-  settings =
-    each(Settings { annotates: true }, Settings { annotates: true, nurseries: [8, 1 << 40] })
+  settings = each(
+    Settings { annotates: true },
+    Settings { annotates: true, nurseries: [8, 1 << 40], lists_sites: true },
+  )
   var program = Analyzer(settings), work = Batch(annotates: true)
   var footprints = List<Int>()
   for window in 0..200 {

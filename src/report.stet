@@ -8,7 +8,7 @@ import ./names { Script }
 import ./origins { Origin }
 import ./ranking { Limit, Ranking }
 import ./trace { ObjectId }
-import ./tuning { Tuning }
+import ./tuning { Death, Tuning }
 import ./window { Window }
 
 data Killing { event: Int, killed: Tally }
@@ -59,7 +59,17 @@ pub simd fn Report.add(
       }
     }
 
-    if edit @tuning is some(tuning) { tuning.add_killing(time, victims, origins) }
+    if edit @tuning is some(tuning) {
+      tuning.add_killing(window, event, killed)
+      for position in victims {
+        tuning.queue_death(Death {
+          object: graveyard.dead[position],
+          origin: origins[position],
+          time,
+        })
+      }
+    }
+
     if killed.bytes > min(store_bar, root_bar)
         and killed.bytes > (if window.is_store(event) { store_bar } else { root_bar }) {
       contenders.push(Killing { event, killed })
@@ -71,11 +81,14 @@ pub simd fn Report.add(
     ranking.offer(@lines + window.line_of(each.event), each.killed, window.text_of(each.event))
   }
 
-  if edit @tuning is some(tuning) { tuning.finish_window(start, script) }
+  if edit @tuning is some(tuning) { tuning.finish_window(start, window, script) }
   @lines += window.line_count()
   @allocations += script.births.size
   @stores += window.events.stores
 }
+
+// A rejected trace has no report, and the text that its last sites would be read from is gone.
+pub fn Report.stop_tuning(edit self) { @tuning = none }
 
 pub fn Report.text(self) -> Text {
   var sections: List<Text> = [

@@ -2,50 +2,76 @@
 //
 // A nursery has to see births and deaths in the order that they happened. The ledger dates a
 // window's deaths latest first, so they wait here to be merged with its births.
+import ./heap { ObjectRef }
+import ./histogram { Tally }
 import ./names { Script }
 import ./nursery { Capacity, Nursery }
 import ./origins { Origin, Time }
+import ./ranking { Limit }
+import ./sites { Sites }
+import ./window { Window }
 
-data Death { origin: Origin, time: Time }
+pub data Death { object: ObjectRef, origin: Origin, time: Time }
 
 pub type Tuning {
   nurseries: List<Nursery>,
+  sites: Sites?,
+  top: Limit,
 
   // The earliest is last.
   waiting: List<Death> = [],
 }
 
 // Returns none if there's nothing to add to the report.
-pub fn Tuning.of(capacities: [Capacity]) -> Tuning? {
-  if capacities.is_empty() { return none }
-  Tuning { nurseries: capacities.map(capacity => Nursery(capacity)) }
+pub fn Tuning.of(capacities: [Capacity], lists_sites: Bool, top: Limit) -> Tuning? {
+  if capacities.is_empty() and not lists_sites { return none }
+  Tuning {
+    nurseries: capacities.map(capacity => Nursery(capacity)),
+    sites: if lists_sites { Sites() } else { none },
+    top,
+  }
 }
 
-// Takes the objects that an event killed, as the ledger gives them.
-pub fn Tuning.add_killing(edit self, time: Time, victims: [u32], origins: [Origin]) {
-  for position in victims { @waiting.push(Death { origin: origins[position], time }) }
+// A window's deaths have to come latest first.
+pub fn Tuning.queue_death(edit self, death: Death) { @waiting.push(death) }
+
+pub fn Tuning.add_killing(edit self, window: Window, event: Int, killed: Tally) {
+  if edit @sites is some(sites) { sites.add_killing(window.comment_of(event), killed) }
 }
 
-// Call this after adding all of a window's killings. `start` is the end of the window before it.
-pub fn Tuning.finish_window(edit self, start: Time, script: Script) {
+// Call this after queuing all of a window's deaths. `start` is the end of the window before it.
+pub fn Tuning.finish_window(edit self, start: Time, window: Window, script: Script) {
   var total = start.bytes
   for each in script.births {
     birth = Time { events: start.events + each.event + 1, bytes: each.total }
     while @waiting.last() is some(death) and death.time.events < birth.events { @add_next_death() }
-    @add_birth(Origin { bytes: each.total - total, birth })
+    origin = Origin { bytes: each.total - total, birth }
+    for edit nursery in @nurseries { nursery.add_birth(origin) }
+    if edit @sites is some(sites) {
+      sites.add_birth(window.comment_of(each.event), each.object, origin.bytes)
+    }
+
     total = each.total
   }
 
   while not @waiting.is_empty() { @add_next_death() }
 }
 
-fn Tuning.add_birth(edit self, origin: Origin) {
-  for edit each in @nurseries { each.add_birth(origin) }
-}
-
 fn Tuning.add_next_death(edit self) {
-  death = @waiting.pop() else panic("a death is waiting")
-  for edit each in @nurseries { each.add_death(death.origin) }
+  Death { object, origin, time } = @waiting.pop() else panic("a death is waiting")
+  for edit nursery in @nurseries { nursery.add_death(origin) }
+  if edit @sites is some(sites) {
+    sites.add_death(object, origin.bytes, time.bytes - origin.birth.bytes)
+  }
 }
 
-pub fn Tuning.tables(self) -> List<Text> { [nursery.table_of(@nurseries)] }
+pub fn Tuning.tables(self) -> List<Text> {
+  var tables = List<Text>()
+  if not @nurseries.is_empty() { tables.push(nursery.table_of(@nurseries)) }
+  if @sites is some(sites) {
+    tables.push(sites.allocation_table(@top))
+    tables.push(sites.killing_table(@top))
+  }
+
+  tables
+}

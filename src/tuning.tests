@@ -1,2 +1,5 @@
 // For src/memory.tests.
-pub fn footprint(tuning: Tuning) -> Int { tuning.nurseries.size + tuning.waiting.size }
+pub fn footprint(tuning: Tuning) -> Int {
+  by_site = tuning.sites.map(each => sites.footprint(each)) else 0
+  tuning.nurseries.size + by_site + tuning.waiting.size
+}

@@ -159,5 +159,8 @@ fn Window.start_of(self, event: Int) -> Int {
 
 pub fn Window.text_of(self, event: Int) -> [u8] { @text[@start_of(event)..@events.ends[event]] }
 
+// All that's after the event's first #. Its old annotations were dropped when it was scanned.
+pub fn Window.comment_of(self, event: Int) -> [u8] { @text_of(event).cut('#').1 else [] }
+
 // Drops the text of a rejected line, and all that's after it.
 pub fn Window.cut_before(edit self, event: Int) { @text.truncate(@start_of(event)) }

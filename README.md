@@ -99,6 +99,8 @@ blanks becomes one space. If nothing is left, the site is `(none)`.
   rounded down, or `-` if none died.
 - **Sites that killed the most bytes** has each site's `events` of any kind that killed something,
   and the `objects` and `bytes` that they killed.
+- **Sites that had the most bytes promoted** is there with `--nursery` too, for the first size
+  given. It has the bytes `promoted` and the `survival` of the objects that each site allocated.
 
 A table leaves out the sites that did nothing of its kind. The most bytes come first, ties are in
 the byte order of their sites, and `--top` limits each table. Memory grows with the number of

@@ -23,7 +23,8 @@ const min_shared_interval = 256
 // SIZE bypasses it. A real nursery may promote more, since dead old objects can hold young ones.
 //
 // --sites adds tables of the sites that allocated the most bytes, and that killed the most. An
-// event's site is the text after its first #.
+// event's site is the text after its first #. With --nursery too, a third table has the sites that
+// had the most bytes promoted, for the first SIZE.
 data Options {
   trace: cli.FileOrDash?,        // the trace to read, instead of standard input
   annotated: cli.FileOrDash?,    // save the trace with its deaths, or with -, print only that

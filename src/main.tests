@@ -3,6 +3,7 @@ import sim
 import server/scenarios { CommandResult, check_all_or_nothing, read_file, run_command, write_file }
 import ./model { random_trace }
 import ./model_report { Output, expected_output, lines_for, rows_of }
+import ./model_tuning { expected_tuning, lines_with_sites }
 
 const sample = """
   # A holder, and a cycle that it lets go of.
@@ -460,5 +461,195 @@ test "a rejected trace has no nurseries or sites, whatever follows that line" wi
       expect run_command("--sites --nursery 8 {options}", input: input)
         == CommandResult { exit_code: 1, stderr }
     }
+  })
+}
+
+test "both options list the sites that were promoted from the first nursery" with scenarios {
+  input = """
+    alloc 1 16 r0 # Main:1
+    alloc 2 48 r1 # Session:7
+    store 1 0 2 # Main:2
+    alloc 3 24 r1 # Buffer:3
+    root r1 null # Main:3
+    alloc 3 48 r1 # Session:7
+    store 2 0 3 # Session:9
+    store 3 0 2 # Session:10
+    alloc 4 24 r1 # Buffer:3
+    store 1 0 null # Logout:4
+    alloc 5 24 r2 # Buffer:3
+    root r2 null # Main:3
+    alloc 6 16 r2 # Buffer:3
+
+    """
+
+  stdout = """
+    13 events: 7 allocations, 4 stores, 2 root changes
+
+                      objects  bytes
+    allocated               7    200
+    died                    4    144
+    alive at the end        3     56
+
+    Lifetimes in events
+    from  to  objects  bytes  so far
+       1   1        2     48   50.0%  ##############################
+       2   3        0      0   50.0%
+       4   7        1     48   75.0%  ###############
+       8  15        1     48  100.0%  ###############
+
+    Lifetimes in bytes allocated
+    from   to  objects  bytes  so far
+       0    0        2     48   50.0%  ##############################
+       1    1        0      0   50.0%
+       2    3        0      0   50.0%
+       4    7        0      0   50.0%
+       8   15        0      0   50.0%
+      16   31        1     48   75.0%  ###############
+      32   63        0      0   75.0%
+      64  127        1     48  100.0%  ###############
+
+    Stores that killed the most bytes
+    line  objects  bytes  event
+      10        2     96  store 1 0 null # Logout:4
+
+    Root changes that killed the most bytes
+    line  objects  bytes  event
+       5        1     24  root r1 null # Main:3
+      12        1     24  root r2 null # Main:3
+
+    Nurseries, in bytes
+    size  collections  died young  promoted  too large  still young  worst  survival
+      96            2          96        88          0           16     64     47.8%
+      64            3          48       112          0           40     64     70.0%
+
+    Sites that allocated the most bytes
+    objects  bytes  alive  mean life  site
+          2     96      0         60  Session:7
+          4     88     40          0  Buffer:3
+
+    Sites that killed the most bytes
+    events  objects  bytes  site
+         1        2     96  Logout:4
+         2        2     48  Main:3
+
+    Sites that had the most bytes promoted from a nursery of 96
+    promoted  survival  site
+          48     50.0%  Session:7
+          24     33.3%  Buffer:3
+
+    """
+
+  with_tool(() => {
+    write_file("app.trace", input)
+    expect run_command("app.trace --sites --nursery 96 --nursery 64 --top 2 --every 3")
+      == CommandResult { stdout }
+  })
+}
+
+test "an empty table of sites is one line" with scenarios {
+  input = """
+    # nothing yet
+
+    """
+
+  stdout = """
+    0 events: 0 allocations, 0 stores, 0 root changes
+
+                      objects  bytes
+    allocated               0      0
+    died                    0      0
+    alive at the end        0      0
+
+    Lifetimes in events: nothing died
+
+    Lifetimes in bytes allocated: nothing died
+
+    Stores that killed the most bytes: none
+
+    Root changes that killed the most bytes: none
+
+    Nurseries, in bytes
+         size  collections  died young  promoted  too large  still young  worst  survival
+    4,194,304            0           0         0          0            0      0         -
+
+    Sites that allocated the most bytes: none
+
+    Sites that killed the most bytes: none
+
+    Sites that had the most bytes promoted from a nursery of 4,194,304: none
+
+    """
+
+  with_tool(() => {
+    expect run_command("--sites --nursery 4M", input: input) == CommandResult { stdout }
+  })
+}
+
+test "a mean life is exact, though the lifetimes add up to more than 64 bits" with scenarios {
+  input = """
+    alloc 1 1 r0 # small
+    alloc 2 1 r1 # small
+    store 1 0 2
+    alloc 3 1 r1 # small
+    store 2 0 3
+    alloc 4 9000000000000000000 r1 # huge
+    root r0 null # drop
+
+    """
+
+  stdout = """
+    7 events: 4 allocations, 2 stores, 1 root change
+
+                      objects                      bytes
+    allocated               4  9,000,000,000,000,000,003
+    died                    3                          3
+    alive at the end        1  9,000,000,000,000,000,000
+
+    Lifetimes in events
+    from  to  objects  bytes  so far
+       2   3        1      1   33.3%  ###############
+       4   7        2      2  100.0%  ##############################
+
+    Lifetimes in bytes allocated
+                         from                         to  objects  bytes  so far
+    4,611,686,018,427,387,904  9,223,372,036,854,775,807        3      3  100.0%  ##############################
+
+    Stores that killed the most bytes: none
+
+    Root changes that killed the most bytes
+    line  objects  bytes  event
+       7        3      3  root r0 null # drop
+
+    Nurseries, in bytes
+             size  collections  died young  promoted                  too large  still young  worst  survival
+    2,147,483,648            0           3         0  9,000,000,000,000,000,000            0      0      0.0%
+
+    Sites that allocated the most bytes
+    objects                      bytes                      alive                  mean life  site
+          1  9,000,000,000,000,000,000  9,000,000,000,000,000,000                          -  huge
+          3                          3                          0  9,000,000,000,000,000,001  small
+
+    Sites that killed the most bytes
+    events  objects  bytes  site
+         1        3      3  drop
+
+    Sites that had the most bytes promoted from a nursery of 2,147,483,648: none
+
+    """
+
+  with_tool(() => {
+    expect run_command("--nursery 2G --sites", input: input) == CommandResult { stdout }
+  })
+}
+
+test "the workers' nurseries and sites agree with the model" (seed: u64) with scenarios {
+  lines = lines_with_sites(random_trace(seed, 3 * min_shared_interval), seed)
+  with_tool(() => {
+    write_file("random", lines.map(line => "{line.text}\n").join(""))
+    usual = run_command("random").stdout
+    result = run_command("random --sites --nursery 200 --nursery 1G --every {min_shared_interval}")
+    expect result.exit_code == 0 and result.stdout.starts_with(usual)
+    expect rows_of(result.stdout[usual.size..])
+      == expected_tuning(lines, [200, 1 << 30], lists_sites: true, top: default_top)
   })
 }

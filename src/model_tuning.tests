@@ -160,10 +160,24 @@ fn site_tables(lines: [Line], top: Int) -> List<Text> {
   ]
 }
 
+fn promotion_table(lines: [Line], size: Int, top: Int) -> Text {
+  sites = sites_of(lines)
+  history = history_of(lines, size)
+  rows = Set.of(sites).keys().map(site => {
+    objects = history.objects.filter(each => sites[each.born - 1] == site)
+    bytes = bytes_of(objects, :promoted)
+    Row { site, bytes, cells: "{cells([bytes])} {survival_of(objects)}" }
+  })
+
+  title = "had the most bytes promoted from a nursery of {cells([size])}"
+  site_table(title, "promoted survival", rows.filter(row => row.bytes > 0), top)
+}
+
 // Returns the rows that follow the usual report's, for lines that `lines_with_sites` made.
 pub fn expected_tuning(lines: [Line], sizes: [Int], lists_sites: Bool, top: Int) -> List<Text> {
   var tables = List<Text>()
   if not sizes.is_empty() { tables.push(nursery_table(lines, sizes)) }
   if lists_sites { tables.append(site_tables(lines, top)) }
+  if lists_sites and not sizes.is_empty() { tables.push(promotion_table(lines, sizes[0], top)) }
   rows_of(tables.map(each => "\n{each}").join(""))
 }

@@ -37,7 +37,7 @@ pub type Nursery {
 
   // The room that's taken, by dead objects as well as live ones.
   used: ByteCount = 0,
-  pub readonly collections: Int = 0,
+  collections: Int = 0,
 
   // The last collection came just before this event.
   emptied_at: Int = 0,
@@ -51,7 +51,7 @@ pub type Nursery {
 pub fn Nursery.new(capacity: Capacity) -> Nursery { Nursery { capacity } }
 
 // Says whether a live object is in the nursery.
-pub fn Nursery.has(self, object: Origin) -> Bool {
+fn Nursery.has(self, object: Origin) -> Bool {
   object.bytes <= @capacity and object.birth.events >= @emptied_at
 }
 
@@ -78,6 +78,42 @@ fn Nursery.collect(edit self, event: Int) {
 
 pub fn Nursery.add_death(edit self, object: Origin) {
   if not @has(object) { return }
+  @still_young -= object.bytes
+  @died_young += object.bytes
+}
+
+// The part of a nursery's bytes that some of its objects have, such as one site's.
+//
+// A collection doesn't visit the shares, since there may be many. Each finds out when it's next
+// used.
+pub type Share {
+  pub readonly died_young: ByteCount = 0,
+
+  // These were so when the nursery had been collected this many times.
+  collections: Int = 0,
+  promoted: ByteCount = 0,
+  still_young: ByteCount = 0,
+}
+
+pub fn Share.new() -> Share { Share {} }
+
+pub fn Share.promoted_from(self, nursery: Nursery) -> ByteCount {
+  if @collections == nursery.collections { @promoted } else { @promoted + @still_young }
+}
+
+// The nursery has to have been told first.
+pub fn Share.add_birth(edit self, nursery: Nursery, object: Origin) {
+  if not nursery.has(object) { return }
+  if @collections != nursery.collections {
+    @collections = nursery.collections
+    @promoted += replace(edit @still_young, 0)
+  }
+
+  @still_young += object.bytes
+}
+
+pub fn Share.add_death(edit self, nursery: Nursery, object: Origin) {
+  if not nursery.has(object) { return }
   @still_young -= object.bytes
   @died_young += object.bytes
 }

@@ -1,9 +1,10 @@
 // Adds up what each site in the traced program allocated and killed. A site is an event's comment.
 import unicode
 import ./heap { ObjectRef }
-import ./histogram { Lifetime, Tally }
+import ./histogram { Tally }
+import ./nursery { Nursery, Share, survival }
+import ./origins { Origin, Time }
 import ./ranking { Limit }
-import ./trace { ByteCount }
 
 const no_comment = "(none)"
 
@@ -16,6 +17,7 @@ type Site {
   // These are about the objects that it allocated. Lifetimes can add up to more than an Int holds.
   died: Tally = Tally {},
   total_life: i128 = 0,
+  share: Share = Share(),
 
   // These are about its own events.
   killings: Int = 0,
@@ -54,17 +56,33 @@ fn Sites.find_or_add(edit self, comment: [u8]) -> SiteId {
   id
 }
 
-pub fn Sites.add_birth(edit self, comment: [u8], object: ObjectRef, bytes: ByteCount) {
+// Every call has to have the same nursery, if any, and it has to have been told first.
+pub fn Sites.add_birth(
+  edit self,
+  comment: [u8],
+  object: ObjectRef,
+  origin: Origin,
+  nursery: read Nursery?,
+) {
   id = @find_or_add(comment)
   @birthplaces.items.grow_to(Int(object) + 1, id)
   @birthplaces[object] = id
-  @sites[id].allocated.add(bytes)
+  edit site = @sites[id]
+  site.allocated.add(origin.bytes)
+  if nursery is some(followed) { site.share.add_birth(followed, origin) }
 }
 
-pub fn Sites.add_death(edit self, object: ObjectRef, bytes: ByteCount, life: Lifetime) {
+pub fn Sites.add_death(
+  edit self,
+  object: ObjectRef,
+  origin: Origin,
+  time: Time,
+  nursery: read Nursery?,
+) {
   edit site = @sites[@birthplaces[object]]
-  site.died.add(bytes)
-  site.total_life += life
+  site.died.add(origin.bytes)
+  site.total_life += time.bytes - origin.birth.bytes
+  if nursery is some(followed) { site.share.add_death(followed, origin) }
 }
 
 pub fn Sites.add_killing(edit self, comment: [u8], killed: Tally) {
@@ -105,6 +123,22 @@ pub fn Sites.killing_table(self, top: Limit) -> Text {
       site.killed.objects.with_commas(),
       site.killed.bytes.with_commas(),
     ],
+  )
+}
+
+pub fn Sites.promotion_table(self, top: Limit, nursery: Nursery) -> Text {
+  @table_of(
+    "Sites that had the most bytes promoted from a nursery of {nursery.capacity.with_commas()}",
+    ["promoted", "survival"],
+    top,
+    site => {
+      promoted = site.share.promoted_from(nursery)
+      if promoted > 0 { promoted } else { none }
+    },
+    site => {
+      promoted = site.share.promoted_from(nursery)
+      [promoted.with_commas(), survival(promoted, site.share.died_young)]
+    },
   )
 }
 

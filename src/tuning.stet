@@ -48,7 +48,7 @@ pub fn Tuning.finish_window(edit self, start: Time, window: Window, script: Scri
     origin = Origin { bytes: each.total - total, birth }
     for edit nursery in @nurseries { nursery.add_birth(origin) }
     if edit @sites is some(sites) {
-      sites.add_birth(window.comment_of(each.event), each.object, origin.bytes)
+      sites.add_birth(window.comment_of(each.event), each.object, origin, @nurseries.first())
     }
 
     total = each.total
@@ -60,9 +60,7 @@ pub fn Tuning.finish_window(edit self, start: Time, window: Window, script: Scri
 fn Tuning.add_next_death(edit self) {
   Death { object, origin, time } = @waiting.pop() else panic("a death is waiting")
   for edit nursery in @nurseries { nursery.add_death(origin) }
-  if edit @sites is some(sites) {
-    sites.add_death(object, origin.bytes, time.bytes - origin.birth.bytes)
-  }
+  if edit @sites is some(sites) { sites.add_death(object, origin, time, @nurseries.first()) }
 }
 
 pub fn Tuning.tables(self) -> List<Text> {
@@ -71,6 +69,7 @@ pub fn Tuning.tables(self) -> List<Text> {
   if @sites is some(sites) {
     tables.push(sites.allocation_table(@top))
     tables.push(sites.killing_table(@top))
+    if @nurseries.first() is some(first) { tables.push(sites.promotion_table(@top, first)) }
   }
 
   tables

@@ -2,6 +2,8 @@
 //
 // It keeps no list of its objects. They're the ones that are small enough, and were born since its
 // last collection.
+part nursery_rules
+
 import unicode
 import ./origins { Origin }
 import ./trace { ByteCount }
@@ -47,8 +49,14 @@ pub type Nursery {
   still_young: ByteCount = 0,
   worst: ByteCount = 0,
 }
+  // It's never overfull, and no collection promotes more than it can hold.
+  claim @still_young <= @used <= @capacity, @worst <= @capacity
 
-pub fn Nursery.new(capacity: Capacity) -> Nursery { Nursery { capacity } }
+pub fn Nursery.new(capacity: Capacity) -> Nursery {
+  claim result.stands_for(Plain { capacity }), result.classified_bytes() == 0
+
+  Nursery { capacity }
+}
 
 // Says whether a live object is in the nursery.
 fn Nursery.has(self, object: Origin) -> Bool {
@@ -57,6 +65,13 @@ fn Nursery.has(self, object: Origin) -> Bool {
 
 // Births and deaths have to come in order. An allocation comes before the deaths that it causes.
 pub fn Nursery.add_birth(edit self, object: Origin) {
+  claim @classified_bytes() == (old self).classified_bytes() + object.bytes
+  claim every plain: Plain {
+    if (old self).stands_for(plain) and object.birth.events > plain.last_birth {
+      @stands_for(plain.after_birth(object))
+    }
+  }
+
   if object.bytes > @capacity {
     @too_large += object.bytes
     return
@@ -77,6 +92,13 @@ fn Nursery.collect(edit self, event: Int) {
 }
 
 pub fn Nursery.add_death(edit self, object: Origin) {
+  claim @classified_bytes() == (old self).classified_bytes()
+  claim every plain: Plain {
+    if (old self).stands_for(plain) and plain.is_alive(object) {
+      @stands_for(plain.after_death(object))
+    }
+  }
+
   if not @has(object) { return }
   @still_young -= object.bytes
   @died_young += object.bytes

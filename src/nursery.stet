@@ -39,14 +39,14 @@ pub type Nursery {
 
   // The room that's taken, by dead objects as well as live ones.
   used: ByteCount = 0,
-  collections: Int = 0,
+  pub readonly collections: Size = 0,
 
   // The last collection came just before this event.
   emptied_at: Int = 0,
   died_young: ByteCount = 0,
-  promoted: ByteCount = 0,
+  pub readonly promoted: ByteCount = 0,
   too_large: ByteCount = 0,
-  still_young: ByteCount = 0,
+  pub readonly still_young: ByteCount = 0,
   worst: ByteCount = 0,
 }
   // It's never overfull, and no collection promotes more than it can hold.
@@ -59,13 +59,14 @@ pub fn Nursery.new(capacity: Capacity) -> Nursery {
 }
 
 // Says whether a live object is in the nursery.
-fn Nursery.has(self, object: Origin) -> Bool {
+pub fn Nursery.has(self, object: Origin) -> Bool {
   object.bytes <= @capacity and object.birth.events >= @emptied_at
 }
 
 // Births and deaths have to come in order. An allocation comes before the deaths that it causes.
 pub fn Nursery.add_birth(edit self, object: Origin) {
   claim @classified_bytes() == (old self).classified_bytes() + object.bytes
+  claim @follows_birth(old self, object)
   claim every plain: Plain {
     if (old self).stands_for(plain) and object.birth.events > plain.last_birth {
       @stands_for(plain.after_birth(object))
@@ -93,6 +94,7 @@ fn Nursery.collect(edit self, event: Int) {
 
 pub fn Nursery.add_death(edit self, object: Origin) {
   claim @classified_bytes() == (old self).classified_bytes()
+  claim @follows_death(old self, object)
   claim every plain: Plain {
     if (old self).stands_for(plain) and plain.is_alive(object) {
       @stands_for(plain.after_death(object))
@@ -112,7 +114,7 @@ pub type Share {
   pub readonly died_young: ByteCount = 0,
 
   // These were so when the nursery had been collected this many times.
-  collections: Int = 0,
+  pub readonly collections: Size = 0,
   promoted: ByteCount = 0,
   still_young: ByteCount = 0,
 }
@@ -120,22 +122,27 @@ pub type Share {
 pub fn Share.new() -> Share { Share {} }
 
 pub fn Share.promoted_from(self, nursery: Nursery) -> ByteCount {
-  if @collections == nursery.collections { @promoted } else { @promoted + @still_young }
+  claim result == @promoted_after(nursery.collections)
+
+  if @collections < nursery.collections { @promoted + @still_young } else { @promoted }
+}
+
+fn Share.catch_up(edit self, nursery: Nursery) {
+  if @collections == nursery.collections { return }
+  @collections = nursery.collections
+  @promoted += replace(edit @still_young, 0)
 }
 
 // The nursery has to have been told first.
 pub fn Share.add_birth(edit self, nursery: Nursery, object: Origin) {
-  if not nursery.has(object) { return }
-  if @collections != nursery.collections {
-    @collections = nursery.collections
-    @promoted += replace(edit @still_young, 0)
-  }
-
+  if object.bytes > nursery.capacity { return }
+  @catch_up(nursery)
   @still_young += object.bytes
 }
 
 pub fn Share.add_death(edit self, nursery: Nursery, object: Origin) {
   if not nursery.has(object) { return }
+  @catch_up(nursery)
   @still_young -= object.bytes
   @died_young += object.bytes
 }

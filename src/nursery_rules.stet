@@ -80,3 +80,27 @@ spec fn Nursery.stands_for(self, plain: Plain) -> Bool {
 spec fn Nursery.classified_bytes(self) -> Int {
   @died_young + @promoted + @too_large + @still_young
 }
+
+pub spec fn Share.surviving_bytes(self) -> Int { @promoted + @still_young }
+
+// Any later collection has promoted all that was young.
+pub spec fn Share.promoted_after(self, collections: Int) -> Int {
+  if @collections < collections { @surviving_bytes() } else { @promoted }
+}
+
+// These say what a birth and a death do to the bytes that the shares add up to.
+pub spec fn Nursery.follows_birth(self, before: Nursery, object: Origin) -> Bool {
+  surviving = before.promoted + before.still_young
+  @promoted + @still_young == surviving + (if object.bytes <= @capacity { object.bytes } else { 0 })
+    and if @collections == before.collections {
+      @promoted == before.promoted
+    } else {
+      @collections > before.collections and @promoted == surviving
+    }
+}
+
+pub spec fn Nursery.follows_death(self, before: Nursery, object: Origin) -> Bool {
+  @collections == before.collections
+    and @promoted == before.promoted
+    and @still_young == before.still_young - (if @has(object) { object.bytes } else { 0 })
+}

@@ -1,4 +1,6 @@
 // Adds up what each site in the traced program allocated and killed. A site is an event's comment.
+part site_rules
+
 import unicode
 import ./heap { ObjectRef }
 import ./histogram { Tally }
@@ -64,6 +66,17 @@ pub fn Sites.add_birth(
   origin: Origin,
   nursery: read Nursery?,
 ) {
+  spec before = old @totals()
+  claim @totals()
+    == Totals { ..before, objects: before.objects + 1, bytes: before.bytes + origin.bytes }
+  claim if nursery is some(followed) and (old self).is_within(followed.collections) {
+    @has_gained(
+      old self,
+      followed,
+      if origin.bytes <= followed.capacity { origin.bytes } else { 0 },
+    )
+  }
+
   id = @find_or_add(comment)
   @birthplaces.items.grow_to(Int(object) + 1, id)
   @birthplaces[object] = id
@@ -79,6 +92,12 @@ pub fn Sites.add_death(
   time: Time,
   nursery: read Nursery?,
 ) {
+  spec before = old @totals()
+  claim @totals() == Totals { ..before, dead_bytes: before.dead_bytes + origin.bytes }
+  claim if nursery is some(followed) and (old self).is_within(followed.collections) {
+    @has_gained(old self, followed, if followed.has(origin) { -origin.bytes } else { 0 })
+  }
+
   edit site = @sites[@birthplaces[object]]
   site.died.add(origin.bytes)
   site.total_life += time.bytes - origin.birth.bytes
@@ -86,6 +105,13 @@ pub fn Sites.add_death(
 }
 
 pub fn Sites.add_killing(edit self, comment: [u8], killed: Tally) {
+  spec before = old @totals()
+  claim @totals() == Totals {
+    ..before,
+    killed_objects: before.killed_objects + killed.objects,
+    killed_bytes: before.killed_bytes + killed.bytes,
+  }
+
   id = @find_or_add(comment)
   edit site = @sites[id]
   site.killings += 1

@@ -4,11 +4,11 @@
 // window's deaths latest first, so they wait here to be merged with its births.
 import ./heap { ObjectRef }
 import ./histogram { Tally }
-import ./names { Script }
+import ./names { Birth, Script }
 import ./nursery { Capacity, Nursery }
 import ./origins { Origin, Time }
 import ./ranking { Limit }
-import ./sites { Sites }
+import ./sites { Sites, collection_promotes_all }
 import ./window { Window }
 
 pub data Death { object: ObjectRef, origin: Origin, time: Time }
@@ -21,6 +21,7 @@ pub type Tuning {
   // The earliest is last.
   waiting: List<Death> = [],
 }
+  claim if @sites is some(sites) and @nurseries.size > 0 { sites.adds_up_to(@nurseries[0]) }
 
 // Returns none if there's nothing to add to the report.
 pub fn Tuning.of(capacities: [Capacity], lists_sites: Bool, top: Limit) -> Tuning? {
@@ -45,21 +46,30 @@ pub fn Tuning.finish_window(edit self, start: Time, window: Window, script: Scri
   for each in script.births {
     birth = Time { events: start.events + each.event + 1, bytes: each.total }
     while @waiting.last() is some(death) and death.time.events < birth.events { @add_next_death() }
-    origin = Origin { bytes: each.total - total, birth }
-    for edit nursery in @nurseries { nursery.add_birth(origin) }
-    if edit @sites is some(sites) {
-      sites.add_birth(window.comment_of(each.event), each.object, origin, @nurseries.first())
-    }
-
+    @add_birth(window, each, Origin { bytes: each.total - total, birth })
     total = each.total
   }
 
   while not @waiting.is_empty() { @add_next_death() }
 }
 
+fn Tuning.add_birth(edit self, window: Window, birth: Birth, origin: Origin) {
+  spec before = @nurseries
+  for edit nursery in @nurseries { nursery.add_birth(origin) }
+  if edit @sites is some(sites) {
+    proof {
+      if before.size > 0 { collection_promotes_all(sites, before[0], @nurseries[0]) }
+    }
+
+    sites.add_birth(window.comment_of(birth.event), birth.object, origin, @nurseries.first())
+  }
+}
+
 fn Tuning.add_next_death(edit self) {
   Death { object, origin, time } = @waiting.pop() else panic("a death is waiting")
+  spec before = @nurseries
   for edit nursery in @nurseries { nursery.add_death(origin) }
+  prove if before.size > 0 { @nurseries[0].follows_death(before[0], origin) }
   if edit @sites is some(sites) { sites.add_death(object, origin, time, @nurseries.first()) }
 }
 

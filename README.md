@@ -149,6 +149,11 @@ These times are for four cores. The server trace is what `python3 test/server.py
 
 On one core, the server's report takes 1.5 s.
 
+On four cores, one `--nursery` adds little to the server's time, and a hundred make it about three
+times as long. `--sites` doubles it, and takes 4 bytes for each live object and some 230 for each
+site with a short name. With either, an event that kills many objects at once also needs about 50
+bytes for each.
+
 It's slower when the only way into a large cyclic structure keeps moving, as in the random graphs,
 because each move needs a search. At worst each event searches the whole heap, as when a doubly
 linked list's only root jumps from end to end, which took 2 ms a jump for 10,000 objects. A tree
@@ -191,6 +196,16 @@ Dating them (src/merlin.stet, src/origins.stet):
 - Adding a lifetime to a histogram counts the object and its bytes in the one row whose range has
   that lifetime. Working out the lifetime, and printing the rows, are only tested.
 
+Nurseries and sites (src/nursery.stet, src/sites.stet, src/tuning.stet):
+- A nursery's four classes add up to the bytes of the allocations that it's given.
+- If it's given births in order, and deaths only of live objects, its counts are those of a plain
+  nursery that lists its live objects and promotes those at each collection. That it's given every
+  birth and death, in order and with the right size, is only tested.
+- The sites' objects and bytes allocated, dead bytes, and objects and bytes killed add up to those
+  that they're given. Their promoted bytes add up to the first nursery's. That they're given every
+  birth and death, and that each goes to the right site, are only tested. So are reading SIZE,
+  `events`, `mean life`, `survival`, and choosing, ordering and printing the rows.
+
 Sharing the work (src/pipeline.stet):
 - A stage that has state is given the windows in order and on one worker, and at most ten windows
   are under way.
@@ -202,6 +217,7 @@ Apart from the first, these are about calls that return. They don't show that th
 It stops with a panic if any of these is false:
 - A new object gets a place that's free, and nothing is stored in null.
 - No object dies twice, and some stamp leads to every dead one.
+- No more bytes die in a nursery than are alive in it, in all or for one site.
 - Indexes and sums after the scan are in range, unless the compiler can tell that they are.
 - The heap holds at most 2^32 objects or references at once, which would take tens of gigabytes at
   the least.
@@ -211,12 +227,17 @@ It stops with a panic if any of these is false:
 - The annotated trace and every row of the report match a model that traces after every event, at
   several intervals, and on one core or several. That's tried on random traces of up to 1,024
   events, with ids of every length and sizes up to 2^39 bytes.
+- The tables of nurseries and sites match a model that traces the heap at each of a nursery's
+  collections, on random traces, at several intervals and for the annotated copy. For a server trace
+  of a million events, they match the annotated trace's deaths and add up to the report's totals
+  (test/tuning.py).
 - Death times, and which objects can be used, also match it with the forest of paths in use, on a
   heap of 1,400 objects, and on every three events that can follow a small ring.
 - A misuse in a random trace is rejected at its line, and the lines before it are annotated.
 - Memory doesn't grow with the length of the trace. The test counts the items in the stages'
-  collections, over twelve traces with a small heap (src/memory.tests). A new collection has to be
-  added to those counts by hand. The sizes in the table above were measured by hand.
+  collections, over twelve traces with a small heap, with and without nurseries and sites
+  (src/memory.tests). A new collection has to be added to those counts by hand. The sizes under
+  "Speed" were measured by hand.
 - An object whose fields are cleared gives back their room. How much room a Map keeps can't be seen,
   so the test estimates that.
 - Old annotations are dropped and other comments are kept, in any order on a line.

@@ -1,7 +1,10 @@
 # Notes
 
 ## Open questions
-None.
+- Is it enough that a piped trace only has its recent deaths named? The ticket "Say where a dead
+  object died" asks for the line of any death. But a pipe can't be read twice, and remembering every
+  death would break rule 6, so rule 6 stands. Naming them all would take a temporary file that grows
+  with the trace, and leave to write one.
 
 ## Rules that must always hold
 1. An object dies at the first event after which no root leads to it, just as tracing after every
@@ -20,12 +23,18 @@ None.
    promoted bytes.
 9. The tables of nurseries and sites are the same for a trace and its annotated copy, and by rule 2,
    for any `--every`.
+10. When a message says where an object died, that's exactly the line of the latest death of an
+    object with that number.
 
 ## Other rules that a user would notice
 - A rejected trace has no report, and leaves the `--annotate` file as it was. With `--annotate -`,
   every line before the rejected one is printed, with its deaths.
-- The message for a dead object is the same as for one that was never allocated. Telling them apart
-  would mean remembering every object (rule 6), or depend on the last collection (rule 2).
+- A use of a dead object is rejected with the line that killed it, however long ago, if the trace is
+  a file, as TRACE or by `< FILE`. The file is read again to find that line. If that fails, or isn't
+  rejected for the same object at the same line, the message is as for a number that was never
+  allocated.
+- From a pipe, or anything else that can't be read again, a death's line is given only if fewer than
+  250,000 objects have died on later lines (rule 6), whatever `--every` is (rule 2).
 - An event's `# dead:` comments in the input are dropped, and worked out again. Such a comment has
   only numbers and blanks, up to the next `#` or the end of the line. Other comments are kept.
 - The annotated trace ends each line with LF, whatever the input used.

@@ -1,5 +1,6 @@
 // Takes a trace a window at a time, and collects after each.
 import ./batch { Batch }
+import ./death_log { DeathLog }
 import ./names { Names }
 import ./nursery { Capacity }
 import ./ranking { Limit }
@@ -17,11 +18,16 @@ pub data Settings {
   top: Limit = default_top,
   nurseries: List<Capacity> = [],
   lists_sites: Bool = false,
+
+  // An empty log, if a rejection should say where a dead object died.
+  death_log: DeathLog? = none,
 }
 
 pub fn Settings.new_report(self) -> Report {
-  Report(@top, Tuning.of(@nurseries, @lists_sites, @top))
+  Report(@top, Tuning.of(@nurseries, @lists_sites, @top), @death_log)
 }
+
+pub fn Settings.new_batch(self) -> Batch { Batch(@annotates, logs_deaths: @death_log is not none) }
 
 pub type Analyzer {
   settings: Settings,

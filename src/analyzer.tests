@@ -1,11 +1,12 @@
 import random
-import ./batch { Rejection }
+import ./batch { Reason, Rejection }
 import ./model { Model, line_for, random_trace }
+import ./model_misuse { misused_trace }
 import ./model_report { Output, expected_output, lines_for, rows_of }
 import ./model_tuning { expected_tuning, lines_with_sites }
 
 fn Analyzer.read_lines(edit self, lines: [Text]) -> List<u8> {
-  var batch = Batch(@settings.annotates)
+  var batch = @settings.new_batch()
   for line in lines { batch.window.text.extend("{line}\n") }
   @read(edit batch)
   if batch.rejection is some(e) { fail e }
@@ -152,7 +153,8 @@ test "a trace is rejected at its first misuse, and annotated up to there" (seed:
   lines = lines_for(events[..cut].list() + [repeat] + events[cut..].list())
   before = lines[..lines_for(events[..cut].list() + [repeat]).size - 1]
   for interval in [1, 3, 20, 1000] {
-    var analyzer = Analyzer(Settings { interval, annotates: true }), batch = Batch(annotates: true)
+    var analyzer = Analyzer(Settings { interval, annotates: true })
+    var batch = analyzer.settings.new_batch()
     var annotated = List<u8>()
     for run in lines.chunks(interval) {
       batch.window.text = concat([run.map(line => line.text).join("\n"), "\n"])
@@ -161,21 +163,34 @@ test "a trace is rejected at its first misuse, and annotated up to there" (seed:
       if batch.rejection is not none { break }
     }
 
-    reason = (try model.misuse(repeat)).message()
+    reason = Reason.misuse(try model.misuse(repeat))
     expect batch.rejection == Rejection { line: before.size + 1, reason }
     expect annotated == expected_output(before, default_top).annotated.bytes
   }
 }
 
-test "each misuse has its line and its reason" {
-  expect analyze(["alloc 1 8 r0", "", "alloc 1 8 r1"], 1) fails Rejection {
-    line: 3,
-    reason: "object 1 is allocated again while it's still alive",
+fn message_for(lines: [Text], interval: Interval, settings: Settings = Settings {}) -> Text? {
+  var analyzer = Analyzer(settings)
+  for run in lines.chunks(interval) {
+    _ = analyzer.read_lines(run) catch e { return e.message() }
   }
 
-  expect analyze(["alloc 1 9223372036854775807 r0", "alloc 2 1 r0"], 1) fails Rejection {
-    line: 2,
-    reason: "the allocations add up to more than 9223372036854775807 bytes",
+  none
+}
+
+test "each misuse has its line and its reason" {
+  expect message_for(["alloc 1 8 r0", "", "alloc 1 8 r1"], 1)
+    == "line 3: object 1 is allocated again while it's still alive"
+  expect message_for(["alloc 1 9223372036854775807 r0", "alloc 2 1 r0"], 1)
+    == "line 2: the allocations add up to more than 9223372036854775807 bytes"
+}
+
+test "a log names just the deaths that few have followed, at any interval" (seed: u64) {
+  misused = misused_trace(seed, 120)
+  limit = each(1, 2, 5, 1000)
+  for interval in [1, 3, 20, 1000] {
+    expect message_for(misused.lines, interval, Settings { death_log: DeathLog(limit) })
+      == misused.message(is_remembered: misused.later_deaths < limit)
   }
 }
 

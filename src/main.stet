@@ -9,12 +9,16 @@ import tasks
 import ./analyzer { Analyzer, Interval, Settings, default_top }
 import ./batch { Batch, Rejection }
 import ./cutter { Cutter }
+import ./death_log { DeathLog }
 import ./nursery { NurserySize }
 import ./pipeline { Jobs, Schedule, Worker }
 import ./ranking { Limit }
 
 // With fewer lines than this in a window, passing it between cores costs more than it saves.
 const min_shared_interval = 256
+
+// This many take 4 MB.
+const remembered_deaths = 250_000
 
 // Finds the event at which each object in a heap trace became unreachable.
 //
@@ -90,7 +94,7 @@ fn write_results(
 
 fn run_on_one_core(options: Options, settings: Settings) {
   write_results(options, write => {
-    var analyzer = Analyzer(settings), batch = Batch(settings.annotates)
+    var analyzer = Analyzer(settings), batch = settings.new_batch()
     var source = Source.unopened, cutter = Cutter()
     while not batch.is_last {
       batch.fill(
@@ -157,6 +161,7 @@ fn run(options: Options, sync_step: Int) {
     top: options.top,
     nurseries: options.nurseries.map(size => size.bytes),
     lists_sites: options.sites,
+    death_log: DeathLog(remembered_deaths),
   }
 
   if cores.count() == 1 or (options.interval is some(lines) and lines < min_shared_interval) {
@@ -174,7 +179,7 @@ fn run_command_line(sync_step: Int) -> u8 {
   options = cli.read<Options>("merlin") catch e { return cli.report(e) }
   run(options, sync_step) catch e {
     return match e {
-      Rejection(rejection) => report_error(1, "line {rejection.line}: {rejection.reason}")
+      Rejection(rejection) => report_error(1, rejection.message())
       OverwritesTrace(_) => report_error(2, "--annotate names the trace itself")
       io.Error(error) => report_error(2, "{error}")
     }

@@ -95,11 +95,97 @@ test "the output is the same however often it collects" with scenarios {
 test "a dead object is rejected at the line that uses it" with scenarios {
   with_tool(() => {
     input = "{sample}\nstore 1 0 3\nnonsense\n"
-    stderr = "merlin: line 13: object 3 is dead, or was never allocated\n"
+    stderr = "merlin: line 13: object 3 died at line 10\n"
     for options in ["", "--every 1", "--every 5"] {
       expect run_command(options, input: input) == CommandResult { exit_code: 1, stderr }
     }
   })
+}
+
+// The message is the same from a file and from a pipe, and however often it collects.
+fn expect_rejected(options: Str, input: Str, message: Str, stdout: Str = "") {
+  write_file("app.trace", input)
+  expected = CommandResult { exit_code: 1, stdout, stderr: "merlin: {message}\n" }
+  for interval in ["", "--every 1", "--every 3"] {
+    expect run_command("{options} {interval}", input: input) == expected
+    expect run_command("app.trace {options} {interval}") == expected
+  }
+}
+
+test "the message says where a store's target died" with scenarios {
+  input = "alloc 1 16 r0\nalloc 2 16 r0\nstore 2 0 1\n"
+  with_tool(() => expect_rejected("", input, "line 3: object 1 died at line 2"))
+}
+
+test "the message says where a ring died, counting blank lines and comments" with scenarios {
+  input = """
+    # A cache with a ring in it.
+    alloc 1 16 r0
+    alloc 2 32 r1
+    alloc 3 32 r2
+    store 1 0 2
+    store 2 0 3
+    store 3 0 2
+
+    root r1 null
+    root r2 null
+    store 1 0 null # cache.clear()
+    alloc 4 8 r1
+    store 3 8 4
+
+    """
+
+  with_tool(() => expect_rejected("", input, "line 13: object 3 died at line 11"))
+}
+
+test "the message gives a number's latest death" with scenarios {
+  input = """
+    alloc 7 8 r0
+    root r0 null
+    alloc 7 24 r0
+    alloc 8 8 r1
+    root r0 8
+    alloc 9 8 r2
+    root r3 7
+
+    """
+
+  with_tool(() => expect_rejected("", input, "line 7: object 7 died at line 5"))
+}
+
+test "if neither of a store's objects is alive, the message is about the first" with scenarios {
+  with_tool(() => {
+    expect_rejected(
+      "--sites --nursery 1K",
+      "alloc 1 8 r0\nalloc 2 8 r1\nroot r0 null\nroot r1 null\nstore 1 0 2\n",
+      "line 5: object 1 died at line 3",
+    )
+
+    expect_rejected(
+      "",
+      "alloc 1 8 r0\nroot r0 null\nstore 5 0 1\n",
+      "line 3: object 5 is dead, or was never allocated",
+    )
+  })
+}
+
+test "an old annotation has no say in where an object died" with scenarios {
+  start = "alloc 1 8 r0\nalloc 2 8 r1\nstore 1 0 2\n"
+  with_tool(
+    () => expect_rejected(
+      "-a -",
+      "{start}root r1 null # dead: 2\nroot r0 null\nroot r1 2\nalloc 3 8 r0\n",
+      "line 6: object 2 died at line 5",
+      stdout: "{start}root r1 null\nroot r0 null # dead: 1 2\n",
+    )
+  )
+}
+
+test "the largest number's death is found, in a trace with CR LF and no last LF" with scenarios {
+  id = "18446744073709551615"
+  start = "alloc {id} 8 r0\r\nalloc 0 8 r1\r\nstore 0 0 {id}\r\nroot r0 null\r\n"
+  input = "{start}store 0 0 0\r\nstore 0 8 {id}"
+  with_tool(() => expect_rejected("", input, "line 6: object {id} died at line 5"))
 }
 
 test "a line that can't be parsed is rejected" with scenarios {
@@ -456,7 +542,7 @@ test "-a - prints only the annotated trace, whatever else is asked for" with sce
 test "a rejected trace has no nurseries or sites, whatever follows that line" with scenarios {
   with_tool(() => {
     input = "alloc 1 8 r0 # A\nalloc 2 8 r0 # B\nstore 2 0 1 # C\n{each("", long_trace())}"
-    stderr = "merlin: line 3: object 1 is dead, or was never allocated\n"
+    stderr = "merlin: line 3: object 1 died at line 2\n"
     for options in ["", "--every 2", "--every {min_shared_interval}"] {
       expect run_command("--sites --nursery 8 {options}", input: input)
         == CommandResult { exit_code: 1, stderr }

@@ -3,7 +3,8 @@
 // Each type that outlasts a window has a `footprint` in its .tests file, which counts the items in
 // its collections. These traces keep a small heap, and never use the same number twice.
 import ./analyzer { Analyzer, Settings }
-import ./batch { Batch }
+import ./death_log { DeathLog }
+import ./batch
 
 type Habit = new_ids | large_objects | new_roots | new_fields | wide_objects | reused_ids
 
@@ -39,9 +40,10 @@ test "a longer trace with the same live heap takes no more room" {
   // The small nursery is collected at each allocation, and the large one never is.
   settings = each(
     Settings { annotates: true },
+    Settings { death_log: DeathLog(50) },
     Settings { annotates: true, nurseries: [8, 1 << 40], lists_sites: true },
   )
-  var program = Analyzer(settings), work = Batch(annotates: true)
+  var program = Analyzer(settings), work = settings.new_batch()
   var footprints = List<Int>()
   for window in 0..200 {
     work.window.text.clear()

@@ -67,7 +67,7 @@ fn Schedule.take_job(edit self, worker: Worker) -> Answer? {
 
   if @is_stopped { return :go_home }
   job = if worker is :reader and @may_read() {
-    batch = @spare.pop() else Box.of(Batch(@settings.annotates))
+    batch = @spare.pop() else Box.of(@settings.new_batch())
     Job { stage: :read, number: @started[Int(Stage.read)], batch }
   } else {
     @waiting.remove(try @choose(worker))

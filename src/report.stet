@@ -1,6 +1,7 @@
 // Adds up a trace's events and deaths, and writes the report that a person reads.
 import unicode
 import ./annotation { Obituary }
+import ./death_log { DeathLog }
 import ./histogram { Histogram, Tally }
 import ./ledger { Ledger }
 import ./merlin { Graveyard }
@@ -25,14 +26,15 @@ pub type Report {
   // These include allocations, which kill by replacing what a root held.
   top_root_changes: Ranking,
   tuning: Tuning?,
+  pub readonly death_log: DeathLog?,
 }
 
-pub fn Report.new(top: Limit, take tuning: Tuning?) -> Report {
-  Report { top_stores: Ranking(top), top_root_changes: Ranking(top), tuning }
+pub fn Report.new(top: Limit, take tuning: Tuning?, take death_log: DeathLog?) -> Report {
+  Report { top_stores: Ranking(top), top_root_changes: Ranking(top), tuning, death_log }
 }
 
 // Adds the next window. If it's given the dead objects' ids, it also writes an obituary for each,
-// latest first.
+// latest first. The log of deaths needs those.
 pub simd fn Report.add(
   edit self,
   window: Window,
@@ -79,6 +81,12 @@ pub simd fn Report.add(
   for each in reverse contenders {
     edit ranking = if window.is_store(each.event) { @top_stores } else { @top_root_changes }
     ranking.offer(@lines + window.line_of(each.event), each.killed, window.text_of(each.event))
+  }
+
+  if edit @death_log is some(log) {
+    for each in reverse obituaries {
+      log.add(death_log.Death { object: each.object, line: @lines + window.line_of(each.event) })
+    }
   }
 
   if edit @tuning is some(tuning) { tuning.finish_window(start, window, script) }

@@ -15,7 +15,7 @@ import ./searcher { Searcher }
 import ./trace { ObjectId }
 import ./window { Window }
 
-// A dead object is forgotten once it's collected, so not_alive can't say whether it ever existed.
+// The heap forgets an object once it's collected, so not_alive can't say whether it ever existed.
 pub type Misuse = not_alive(ObjectId) | still_alive(ObjectId) | too_many_bytes
 
 pub fn Misuse.message(self) -> Text {

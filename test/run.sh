@@ -45,7 +45,7 @@ expect_exit 0 "$PROGRAM" in --annotate annotated < annotated
 
 printf 'root r1 1\n' >> in
 expect_exit 1 "$PROGRAM" in
-expect_text err 'line 3: object 1 is dead'
+expect_text err 'line 3: object 1 died at line 2'
 
 # A line is rejected as soon as it arrives, though its writer keeps the pipe open.
 mkfifo pipe

@@ -31,7 +31,7 @@ def check(shape):
     victim = expected[:end].rsplit(" ", 1)[1]
     line = expected.count("\n", 0, end) + 2
     result = run(f"{expected[:end]}\nroot r9 {victim}{expected[end:]}")
-    message = f"merlin: line {line}: object {victim} is dead, or was never allocated\n"
+    message = f"merlin: line {line}: object {victim} died at line {line - 1}\n"
     assert (result.returncode, result.stderr) == (1, message), (name, result.stderr)
 
 

@@ -13,14 +13,20 @@ pub type DeathLog {
   // A death is forgotten once there are this many on later lines.
   limit: DeathCount,
 
+  // With this, other objects' deaths are left out, so its own latest is never forgotten.
+  only: ObjectId? = none,
+
   // Earliest first.
   deaths: Deque<Death> = Deque(),
 }
 
 pub fn DeathLog.new(limit: DeathCount) -> DeathLog { DeathLog { limit } }
 
+pub fn DeathLog.of_one(object: ObjectId) -> DeathLog { DeathLog { limit: 1, only: object } }
+
 // The deaths have to come in order of their lines.
 pub inline fn DeathLog.add(edit self, death: Death) {
+  if @only is some(object) and death.object != object { return }
   @deaths.push_back(death)
   while @deaths.size > @limit and @deaths[0].line < @deaths[@deaths.size - @limit].line {
     @deaths.pop_front()

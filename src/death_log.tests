@@ -16,5 +16,14 @@ test "a line's deaths are kept or forgotten together, however many it has" {
   expect log.deaths.map(death => death.object) == [4, 5]
 }
 
+test "a log of one number keeps just its latest death, however many others follow" {
+  var log = DeathLog.of_one(7)
+  for line in 1..100 {
+    log.add(Death { object: if line <= 30 { 7 } else { 8 }, line })
+  }
+
+  expect log.find(7)?.line == 30 and footprint(log) == 1
+}
+
 // For src/memory.tests.
 pub fn footprint(log: DeathLog) -> Int { log.deaths.size }

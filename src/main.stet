@@ -17,7 +17,7 @@ import ./ranking { Limit }
 // With fewer lines than this in a window, passing it between cores costs more than it saves.
 const min_shared_interval = 256
 
-// This many take 4 MB.
+// For a trace that can't be read again. This many take 4 MB.
 const remembered_deaths = 250_000
 
 // Finds the event at which each object in a heap trace became unreachable.
@@ -81,6 +81,27 @@ fn Source.read(edit self, path: Path?, edit into: [u8]) -> Int {
   }
 }
 
+// Goes back to the start of the trace, or returns false if it can't be read again.
+fn Source.rewind(edit self) -> Bool {
+  match edit self {
+    :unopened => false
+    :file(sized) => {
+      sized.at = 0
+      true
+    }
+    :stream(reader) => reader.size() is not none and reader.seek(0)
+  }
+}
+
+// Passes the source from the worker that read it back to main's task.
+type SourceHolder { source: Source = :unopened }
+
+locked port UsedSource = SourceHolder { put, remove }
+
+fn SourceHolder.put(edit self, take source: Source) { @source = source }
+
+fn SourceHolder.remove(edit self) -> Source { replace(edit @source, :unopened) }
+
 // `analyze` passes on the annotated trace in pieces, and returns the report.
 fn write_results(
   options: Options,
@@ -92,22 +113,24 @@ fn write_results(
   if annotated.path() is not none { io.write_stdout(report) }
 }
 
-fn run_on_one_core(options: Options, settings: Settings) {
-  write_results(options, write => {
-    var analyzer = Analyzer(settings), batch = settings.new_batch()
-    var source = Source.unopened, cutter = Cutter()
-    while not batch.is_last {
-      batch.fill(
-        edit cutter,
-        analyzer.wanted_lines(),
-        (edit into) => source.read(options.trace?.path(), edit into),
-      )
-      analyzer.read(edit batch)
-      batch.finish(write)
-    }
+fn analyze_on_one_core(
+  options: Options,
+  settings: Settings,
+  edit source: Source,
+  write: fn([u8]) fails io.Error,
+) -> Text {
+  var analyzer = Analyzer(settings), batch = settings.new_batch(), cutter = Cutter()
+  while not batch.is_last {
+    batch.fill(
+      edit cutter,
+      analyzer.wanted_lines(),
+      (edit into) => source.read(options.trace?.path(), edit into),
+    )
+    analyzer.read(edit batch)
+    batch.finish(write)
+  }
 
-    analyzer.report.text()
-  })
+  analyzer.report.text()
 }
 
 fn run_worker(worker: Worker, options: Options, settings: Settings) {
@@ -125,22 +148,29 @@ fn run_worker(worker: Worker, options: Options, settings: Settings) {
     :reader => {
       var source = Source.unopened
       pipeline.run_reader((edit into) => source.read(options.trace?.path(), edit into))
+      UsedSource.put(source)
     }
     :namer => pipeline.run_namer()
     :replayer => pipeline.run_replayer()
   }
 }
 
-fn run_on_all_cores(options: Options, settings: Settings, sync_step: Int) {
+// If it fails, it leaves the trace in `source`.
+fn run_on_all_cores(options: Options, settings: Settings, edit source: Source, sync_step: Int) {
   is_saving = options.annotated?.path() is not none
-  with Jobs = Schedule(settings), Draft = DraftState { step: sync_step } {
+  with Jobs = Schedule(settings),
+      Draft = DraftState { step: sync_step },
+      UsedSource = SourceHolder {} {
     cores.each(Worker.all.size + Int(is_saving), core => {
       if Worker.all.get(core) is some(worker) {
         run_worker(worker, options, settings)
       } else {
         run_syncer()
       }
-    })
+    }) catch e {
+      source = UsedSource.remove()
+      fail e
+    }
   }
 }
 
@@ -150,24 +180,65 @@ fn is_trace(file: Path, trace: Path?) -> Bool {
   Stdin.stat_file() is :ok(input) and io.stat(file) is some(stat) and stat.is_same_file(input)
 }
 
+// Says whether the trace can be read again, as far as can be told before it's opened.
+fn is_sized_file(trace: Path?) -> Bool {
+  if trace is some(path) {
+    return io.stat(path) is some(stat) and stat.kind is :file and stat.size > 0
+  }
+
+  Stdin.stat_file() is :ok(_)
+}
+
+// If a rejection doesn't say where its object died, this reads the trace again to find out. The
+// file may have changed, so the answer only counts if it's rejected for the same object at the same
+// line.
+fn with_death(rejection: Rejection, options: Options, edit source: Source) -> Rejection {
+  :misuse(:not_alive(object)) = rejection.reason else return rejection
+  settings = Settings { interval: options.interval, death_log: DeathLog.of_one(object) }
+  {
+    if source.rewind() {
+      _ = analyze_on_one_core(options, settings, edit source, _ => {})
+    }
+  } catch e {
+    if e is Rejection(again)
+        and again.line == rejection.line
+        and again.reason is :dead(death)
+        and death.object == object {
+      return again
+    }
+  }
+
+  rejection
+}
+
 fn run(options: Options, sync_step: Int) {
   if options.annotated?.path() is some(file) and is_trace(file, options.trace?.path()) {
     fail OverwritesTrace {}
   }
 
+  // A file's deaths aren't logged until one is needed, so that a sound trace pays nothing for them.
   settings = Settings {
     interval: options.interval,
     annotates: options.annotated is not none,
     top: options.top,
     nurseries: options.nurseries.map(size => size.bytes),
     lists_sites: options.sites,
-    death_log: DeathLog(remembered_deaths),
+    death_log: if is_sized_file(options.trace?.path()) {
+      none
+    } else {
+      DeathLog(remembered_deaths)
+    },
   }
 
-  if cores.count() == 1 or (options.interval is some(lines) and lines < min_shared_interval) {
-    run_on_one_core(options, settings)
-  } else {
-    run_on_all_cores(options, settings, sync_step)
+  var source = Source.unopened
+  {
+    if cores.count() == 1 or (options.interval is some(lines) and lines < min_shared_interval) {
+      write_results(options, write => analyze_on_one_core(options, settings, edit source, write))
+    } else {
+      run_on_all_cores(options, settings, edit source, sync_step)
+    }
+  } catch Rejection(rejection) {
+    fail with_death(rejection, options, edit source)
   }
 }
 

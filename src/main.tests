@@ -2,6 +2,7 @@
 import sim
 import server/scenarios { CommandResult, check_all_or_nothing, read_file, run_command, write_file }
 import ./model { random_trace }
+import ./model_misuse { misused_trace }
 import ./model_report { Output, expected_output, lines_for, rows_of }
 import ./model_tuning { expected_tuning, lines_with_sites }
 
@@ -220,23 +221,53 @@ fn results_if_changed(command: Str, before: Str, after: Str) -> List<CommandResu
   }
 }
 
-// The operations are to open it, get its size, read it and close it.
+// The operations are to look at it, open it, get its size, read it and find its end.
 test "a trace is read up to the size that it had when it was opened" with scenarios {
   with_tool(() => {
     command = each("in", "in --every 1")
     (short, long) = ("{sample}\n", "{sample}\nroot r0 null\n")
     (of_short, of_long) = (run_command("", input: short), run_command("", input: long))
-    expect results_if_changed(command, short, long) == [of_long, of_long, of_short, of_short]
+    expect results_if_changed(command, short, long)
+      == [of_long, of_long, of_long, of_short, of_short]
 
     shrank = CommandResult { exit_code: 2, stderr: "merlin: \"in\": it's busy\n" }
-    expect results_if_changed(command, long, short) == [of_short, of_short, shrank, of_long]
+    expect results_if_changed(command, long, short)
+      == [of_short, of_short, of_short, shrank, of_long]
   })
 }
 
 test "a file that says it's empty is read to its end, like a pipe" with scenarios {
   with_tool(() => {
     (of_nothing, of_sample) = (run_command("", input: ""), run_command("in"))
-    expect results_if_changed("in", "", sample) == [of_sample, of_sample, of_sample, of_nothing]
+    expect results_if_changed("in", "", sample)
+      == [of_sample, of_sample, of_sample, of_sample, of_nothing]
+  })
+}
+
+// The last operation is the read that looks for the death.
+test "a trace that changes before it's read again is rejected with no death" with scenarios {
+  before = "alloc 1 8 r0\nalloc 2 8 r0\n# filler\nroot r1 1\n"
+  after = each(
+    "alloc 1 8 r0\nalloc 2 8 r0\n# filler\nroot r1 2\n",    // It isn't rejected.
+    "alloc 3 8 r0\nalloc 2 8 r0\n# filler\nroot r1 3\n",    // It uses another object.
+    "alloc 1 8 r0\n#\n#\n#fil\nalloc 2 8 r0\nroot r1 1\n",  // It's rejected at another line.
+    "alloc 1 8 r0\n",                                       // It can't be read in full.
+  )
+
+  with_tool(() => {
+    stderr = "merlin: line 4: object 1 is dead, or was never allocated\n"
+    expect results_if_changed(each("in", "in --every 1"), before, after).last()
+      == CommandResult { exit_code: 1, stderr }
+  })
+}
+
+// Once its size is known, it's read to its end twice, in two operations each time.
+test "a trace that grows after it's opened still has its death found" with scenarios {
+  before = "alloc 1 8 r0\nalloc 2 8 r0\nroot r1 1"
+  with_tool(() => {
+    results = results_if_changed("in", before, "{before}0\nalloc 3 8 r0\n")
+    expect results[3..].map(result => result.stderr)
+      == List.filled(4, "merlin: line 3: object 1 died at line 2\n")
   })
 }
 
@@ -391,6 +422,19 @@ test "what the workers write agrees with the model" (seed: u64) with scenarios {
     expect result.exit_code == 0
     expect Output { annotated: read_file("out") else "", report: rows_of(result.stdout) }
       == expected_output(lines, default_top)
+  })
+}
+
+test "the death that the workers name agrees with the model" (seed: u64) with scenarios {
+  misused = misused_trace(seed, 3 * min_shared_interval)
+  input = misused.lines.join("\n")
+  stderr = "merlin: {misused.message(is_remembered: true)}\n"
+  with_tool(() => {
+    write_file("random", input)
+    for trace in ["random", "-"] {
+      expect run_command("{trace} --every {min_shared_interval}", input: input)
+        == CommandResult { exit_code: 1, stderr }
+    }
   })
 }
 

@@ -30,9 +30,13 @@ def check(shape):
     end = expected.index("\n", expected.rindex(" # dead:"))
     victim = expected[:end].rsplit(" ", 1)[1]
     line = expected.count("\n", 0, end) + 2
-    result = run(f"{expected[:end]}\nroot r9 {victim}{expected[end:]}")
+    misused = f"{expected[:end]}\nroot r9 {victim}{expected[end:]}"
+    with open(name, "w") as file:
+        file.write(misused)
+
     message = f"merlin: line {line}: object {victim} died at line {line - 1}\n"
-    assert (result.returncode, result.stderr) == (1, message), (name, result.stderr)
+    for result in [run(misused), run("", name)]:
+        assert (result.returncode, result.stderr) == (1, message), (name, result.stderr)
 
 
 def check_server(habits):

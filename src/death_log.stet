@@ -18,7 +18,26 @@ pub type DeathLog {
 
   // Earliest first.
   deaths: Deque<Death> = Deque(),
+
+  // What `deaths` would be if nothing were forgotten.
+  history: ProofOnly<List<Death>> = proof_only([]),
 }
+  // It has the end of the history.
+  claim @deaths.size <= @history.size
+  claim every index in 0..@deaths.size { @deaths[index] == @history[@forgotten() + index] }
+
+  // A death is forgotten just when the last `limit` deaths are all on later lines.
+  claim every index, death in @history {
+    (index < @forgotten())
+      == (@history.size >= @limit and death.line < @history[@history.size - @limit].line)
+  }
+
+  // The history is in order of its lines.
+  claim every later in 0..@history.size {
+    every earlier in 0..later { @history[earlier].line <= @history[later].line }
+  }
+
+spec fn DeathLog.forgotten(self) -> Int { @history.size - @deaths.size }
 
 pub fn DeathLog.new(limit: DeathCount) -> DeathLog { DeathLog { limit } }
 
@@ -26,7 +45,13 @@ pub fn DeathLog.of_one(object: ObjectId) -> DeathLog { DeathLog { limit: 1, only
 
 // The deaths have to come in order of their lines.
 pub inline fn DeathLog.add(edit self, death: Death) {
+  require @deaths.last() is not some(last) or last.line <= death.line
+  claim @history
+    == if @only is none or @only == death.object { old @history + [death] } else { old @history }
+  claim @limit == old @limit, @only == old @only
+
   if @only is some(object) and death.object != object { return }
+  @history = proof_only(@history + [death])
   @deaths.push_back(death)
   while @deaths.size > @limit and @deaths[0].line < @deaths[@deaths.size - @limit].line {
     @deaths.pop_front()
@@ -35,6 +60,17 @@ pub inline fn DeathLog.add(edit self, death: Death) {
 
 // Returns the latest death of an object with this number, if it's remembered.
 pub fn DeathLog.find(self, object: ObjectId) -> Death? {
+  // It never names another object, a death that didn't happen, or one that has a later one.
+  claim if result is some(found) {
+    found.object == object and @history.has(found) and every death in @history {
+      if death.object == object { death.line <= found.line }
+    }
+  }
+
+  // It finds one unless all of that number's deaths are forgotten.
+  claim (result is none)
+    == every index in @forgotten()..@history.size { @history[index].object != object }
+
   for index in reverse 0..@deaths.size {
     if @deaths[index].object == object { return @deaths[index] }
   }

@@ -193,6 +193,13 @@ fn is_sized_file(trace: Path?) -> Bool {
 // file may have changed, so the answer only counts if it's rejected for the same object at the same
 // line.
 fn with_death(rejection: Rejection, options: Options, edit source: Source) -> Rejection {
+  // All that it can change is to add a death of the same object.
+  claim result == rejection
+    or (result.line == rejection.line
+      and rejection.reason is :misuse(:not_alive(used))
+      and result.reason is :dead(found)
+      and found.object == used)
+
   :misuse(:not_alive(object)) = rejection.reason else return rejection
   settings = Settings { interval: options.interval, death_log: DeathLog.of_one(object) }
   {

@@ -4,7 +4,7 @@
 - Is it enough that a piped trace only has its recent deaths named? The ticket "Say where a dead
   object died" asks for the line of any death. But a pipe can't be read twice, and remembering every
   death would break rule 6, so rule 6 stands. Naming them all would take a temporary file that grows
-  with the trace, and leave to write one.
+  with the trace, and package.stet doesn't allow the command one.
 
 ## Rules that must always hold
 1. An object dies at the first event after which no root leads to it, just as tracing after every

@@ -52,6 +52,21 @@ The trace is rejected at the first line that's malformed, uses an object that is
 a live object's number, or takes the bytes allocated past 2^63 - 1. A dead object's number is free
 to be allocated again.
 
+A use of a dead object is rejected with the line that killed it, which is the one that lists it in
+the annotated trace. A tracer that missed a root usually went wrong near there.
+
+    merlin: line 9: object 2 died at line 5
+
+If the number was allocated more than once, that's its latest death. If neither of a store's objects
+is alive, the message is about the one that's stored into. Where there's no line to give, it's:
+
+    merlin: line 9: object 2 is dead, or was never allocated
+
+A file, as TRACE or by `< FILE`, is read again to find the death, however long ago it was. If the
+file has changed so that it's no longer rejected there for that object, no line is given. A pipe
+can't be read again, so its death is only named if fewer than 250,000 objects have died on later
+lines. For an older one, save the trace to a file first.
+
 ## The output
 
 - **The annotated trace** has the same lines as the trace, and `# dead:` after each event that
@@ -121,7 +136,7 @@ stages (src/batch.stet), and four cores work on different windows at once (src/p
 | resolve | Finds the object that each number stands for | names, id_table |
 | replay | Applies the events to a heap, stamps objects, and finds the dead | tracker, heap, sweep |
 | release | Frees the dead objects' numbers and places | names |
-| settle | Dates each death, and adds it to the report | ledger, origins, merlin, report, tuning, nursery, sites |
+| settle | Dates each death, and adds it to the report | ledger, origins, merlin, report, tuning, nursery, sites, death_log |
 | annotate | Adds the deaths to the lines | annotation |
 | write | Prints or saves those lines, or reports a rejected one | main, early_sync |
 
@@ -153,6 +168,11 @@ On four cores, one `--nursery` adds little to the server's time, and a hundred m
 times as long. `--sites` doubles it, and takes 4 bytes for each live object and some 230 for each
 site with a short name. With either, an event that kills many objects at once also needs about 50
 bytes for each.
+
+Finding a death in a file is a second reading, on one core, so a use of a dead object at the end of
+the server trace is rejected in 2.7 s. From a pipe there's no second reading, and every trace pays
+for the log of deaths instead: up to an eighth more time, about 6 MB, and about 50 bytes for each
+object of an event that kills many at once.
 
 It's slower when the only way into a large cyclic structure keeps moving, as in the random graphs,
 because each move needs a search. At worst each event searches the whole heap, as when a doubly
@@ -206,6 +226,13 @@ Nurseries and sites (src/nursery.stet, src/sites.stet, src/tuning.stet):
   birth and death, and that each goes to the right site, are only tested. So are reading SIZE,
   `events`, `mean life`, `survival`, and choosing, ordering and printing the rows.
 
+Saying where an object died (src/death_log.stet, src/main.stet):
+- Of the deaths that it's given, the log names only the latest of the number that's asked for. It
+  forgets a death just when as many as its limit have come on later lines, and a log of one number
+  counts only that number's. That it's given every death, with the right number and line, is only
+  tested. So are the limit of 250,000, rewinding a file, and the message's text.
+- Reading a file again can add a death to the message, and can't change its line or its object.
+
 Sharing the work (src/pipeline.stet):
 - A stage that has state is given the windows in order and on one worker, and at most ten windows
   are under way.
@@ -218,6 +245,7 @@ It stops with a panic if any of these is false:
 - A new object gets a place that's free, and nothing is stored in null.
 - No object dies twice, and some stamp leads to every dead one.
 - No more bytes die in a nursery than are alive in it, in all or for one site.
+- Deaths reach the log in order of their lines.
 - Indexes and sums after the scan are in range, unless the compiler can tell that they are.
 - The heap holds at most 2^32 objects or references at once, which would take tens of gigabytes at
   the least.
@@ -234,10 +262,13 @@ It stops with a panic if any of these is false:
 - Death times, and which objects can be used, also match it with the forest of paths in use, on a
   heap of 1,400 objects, and on every three events that can follow a small ring.
 - A misuse in a random trace is rejected at its line, and the lines before it are annotated.
+- The death in a message is the model's, for each kind of use in random traces, from a file and from
+  a pipe. With 249,999 later deaths the built program names it from both, and with 250,000 only from
+  a file, at four intervals (test/old_deaths.py).
 - Memory doesn't grow with the length of the trace. The test counts the items in the stages'
-  collections, over twelve traces with a small heap, with and without nurseries and sites
-  (src/memory.tests). A new collection has to be added to those counts by hand. The sizes under
-  "Speed" were measured by hand.
+  collections, over twelve traces with a small heap, with and without nurseries, sites and a log of
+  deaths (src/memory.tests). A new collection has to be added to those counts by hand. The sizes
+  under "Speed" were measured by hand.
 - An object whose fields are cleared gives back their room. How much room a Map keeps can't be seen,
   so the test estimates that.
 - Old annotations are dropped and other comments are kept, in any order on a line.

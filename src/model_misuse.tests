@@ -4,6 +4,9 @@ import ./model { Model, random_trace }
 import ./model_report { lines_for }
 import ./trace { Event, RootChange, Store }
 
+// None of the random traces' numberings has this.
+const never_allocated: u64 = 123_456
+
 pub data MisusedTrace {
   lines: List<Text>,
   line: Int,
@@ -33,7 +36,7 @@ pub fn misused_trace(seed: u64, length: Int) -> MisusedTrace {
   }
 
   live = model.live_ids()
-  absent = deaths.map(death => death.0).filter(id => not live.has(id)) + [u64(999_999)]
+  absent = deaths.map(death => death.0).filter(id => not live.has(id)) + [never_allocated]
   object = absent[rng.below(absent.size)]
   misuse: Event = match (rng.below(4), rng.choice(live)) {
     (0, some(owner)) => :store(Store { object: owner, field: 0, target: object })

@@ -186,7 +186,7 @@ fn is_sized_file(trace: Path?) -> Bool {
     return io.stat(path) is some(stat) and stat.kind is :file and stat.size > 0
   }
 
-  Stdin.stat_file() is :ok(_)
+  Stdin.stat_file() is :ok(input) and input.size > 0
 }
 
 // If a rejection doesn't say where its object died, this reads the trace again to find out. The

@@ -181,63 +181,67 @@ with parent pointers is such a structure too: with 100,000 objects, 100,000 jump
 
 ## What's proved and what's tested
 
-The proofs cover a stage at a time. No one proof goes from the trace to the output, so that each
-death time is the one that tracing would find is tested as a whole, and proved in these parts.
+The proofs cover one stage at a time, and no proof goes from the trace to the output. So it's only
+tested that each death time is the one that tracing would find. Three gaps apply to all of the rules
+below:
+- It's only tested that each stage is given the right things: every event, birth and death, once and
+  in order, with the right object, size and line.
+- All that's printed is only tested, including the line and the object that a rejection names.
+- The rules hold if the code finishes. It isn't proved that the program ends, or that it can't crash
+  after the lines have been read.
 
 ### Proved
 
 Reading (src/trace.stet, src/scanner.stet, src/window.stet):
-- No line of input can crash the scanner or the plain parser. The one panic that's left there is for
-  a window of billions of events, and windows are cut at 2^30 lines, which isn't proved.
+- No line can crash the scanner or the plain parser. That assumes that a window has at most 2^30
+  lines. Windows are cut at that size, which isn't proved.
 - The plain parser returns an event for exactly the lines that spell one in the format above.
-- Each line that the scanner reads becomes the event that the plain parser would return, and has no
-  CR or old annotation left in it. Adding the plain parser's own events to a window, tidying its
-  lines and numbering them are only tested. So is that a name isn't used past its id's next
-  allocation.
+- The scanner reads a line as the same event that the plain parser would, and passes on no line that
+  still has a CR or an old annotation. Removing those is only tested.
 
 Finding the dead (src/sweep.stet, src/usual_steps.stet, src/tracker.stet):
-- A collection keeps exactly the objects that a root leads to. It lists each one that it takes away
-  once, with what that object referred to.
+- A collection keeps exactly the objects that a root leads to. It lists each of the others once,
+  with what that object referred to.
 - An event sets its field or root, leaves every other reference alone, and stamps the object that
-  was there. That the replay loops apply every event, once and in order, is only tested.
-- If an event uses only live objects, it kills exactly the unreachable objects that its stamp leads
-  to, and brings no dead one back. Objects that reach one another are alive or dead together.
-- An event is refused exactly when it uses an object that no root leads to, or allocates the number
-  of one that a root does lead to. That doesn't cover the times when the forest of paths is in use,
-  whose answers are only tested. Finding the object that a number stands for is only tested too, as
-  are the limit on bytes and the line in the message.
+  was there.
+- An event that uses only live objects brings no dead one back. It kills exactly those that the
+  stamped object leads to and no root does.
+- Objects that reach one another are alive or dead together.
+- An event is refused exactly when it uses a dead object, or allocates a live one's number. This is
+  only tested while the forest of paths is in use (see "How it works"), which an ordinary trace can
+  cause, such as a long list that grows at its head. Finding the object that a number stands for is
+  only tested too, and so is the limit on bytes.
 
 Dating them (src/merlin.stet, src/origins.stet):
-- Each dead object is given once to the latest stamp that leads to it among the dead, so the members
-  of a dead cycle get the same one. That this stamp is the event that killed it is Merlin's argument
-  from the facts above. That last step, and turning a stamp into a time, are only tested.
-- An object's size and birth read back as they were recorded, however they're packed. That the right
-  ones are recorded is only tested.
-- Adding a lifetime to a histogram counts the object and its bytes in the one row whose range has
-  that lifetime. Working out the lifetime, and printing the rows, are only tested.
+- Each dead object gets one stamp: the latest that leads to it through dead objects. So the members
+  of a dead cycle get the same one. Merlin's argument says that this stamp's event killed it. That
+  step, and turning a stamp into a time, are only tested.
+- An object's size and birth read back as they were recorded, however large they are.
+- A histogram counts an object and its bytes in the one row whose range has its lifetime. Working
+  out the lifetime is only tested.
 
 Nurseries and sites (src/nursery.stet, src/sites.stet, src/tuning.stet):
-- A nursery's four classes add up to the bytes of the allocations that it's given.
-- If it's given births in order, and deaths only of live objects, its counts are those of a plain
-  nursery that lists its live objects and promotes those at each collection. That it's given every
-  birth and death, in order and with the right size, is only tested.
-- The sites' objects and bytes allocated, dead bytes, and objects and bytes killed add up to those
-  that they're given. Their promoted bytes add up to the first nursery's. That they're given every
-  birth and death, and that each goes to the right site, are only tested. So are reading SIZE,
-  `events`, `mean life`, `survival`, and choosing, ordering and printing the rows.
+- A nursery's bytes that died young, were promoted, were too large or are still young add up to the
+  bytes allocated.
+- Those four, its collections and its `worst` are the same as for a simple nursery that lists its
+  live objects, and promotes them at each collection.
+- Over all sites, the objects and bytes allocated, the dead bytes, and the objects and bytes killed
+  add up to the totals. The promoted bytes add up to the first nursery's.
+- Only those sums are proved of the sites, so each site's own row is only tested. So are `survival`,
+  reading SIZE, and choosing and ordering the rows.
 
 Saying where an object died (src/death_log.stet, src/main.stet):
-- Of the deaths that it's given, the log names only the latest of the number that's asked for. It
-  forgets a death just when as many as its limit have come on later lines, and a log of one number
-  counts only that number's. That it's given every death, with the right number and line, is only
-  tested. So are the limit of 250,000, rewinding a file, and the message's text.
-- Reading a file again can add a death to the message, and can't change its line or its object.
+- Asked about a number, the log of deaths gives that number's latest death or nothing.
+- It gives nothing only if the number never died, or its death is forgotten. A death is forgotten
+  just when a set count of objects have died on later lines. That the count for a pipe is 250,000 is
+  only tested.
+- Reading a file again can't change which line is rejected, or for which object. That it finds the
+  death, and the right one, is only tested. If the file is rewritten during the run, the death's
+  line may come from the new text.
 
 Sharing the work (src/pipeline.stet):
-- A stage that has state is given the windows in order and on one worker, and at most ten windows
-  are under way.
-
-Apart from the first, these are about calls that return. They don't show that the program ends.
+- Each stage but scan and annotate is given the windows in order, and always on the same worker. At
+  most ten windows are under way.
 
 ### Checked as it runs
 

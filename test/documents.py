@@ -2,7 +2,7 @@
 """Checks that the built program, $PROGRAM, is quick and right on edits to a large document tree.
 
 One root holds the page throughout. To time the program on a trace, save what
-`python3 test/documents.py moved_lists` prints.
+`python3 test/documents.py moved_lists` prints, or give a number in place of the name to draw one.
 """
 import itertools
 import os
@@ -29,6 +29,28 @@ class Habits:
     edits: list   # Document's methods, of which each edit takes one
     beside: list  # Document's methods that add another structure
     lists: int = 3
+    cells: int = 0             # in each row
+    place: str = "end"         # where a node goes among its siblings
+    holds: str = "nothing"     # what other roots hold during an edit
+    has_previous: bool = True  # whether siblings are linked both ways
+    is_backward: bool = False  # whether the links that lead backward are written first
+    clears: bool = True        # whether a removed node's links are cleared
+
+
+def drawn_habits(seed):
+    rng = random.Random(seed)
+    return Habits(
+        depth=rng.choice([0, 1, 2, 3, 5, 12, 100, 3000]),
+        edits=rng.sample(["move_list", "move_row", "replace_row"], rng.randint(1, 3)),
+        beside=rng.sample(["array", "log", "roots", "ring"], rng.randint(1, 3)),
+        lists=rng.choice([2, 3, 3, 10, 300]),
+        cells=rng.choice([0, 0, 2]),
+        place=rng.choice(["end", "front", "anywhere"]),
+        holds=rng.choice(["nothing", "parent", "neighbors", "cursor"]),
+        has_previous=rng.random() < 0.8,
+        is_backward=rng.random() < 0.5,
+        clears=rng.random() < 0.5,
+    )
 
 
 class Document:
@@ -37,15 +59,15 @@ class Document:
     def __init__(self, habits):
         self.habits, self.rng = habits, random.Random(1)
         self.lines, self.fields, self.ids, self.chores = [], {}, itertools.count(1), []
-        self.body = self.new(0)
+        self.body, self.cursor = self.new(0), None
         for structure in habits.beside:
             getattr(self, structure)()
         for _ in range(habits.depth):
             self.body = self.add(self.body, self.new())
         self.lists = [self.add(self.body, self.new()) for _ in range(habits.lists)]
-        self.rows = [
-            self.add(parent, self.new()) for parent in self.lists for _ in range(ROWS // habits.lists)
-        ]
+        rows_in_each = ROWS // (1 + habits.cells) // habits.lists
+        parents = [parent for parent in self.lists for _ in range(rows_in_each)]
+        self.rows = [self.fill(self.add(parent, self.new())) for parent in parents]
 
     def new(self, root=1):
         node = next(self.ids)
@@ -59,34 +81,71 @@ class Document:
     def root(self, root, target):
         self.lines.append(f"root r{root} {target or 'null'}")
 
-    def link(self, parent, before, after, new_next, new_previous):
-        self.store(before or parent, NEXT if before else FIRST, new_next)
-        self.store(after or parent, PREVIOUS if after else LAST, new_previous)
-
-    def add(self, parent, node):
-        before = self.fields.get((parent, LAST))
-        for field, target in (PARENT, parent), (PREVIOUS, before), (NEXT, None):
+    def set_link(self, node, field, target):
+        if field == PREVIOUS and not self.habits.has_previous:
+            self.fields[node, field] = target
+        else:
             self.store(node, field, target)
-        self.link(parent, before, None, node, node)
+
+    def hold(self, parent, before, after):
+        held = {"parent": [parent], "neighbors": [parent, before, after]}
+        for root, node in enumerate(held.get(self.habits.holds, []), 10):
+            self.root(root, node)
+
+    def link(self, parent, before, after, new_next, new_previous):
+        links = [
+            (before or parent, NEXT if before else FIRST, new_next),
+            (after or parent, PREVIOUS if after else LAST, new_previous),
+        ]
+        for link in reversed(links) if self.habits.is_backward else links:
+            self.set_link(*link)
+
+    def add(self, parent, node, after=None):
+        before = self.fields.get((after, PREVIOUS) if after else (parent, LAST))
+        self.hold(parent, before, after)
+        for field, target in (PARENT, parent), (PREVIOUS, before), (NEXT, after):
+            self.set_link(node, field, target)
+        self.link(parent, before, after, node, node)
         return node
 
     def remove(self, node):
         """Leaves it in r1, until the next allocation there."""
         self.root(1, node)
         parent, before, after = (self.fields[node, field] for field in (PARENT, PREVIOUS, NEXT))
+        self.hold(parent, before, after)
         self.link(parent, before, after, after, before)
-        for field in PREVIOUS, NEXT, PARENT:
-            self.store(node, field, None)
+        for field in (PREVIOUS, NEXT, PARENT) if self.habits.clears else ():
+            self.set_link(node, field, None)
         return node
 
+    def place(self, node, parent, peers):
+        if self.habits.place == "anywhere" and (peer := self.rng.choice(peers)) != node:
+            return self.add(self.fields[peer, PARENT], node, peer)
+        first = self.fields[parent, FIRST] if self.habits.place == "front" else None
+        return self.add(parent, node, first)
+
+    def fill(self, row):
+        """Its cells have the numbers just after its own."""
+        for _ in range(self.habits.cells):
+            self.add(row, self.new(5))
+        if self.habits.cells:
+            self.root(5, None)
+        return row
+
     def move_list(self):
-        self.add(self.body, self.remove(self.rng.choice(self.lists)))
+        self.place(self.remove(self.rng.choice(self.lists)), self.body, self.lists)
+
+    def move_row(self):
+        self.place(self.remove(self.rng.choice(self.rows)), self.rng.choice(self.lists), self.rows)
 
     def replace_row(self):
         index = self.rng.randrange(len(self.rows))
-        old, new = self.remove(self.rows[index]), self.new()
-        self.lines[-1] += dead([old])
-        self.rows[index] = self.add(self.rng.choice(self.lists), new)
+        if self.rows[index] == self.cursor:
+            return
+        old = self.remove(self.rows[index])
+        new = self.rows[index] = self.new()
+        self.lines[-1] += dead(range(old, old + 1 + self.habits.cells))
+        self.fill(self.place(new, self.rng.choice(self.lists), self.rows))
 
     def array(self):
         array = self.new(2)
@@ -104,8 +163,37 @@ class Document:
 
         self.chores.append(grow)
 
+    def roots(self):
+        for index in range(50_000):
+            self.new(1000 + index)
+
+    def ring(self):
+        """A cache's entries, one of which is moved to the end at each edit."""
+        head = self.new(6)
+
+        def join(before, after):
+            self.store(before, NEXT, after)
+            self.store(after, PREVIOUS, before)
+
+        def append(entry):
+            join(self.fields.get((head, PREVIOUS), head), entry)
+            join(entry, head)
+            return entry
+
+        def use():
+            entry = self.rng.choice(entries)
+            self.root(7, entry)
+            join(self.fields[entry, PREVIOUS], self.fields[entry, NEXT])
+            append(entry)
+
+        entries = [append(self.new(7)) for _ in range(30_000)]
+        self.chores.append(use)
+
     def trace(self):
         for _ in range(EDITS):
+            if self.habits.holds == "cursor":
+                self.cursor = self.rng.choice(self.rows)
+                self.root(8, self.cursor)
             getattr(self, self.rng.choice(self.habits.edits))()
             for chore in self.chores:
                 chore()
@@ -116,6 +204,11 @@ CASES = {
     "moved_lists": Habits(depth=1, edits=["move_list"], beside=["array"]),
     "replaced_rows": Habits(depth=3, edits=["replace_row"], beside=["array", "log"]),
 }
+DRAWN = [str(seed) for seed in range(16)]
+
+
+def habits_of(name):
+    return CASES.get(name) or drawn_habits(int(name))
 
 
 def limit_time():
@@ -123,7 +216,7 @@ def limit_time():
 
 
 def problem_with(name):
-    expected = Document(CASES[name]).trace()
+    expected = Document(habits_of(name)).trace()
     with open(name, "w") as file:
         file.write(re.sub(" # dead:.*", "", expected))
 
@@ -131,15 +224,15 @@ def problem_with(name):
     result = subprocess.run(command, capture_output=True, text=True, preexec_fn=limit_time)
     os.remove(name)
     if result.returncode < 0:
-        return f"{name} was stopped, with a limit of {MAX_SECONDS} s: {CASES[name]}"
+        return f"{name} was stopped, with a limit of {MAX_SECONDS} s: {habits_of(name)}"
     if (result.returncode, result.stderr, result.stdout) != (0, "", expected):
-        return f"{name} has the wrong output: {CASES[name]} {result.stderr}"
+        return f"{name} has the wrong output: {habits_of(name)} {result.stderr}"
 
 
 if __name__ == "__main__":
     if sys.argv[1:]:
-        sys.stdout.write(Document(CASES[sys.argv[1]]).trace())
+        sys.stdout.write(Document(habits_of(sys.argv[1])).trace())
     else:
         with Pool(3) as pool:
-            problems = [problem for problem in pool.imap(problem_with, CASES) if problem]
-        sys.exit("\n".join(problems) or None)
+            problems = pool.map(problem_with, [*CASES, *DRAWN], chunksize=1)
+        sys.exit("\n".join(filter(None, problems)) or None)

@@ -5,6 +5,9 @@
 // a splay tree, with the objects that are nearer the top on the left.
 import ./heap { ObjectRef }
 
+// Splaying costs more than a walk of this many steps, and only a longer walk needs paying for.
+const max_free_walk = 24
+
 type Node {
   left: ObjectRef? = none,
   right: ObjectRef? = none,
@@ -22,7 +25,12 @@ pub fn Forest.new() -> Forest { Forest {} }
 pub fn Forest.grow_to(edit self, size: Size) { @nodes.items.grow_to(size, Node {}) }
 
 pub fn Forest.top(edit self, object: ObjectRef) -> ObjectRef {
-  if @nodes[object].is_top { return object }
+  var near = object
+  for _ in 0..max_free_walk {
+    if @nodes[near].is_top { return near }
+    near = @nodes[near].up else break
+  }
+
   @expose(object)
   var top = object
   while @nodes[top].left is some(left) { top = left }

@@ -8,9 +8,16 @@ fn plain_top(parents: [Int?], start: Int) -> Int {
 
 test "the forest agrees with plain parent pointers" (seed: u64) {
   var rng = random.new(seed), forest = Forest()
-  size = rng.between(1, 40)
+  size = rng.between(1, 4 * max_free_walk)
   var parents = List<Int?>.filled(size, none)
   forest.grow_to(size)
+
+  // Random links seldom make a tree that's too deep to walk up, so it starts with a chain.
+  for i in 1..rng.between(1, size) {
+    forest.link(ObjectRef(i), ObjectRef(i - 1))
+    parents[i] = i - 1
+  }
+
   for _ in 0..500 {
     a = rng.below(size)
     b = rng.below(size)

@@ -37,7 +37,7 @@ const waste_per_step = 8
 pub type Tracker {
   heap: Heap = Heap(),
   searcher: Searcher? = none,
-  first_budget: Budget = 32,
+  first_budget: Budget = 4,
   steps: Int = 0,
 
   // The heap's wasted work that the steps so far have made up for.

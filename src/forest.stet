@@ -24,6 +24,8 @@ pub fn Forest.new() -> Forest { Forest {} }
 // Makes room for this many objects. Each new one is a tree by itself.
 pub fn Forest.grow_to(edit self, size: Size) { @nodes.items.grow_to(size, Node {}) }
 
+pub fn Forest.is_top(self, object: ObjectRef) -> Bool { @nodes[object].is_top }
+
 pub fn Forest.top(edit self, object: ObjectRef) -> ObjectRef {
   var near = object
   for _ in 0..max_free_walk {

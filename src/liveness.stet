@@ -8,13 +8,20 @@
 // from another tree, join the two and look again. If there's none, all that we searched is dead.
 // The trees are only mended when someone asks, and an object that's in a root needs no tree at all.
 //
+// A backward search can't get past an object that thousands of its own descendants refer to, such
+// as a list whose rows point at it. But an edit that takes away a path has usually just made
+// another. So the *spares*, which are the references that aren't a parent's, are also tried newest
+// first.
+//
 // These always hold:
 // - An object that's in a root is the top of its tree.
 // - An object with a parent has the parent's reference first in its ring of incoming references.
 // - A ring has every reference to its object, except for those from retired objects.
+// - The spares are just the references in the rings that aren't a parent's.
 import ./forest { Forest }
 import ./graph { FieldRef, Graph }
 import ./heap { ObjectRef }
+import ./recency { Recency }
 
 // A reference's place in the ring of those with the same target.
 data Link { source: ObjectRef, next: FieldRef, previous: FieldRef }
@@ -36,6 +43,7 @@ pub type Liveness {
   forest: Forest = Forest(),
   entries: SideTable<ObjectRef, Entry> = SideTable.new(),
   links: SideTable<FieldRef, Link> = SideTable.new(),
+  spares: Recency = Recency(),
   queue: List<ObjectRef> = [],
 }
 
@@ -52,8 +60,10 @@ pub fn Liveness.is_alive(edit self, graph: Graph, object: ObjectRef) -> Bool {
     if @mend(graph, top, top, edit steps_left) { continue }
 
     // Mending the top helps the whole tree, but its way in can be far off, as when the only root of
-    // a large graph has moved. So we spend as much on the roots, and on the object's own way in.
-    @spread_from_roots(graph, budget)
+    // a large graph has moved. So we spend as much on the spares, on the roots, and on the object's
+    // own way in.
+    @try_spares(graph, budget)
+    if @forest.top(object) == top { @spread_from_roots(graph, budget) }
     steps_left = budget
     if @forest.top(object) == top { _ = @mend(graph, object, top, edit steps_left) }
     budget *= 2
@@ -68,18 +78,20 @@ pub fn Liveness.add_object(edit self, object: ObjectRef) {
   @entries[object].is_retired = false
 }
 
-pub fn Liveness.add_root(edit self, target: ObjectRef) { @forest.cut(target) }
+pub fn Liveness.add_root(edit self, target: ObjectRef) { @orphan(target) }
 
-// The new reference gets the first chance to be the target's parent, and the old parent the second.
-// Programs tend to drop their older references, as when they step along a queue or around a ring.
+// The target keeps its parent, and the new reference is next in line. Programs tend to drop their
+// older references, as when they step along a queue or around a ring.
 pub fn Liveness.add_reference(edit self, source: ObjectRef, field: FieldRef, target: ObjectRef) {
-  @forest.cut(target)
+  @spares.add(field)
   var link = Link { source, next: field, previous: field }
   @links.items.grow_to(Int(field) + 1, link)
-  if replace(edit @entries[target].first_incoming, field) is some(next) {
-    link.next = next
-    link.previous = replace(edit @links[next].previous, field)
-    @links[link.previous].next = field
+  if @entries[target].first_incoming is some(first) {
+    link.previous = first
+    link.next = replace(edit @links[first].next, field)
+    @links[link.next].previous = field
+  } else {
+    @entries[target].first_incoming = field
   }
 
   @links[field] = link
@@ -90,9 +102,11 @@ pub fn Liveness.remove_reference(edit self, field: FieldRef, target: ObjectRef) 
   @links[link.previous].next = link.next
   @links[link.next].previous = link.previous
   if @entries[target].first_incoming == field {
-    @forest.cut(target)
+    @orphan(target)
     @entries[target].first_incoming = if link.next == field { none } else { link.next }
   }
+
+  @spares.remove(field)
 }
 
 // Stops following a dead object's references, so that no search meets it again. The graph keeps
@@ -159,9 +173,22 @@ fn Liveness.search_backward(
 fn Liveness.follow_route(edit self, graph: Graph, way_in: FieldRef) {
   var next: FieldRef? = way_in
   while next is some(field) {
-    target = graph.fields[field].target else panic("a field in a ring isn't null")
+    target = target_of(graph, field)
     @adopt(field, target)
     next = @entries[target].route
+  }
+}
+
+// Takes each of the newest spares that leads from a root's tree into another.
+fn Liveness.try_spares(edit self, graph: Graph, budget: Int) {
+  var next = @spares.newest
+  for _ in 0..budget {
+    field = next else return
+    next = @spares.older_than(field)
+    target = target_of(graph, field)
+    if not @hangs_from_root(graph, target) and @hangs_from_root(graph, @links[field].source) {
+      @adopt(field, target)
+    }
   }
 }
 
@@ -178,7 +205,7 @@ fn Liveness.spread_from_roots(edit self, graph: Graph, budget: Int) {
       next = graph.fields[field].next
       target = graph.fields[field].target else continue
       if graph.is_rooted(target) or @entries[target].route is not none { continue }
-      @adopt(field, target)
+      if not @hangs_from_root(graph, target) { @adopt(field, target) }
       @entries[target].route = field
       @queue.push(target)
     }
@@ -190,9 +217,25 @@ fn Liveness.spread_from_roots(edit self, graph: Graph, budget: Int) {
 // Makes a reference's source the parent of its target. That also turns the ring, so the references
 // that were no use to this search are tried last by the next.
 fn Liveness.adopt(edit self, field: FieldRef, target: ObjectRef) {
-  @forest.cut(target)
+  @orphan(target)
+  @spares.remove(field)
   @forest.link(target, @links[field].source)
   @entries[target].first_incoming = field
+}
+
+// Makes an object the top of its own tree, and its parent's reference the newest spare.
+fn Liveness.orphan(edit self, object: ObjectRef) {
+  if @forest.is_top(object) { return }
+  @forest.cut(object)
+  @spares.add(@entries[object].first_incoming else panic("its parent refers to it"))
+}
+
+fn Liveness.hangs_from_root(edit self, graph: Graph, object: ObjectRef) -> Bool {
+  graph.is_rooted(@forest.top(object))
+}
+
+fn target_of(graph: Graph, field: FieldRef) -> ObjectRef {
+  graph.fields[field].target else panic("a field in a ring isn't null")
 }
 
 fn Liveness.clear_queue(edit self) {

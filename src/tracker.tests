@@ -216,6 +216,8 @@ test "every object is alive exactly when tracing finds it" (seed: u64) {
     for id in ids {
       if rng.below(100) < questions_in_100 { expect rig.is_alive(id) == live.has(id) }
     }
+
+    if rig.tracker.searcher is some(each) { searcher.expect_sound(each) }
   }
 }
 

@@ -21,6 +21,9 @@ pub type Object {
 // that's null may be dropped by a collection.
 pub type Field { id: FieldId, pub readonly target: ObjectRef? = none, pub readonly next: FieldRef? }
 
+// How many roots hold an object, and which `add_root` began that, counting from the first.
+pub type Hold { count: Int = 0, since: Int }
+
 pub type Graph {
   pub readonly objects: SideTable<ObjectRef, Object> = SideTable.new(),
   pub readonly fields: List<Field> = [],
@@ -28,7 +31,8 @@ pub type Graph {
   // The objects that haven't been freed, oldest first.
   pub readonly in_use: List<ObjectRef> = [],
   free_fields: List<FieldRef> = [],
-  pub readonly roots: Map<ObjectRef, Int> = Map(),
+  pub readonly roots: Map<ObjectRef, Hold> = Map(),
+  roots_added: Int = 0,
   hashed_fields: Map<(ObjectRef, FieldId), FieldRef> = Map(),
 
   // How many fields were left when the null ones were last dropped.
@@ -47,17 +51,22 @@ pub fn Graph.allocate(edit self, object: ObjectRef) {
 }
 
 pub fn Graph.add_root(edit self, object: ObjectRef) {
-  @roots.get_or_insert(object, 0) += 1
+  @roots_added += 1
+  @roots.get_or_insert(object, Hold { since: @roots_added }).count += 1
   @objects[object].is_rooted = true
 }
 
 pub fn Graph.remove_root(edit self, object: ObjectRef) {
-  edit count = @roots.get(object) else panic("a root held it")
-  count -= 1
-  if count == 0 {
+  edit hold = @roots.get(object) else panic("a root held it")
+  hold.count -= 1
+  if hold.count == 0 {
     @roots.swap_remove(object)
     @objects[object].is_rooted = false
   }
+}
+
+pub fn Graph.longest_rooted_first(self) -> List<ObjectRef> {
+  @roots.entry_list().sorted_by(entry => entry.value.since).map(entry => entry.key)
 }
 
 pub fn Graph.set_field(edit self, field: FieldRef, target: ObjectRef?) { field.target = target }
@@ -118,7 +127,7 @@ pub fn Graph.free(edit self, dead: [ObjectRef]) {
   }
 }
 
-fn Graph.field_count(self) -> Int { @fields.size - @free_fields.size }
+pub fn Graph.field_count(self) -> Int { @fields.size - @free_fields.size }
 
 inline fn Graph.drop_fields(edit self, owner: ObjectRef, is_dropped: fn(Field) -> Bool) {
   was_hashed = replace(edit @objects[owner].field_count, 0) > max_scanned_fields

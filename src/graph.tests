@@ -13,6 +13,15 @@ test "an object is rooted until it loses its last root" {
   expect not graph.is_rooted(a)
 }
 
+test "an object's time in the roots starts again only if it loses them all" {
+  var graph = Graph()
+  (a, b, c) = (graph.add(1), graph.add(2), graph.add(3))
+  for object in [a, b, c, b] { graph.add_root(object) }
+  for object in [a, b] { graph.remove_root(object) }
+  graph.add_root(a)
+  expect graph.longest_rooted_first() == [b, c, a]
+}
+
 test "fields are found again, however many an object has" {
   var graph = Graph()
   a = graph.add(1)

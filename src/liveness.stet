@@ -13,6 +13,10 @@
 // another. So the *spares*, which are the references that aren't a parent's, are also tried newest
 // first.
 //
+// A root that's only held for a moment can still end up with a whole structure hanging from it, and
+// then each move of that root needs a search. So once long searches have cost about as much, the
+// forest is replanted, with each object under the oldest root that leads to it.
+//
 // These always hold:
 // - An object that's in a root is the top of its tree.
 // - An object with a parent has the parent's reference first in its ring of incoming references.
@@ -45,6 +49,9 @@ pub type Liveness {
   links: SideTable<FieldRef, Link> = SideTable.new(),
   spares: Recency = Recency(),
   queue: List<ObjectRef> = [],
+
+  // The budgets that have run out since the forest was last replanted.
+  spent: Int = 0,
 }
 
 // The budget only affects speed. Tests make it small, so that a small heap takes every path.
@@ -66,6 +73,8 @@ pub fn Liveness.is_alive(edit self, graph: Graph, object: ObjectRef) -> Bool {
     if @forest.top(object) == top { @spread_from_roots(graph, budget) }
     steps_left = budget
     if @forest.top(object) == top { _ = @mend(graph, object, top, edit steps_left) }
+    @spent += budget
+    if @spent > graph.field_count() + graph.roots.size { @replant(graph) }
     budget *= 2
     steps_left = budget
   }
@@ -179,10 +188,11 @@ fn Liveness.follow_route(edit self, graph: Graph, way_in: FieldRef) {
   }
 }
 
-// Takes each of the newest spares that leads from a root's tree into another.
+// Takes each of the newest spares that leads from a root's tree into another. Each costs two
+// steps, since it looks at two trees.
 fn Liveness.try_spares(edit self, graph: Graph, budget: Int) {
   var next = @spares.newest
-  for _ in 0..budget {
+  for _ in 0..budget by 2 {
     field = next else return
     next = @spares.older_than(field)
     target = target_of(graph, field)
@@ -214,9 +224,31 @@ fn Liveness.spread_from_roots(edit self, graph: Graph, budget: Int) {
   @clear_queue()
 }
 
+// Hangs each live object from the oldest root that leads to it, by a shortest path.
+fn Liveness.replant(edit self, graph: Graph) {
+  @spent = 0
+  var searched = 0
+  for rooted in graph.longest_rooted_first() {
+    @queue.push(rooted)
+    while searched < @queue.size {
+      graph.each_reference(@queue[searched], (field, target) => {
+        if graph.is_rooted(target) or @entries[target].route is not none { return }
+        @adopt(field, target)
+        @entries[target].route = field
+        @queue.push(target)
+      })
+
+      searched += 1
+    }
+  }
+
+  @clear_queue()
+}
+
 // Makes a reference's source the parent of its target. That also turns the ring, so the references
 // that were no use to this search are tried last by the next.
 fn Liveness.adopt(edit self, field: FieldRef, target: ObjectRef) {
+  if not @forest.is_top(target) and @entries[target].first_incoming == field { return }
   @orphan(target)
   @spares.remove(field)
   @forest.link(target, @links[field].source)

@@ -33,6 +33,27 @@ pub fn expect_sound(liveness: Liveness, graph: Graph) {
 
 fn in_order(fields: [FieldRef]) -> List<Int> { fields.map(field => Int(field)).sorted() }
 
+test "replanting takes a list back from a row that's in a newer root" {
+  var graph = Graph(), liveness = Liveness(4)
+  (page, list, row) = (ObjectRef(1), ObjectRef(2), ObjectRef(3))
+  for object in [page, list, row] {
+    graph.allocate(object)
+    liveness.add_object(object)
+  }
+
+  for object in [page, row] { graph.add_root(object) }
+  for (owner, target) in [(row, list), (list, row), (page, list)] {
+    field = graph.field(owner, 0)
+    liveness.add_reference(owner, field, target)
+    graph.set_field(field, target)
+  }
+
+  expect liveness.is_alive(graph, list) and liveness.forest.top(list) == row
+  liveness.replant(graph)
+  expect liveness.forest.top(list) == page
+  expect_sound(liveness, graph)
+}
+
 // For src/memory.tests.
 pub fn footprint(liveness: Liveness) -> Int {
   tables = liveness.entries.items.size + liveness.links.items.size

@@ -6,7 +6,8 @@
 // So the objects are kept in a forest, in which each parent refers to its children. If the top of
 // an object's tree is in a root, that proves it alive. Otherwise we search backward for a reference
 // from another tree, join the two and look again. If there's none, all that we searched is dead.
-// The trees are only mended when someone asks, and an object that's in a root needs no tree at all.
+// The trees are mostly mended when someone asks, and an object that's in a root needs no tree at
+// all.
 //
 // A backward search can't get past an object that thousands of its own descendants refer to, such
 // as a list whose rows point at it. But an edit that takes away a path has usually just made
@@ -88,6 +89,13 @@ pub fn Liveness.add_object(edit self, object: ObjectRef) {
 }
 
 pub fn Liveness.add_root(edit self, target: ObjectRef) { @orphan(target) }
+
+// Call this when an object has lost its last root. If a program has just moved it, its new parent
+// is easiest to find now, before other trees have been cut from below it.
+pub fn Liveness.release(edit self, graph: Graph, object: ObjectRef) {
+  var steps: Int = @first_budget
+  _ = @mend(graph, object, object, edit steps)
+}
 
 // The target keeps its parent, and the new reference is next in line. Programs tend to drop their
 // older references, as when they step along a queue or around a ring.

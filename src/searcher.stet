@@ -37,7 +37,9 @@ pub fn Searcher.set_root(edit self, target: ObjectRef, loser: ObjectRef) {
     @graph.add_root(target)
   }
 
-  if loser != null { @graph.remove_root(loser) }
+  if loser == null { return }
+  @graph.remove_root(loser)
+  if not @graph.is_rooted(loser) { @liveness.release(@graph, loser) }
 }
 
 // The object mustn't have been freed.

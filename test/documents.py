@@ -29,6 +29,7 @@ class Habits:
     edits: list   # Document's methods, of which each edit takes one
     beside: list  # Document's methods that add another structure
     lists: int = 3
+    is_nested: bool = False    # whether the rows start out in some of the lists' ancestors
     cells: int = 0             # in each row
     place: str = "end"         # where a node goes among its siblings
     holds: str = "nothing"     # what other roots hold during an edit
@@ -62,11 +63,14 @@ class Document:
         self.body, self.cursor = self.new(0), None
         for structure in habits.beside:
             getattr(self, structure)()
+        self.ancestors = []
         for _ in range(habits.depth):
             self.body = self.add(self.body, self.new())
+            self.ancestors.append(self.body)
         self.lists = [self.add(self.body, self.new()) for _ in range(habits.lists)]
         rows_in_each = ROWS // (1 + habits.cells) // habits.lists
-        parents = [parent for parent in self.lists for _ in range(rows_in_each)]
+        holders = self.rng.sample(self.ancestors, habits.lists) if habits.is_nested else self.lists
+        parents = [parent for parent in holders for _ in range(rows_in_each)]
         self.rows = [self.fill(self.add(parent, self.new())) for parent in parents]
 
     def new(self, root=1):
@@ -131,6 +135,10 @@ class Document:
         if self.habits.cells:
             self.root(5, None)
         return row
+
+    def move_ancestor(self):
+        node = self.rng.choice(self.ancestors)
+        self.add(self.fields[node, PARENT], self.remove(node))
 
     def move_list(self):
         self.place(self.remove(self.rng.choice(self.lists)), self.body, self.lists)
@@ -203,6 +211,7 @@ class Document:
 CASES = {
     "moved_lists": Habits(depth=1, edits=["move_list"], beside=["array"]),
     "replaced_rows": Habits(depth=3, edits=["replace_row"], beside=["array", "log"]),
+    "moved_ancestors": Habits(200, ["move_ancestor"], ["log", "ring"], lists=20, is_nested=True),
 }
 DRAWN = [str(seed) for seed in range(16)]
 

@@ -40,6 +40,13 @@ for trace in '' - /dev/stdin in hard soft; do
   expect_exit 0 "$PROGRAM" $trace --annotate annotated < in
 done
 
+# That goes for a standard input that's been partly read, or is open for writing too.
+printf '# run 7\nalloc 1 8 r0\nalloc 2 8 r0\n' | tee run7 > original
+{ read -r header; expect_exit 2 "$PROGRAM" -a run7; } < run7
+cmp run7 original
+expect_exit 2 "$PROGRAM" -a run7 <> run7
+cmp run7 original
+
 # Standard input isn't the trace if there's a TRACE.
 expect_exit 0 "$PROGRAM" in --annotate annotated < annotated
 

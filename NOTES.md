@@ -25,6 +25,7 @@
    for any `--every`.
 10. When a message says where an object died, that's exactly the line of the latest death of an
     object with that number.
+11. `--annotate` never replaces the file that the trace is read from, however it was opened.
 
 ## Other rules that a user would notice
 - A rejected trace has no report, and leaves the `--annotate` file as it was. With `--annotate -`,
@@ -41,7 +42,6 @@
 - A TRACE file is read up to the size that it had when it was opened. If it shrinks before that's
   been read, the command fails with exit code 2. One that gives its size as 0, as the kernel's
   files do, is read to its end like a pipe.
-- `--annotate` refuses to name the file that the trace is read from, as TRACE or by `< FILE`.
 - Of two events that killed as many bytes, the earlier ranks higher.
 - An object of 0 bytes fits in a full nursery. A size that's given twice has two rows.
 - Sites are told apart by their bytes, so two that differ only in control characters, or in bytes

@@ -31,6 +31,9 @@ only one core.
 The exit code is 1 if the trace is rejected, and 2 for a wrong option or a file that can't be read
 or written.
 
+`--annotate` can't name the trace's own file, by any name. That's a wrong option, even if the file
+is standard input. To tell, the command may look at /dev/stdin.
+
 Two warnings about the annotated file:
 - Don't send the report to the same file. `-a FILE > FILE` saves the annotated trace and exits with
   0, and the report is lost.
@@ -281,5 +284,5 @@ It stops with a panic if any of these is false:
   each when a use of a dead object is added (test/scale.py).
 - Its output for three server traces of a million events is the same at four intervals.
 - The ranking matches a sort.
-- The annotated file is saved whole or not at all, and isn't saved over a trace that comes as TRACE
-  or by `< FILE`.
+- The annotated file is saved whole or not at all. It isn't saved over the trace, under any name,
+  whether that's TRACE or standard input, and however that was opened (test/standard_input.py).

@@ -177,7 +177,15 @@ fn run_on_all_cores(options: Options, settings: Settings, edit source: Source, s
 // With no path, the trace is standard input, which may have been redirected from a file.
 fn is_trace(file: Path, trace: Path?) -> Bool {
   if trace is some(path) { return io.is_same_file(path, file) }
-  Stdin.stat_file() is :ok(input) and io.stat(file) is some(stat) and stat.is_same_file(input)
+  io.stat(file) is some(stat)
+    and stat.kind is :file | :block_device
+    and stat_of_stdin() is some(input)
+    and stat.is_same_file(input)
+}
+
+// Stdin calls a file a stream once it's been partly read, or if it's open for writing too.
+fn stat_of_stdin() -> io.Stat? {
+  if Stdin.stat_file() is :ok(input) { input } else { io.stat("/dev/stdin") }
 }
 
 // Says whether the trace can be read again, as far as can be told before it's opened.

@@ -196,6 +196,34 @@ test "a line that can't be parsed is rejected" with scenarios {
   })
 }
 
+const lone_cr = "a CR alone doesn't end a line, so this comment would hide what follows one"
+
+test "a comment can't hide what follows a CR" with scenarios {
+  with_tool(() => {
+    expect_rejected("", "# run\ralloc 1 8 r0\ralloc 2 8 r0\r", "line 1: {lone_cr}")
+    expect_rejected(
+      "-a -",
+      "alloc 1 8 r0\nalloc 2 8 r0\nalloc 3 8 r0 # A\ralloc 4 8 r0 # B\r",
+      "line 3: {lone_cr}",
+      stdout: "alloc 1 8 r0\nalloc 2 8 r0 # dead: 1\n",
+    )
+
+    expect_rejected(
+      "--sites",
+      "# run 7\r\nalloc 1 8 r0 # dead: 5\r \talloc 2 8 r0\r\nroot r0 null\r\n",
+      "line 2: {lone_cr}",
+    )
+  })
+}
+
+test "a CR that hides nothing is kept" with scenarios {
+  input = "# run\r \t\nalloc 1\r8 r0 # A\r\r\nalloc 2 8 r0 # B\r # dead: 7\n"
+  stdout = "# run\r \t\nalloc 1\r8 r0 # A\r\nalloc 2 8 r0 # B\r # dead: 1\n"
+  with_tool(() => {
+    expect run_command("-a -", input: input) == CommandResult { stdout }
+  })
+}
+
 test "a trace that can't be read" with scenarios {
   with_tool(() => {
     expect run_command("x")

@@ -142,6 +142,38 @@ test "the only deaths in the output are true, and the other comments are kept" (
   expect analyze(annotated.lines().map(line => "{line}"), 1000) == (annotated, report)
 }
 
+test "no event is ignored, whichever of the lines end in CR alone" (seed: u64) {
+  var rng = random.new(seed), text = ""
+  events = random_trace(seed, rng.between(1, 6))
+  comments = ["", "", "", " # why?", "#", " # dead: 1", " # why? # dead: 1 "]
+  for event in events {
+    for start in [try rng.choice(["", " ", "# run"]), line_for(event)] {
+      text.add("{start}{try rng.choice(comments)}{try rng.choice(["\r", "\n", "\n", "\r\n"])}")
+    }
+  }
+
+  var analyzer = Analyzer(Settings {})
+  _ = analyzer.read_lines([text]) catch rejection {
+    expect rejection.reason is :mistake(_) and text.replace("\r\n", "").has('\r')
+    return
+  }
+
+  expect analyzer.report.text().starts_with("{events.size} event")
+}
+
+// The second line kills an object, so its copy gains an annotation.
+test "the annotated copy of a trace is accepted with the same deaths, wherever its CRs are" {
+  pieces = ["", "\r", " ", "#", "x", "# dead: 7", " # dead:"]
+  ending = "{each(pieces)}{each(pieces)}{each(pieces)}{each(pieces)}"
+  lines: List<Text> = ["alloc 1 8 r0", "alloc 2 8 r0", ""].map(start => "{start}{ending}")
+  for count in 1..=lines.size {
+    (annotated, _) = analyze(lines[..count], 9) catch _ { return }
+    (again, _) = analyze(annotated.trim_suffix("\n").split('\n').map(line => "{line}"), 9)
+    expect again.replace("\r", "") == annotated.replace("\r", "")
+    expect annotated.contains(" # dead: 1\n") == (count > 1)
+  }
+}
+
 test "a trace is rejected at its first misuse, and annotated up to there" (seed: u64) {
   var rng = random.new(seed), model = Model()
   events = random_trace(seed, 120)

@@ -65,16 +65,25 @@ spec fn is_target(word: [u8], target: ObjectId?) -> Bool {
   if target is some(object) { is_number(word, object) } else { word == "null" }
 }
 
-// Returns the line's event, or none if the line is blank or only a comment.
+// Says that a comment has text which would be a line of its own if a CR ended lines.
+spec fn hides_text(line: [u8]) -> Bool {
+  any at in 0..line.size {
+    line[at] is not ' ' | '\t' | '\r'
+      and any cr in 0..at { line[cr] == '\r' and line[..cr].has('#') }
+  }
+}
+
+// Returns the line's event, or none if the line is blank or only a comment. An event's old
+// annotations have to have been dropped.
 pub fn parse(line: [u8]) -> Event? fails SyntaxError {
   claim never panics
 
   // It accepts every line in the format, and no other but a blank one or a comment.
   claim every event: Event {
-    (succeeds and result == event) == spells(words_of(line), event)
+    (succeeds and result == event) == (spells(words_of(line), event) and not hides_text(line))
   }
 
-  claim (succeeds and result is none) == (words_of(line).size == 0)
+  claim (succeeds and result is none) == (words_of(line).size == 0 and not hides_text(line))
 
   var words = line[..line.find_or_end('#')].words()
   keyword = try words.next()

@@ -26,6 +26,7 @@
 10. When a message says where an object died, that's exactly the line of the latest death of an
     object with that number.
 11. `--annotate` never replaces the file that the trace is read from, however it was opened.
+12. The annotated copy of an accepted trace is accepted too, with the same deaths.
 
 ## Other rules that a user would notice
 - A rejected trace has no report, and leaves the `--annotate` file as it was. With `--annotate -`,
@@ -38,6 +39,8 @@
   250,000 objects have died on later lines (rule 6), whatever `--every` is (rule 2).
 - An event's `# dead:` comments in the input are dropped, and worked out again. Such a comment has
   only numbers and blanks, up to the next `#` or the end of the line. Other comments are kept.
+- A line that has text after a CR in its comment gets the message about that, whatever else is wrong
+  with it. A CR before the comment is a blank.
 - The annotated trace ends each line with LF, whatever the input used.
 - A TRACE file is read up to the size that it had when it was opened. If it shrinks before that's
   been read, the command fails with exit code 2. One that gives its size as 0, as the kernel's

@@ -51,6 +51,10 @@ Two warnings about the annotated file:
 Objects and fields are decimal numbers of up to 64 bits, such as addresses and offsets. A root is an
 `r` and such a number, and a target is an object or `null`. A `#` starts a comment.
 
+A line ends with LF or CR LF, and a CR alone doesn't end one. So that no event can hide in a comment,
+a line is malformed if its comment has a CR with anything after it but spaces, tabs and CRs. That
+goes for a line with no event too. An event's old `# dead:` annotations are dropped first.
+
 The trace is rejected at the first line that's malformed, uses an object that isn't alive, allocates
 a live object's number, or takes the bytes allocated past 2^63 - 1. A dead object's number is free
 to be allocated again.
@@ -198,7 +202,8 @@ below:
 Reading (src/trace.stet, src/scanner.stet, src/window.stet):
 - No line can crash the scanner or the plain parser. That assumes that a window has at most 2^30
   lines. Windows are cut at that size, which isn't proved.
-- The plain parser returns an event for exactly the lines that spell one in the format above.
+- The plain parser returns an event for exactly the lines that spell one in the format above. It
+  accepts no line, with or without an event, whose comment has text after a CR.
 - The scanner reads a line as the same event that the plain parser would, and passes on no line that
   still has a CR or an old annotation. Removing those is only tested.
 
@@ -279,6 +284,8 @@ It stops with a panic if any of these is false:
 - An object whose fields are cleared gives back their room. How much room a Map keeps can't be seen,
   so the test estimates that.
 - Old annotations are dropped and other comments are kept, in any order on a line.
+- A trace with some lines that end in CR alone is rejected, or has all of its events counted.
+- An accepted trace's annotated copy is accepted, with the same deaths.
 - A TRACE file that grows is read to its first size, and one that shrinks fails.
 - The built program gets every death right in ten traces of about a million events, and rejects
   each when a use of a dead object is added (test/scale.py).

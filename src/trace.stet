@@ -8,6 +8,8 @@
 
 must not panic
 
+const blanks = ascii_set(" \t\r")
+
 pub type ObjectId = u64
 pub type FieldId = u64
 pub type RootId = u64
@@ -26,6 +28,7 @@ pub table SyntaxError | message: Str {
   bad_root            | "expected a root, such as r0"
   bad_target          | "expected an object's number or null"
   extra_words         | "expected the end of the line"
+  lone_cr             | "a CR alone doesn't end a line, so this comment would hide what follows one"
 }
 
 // A line's words, up to any comment.
@@ -85,7 +88,11 @@ pub fn parse(line: [u8]) -> Event? fails SyntaxError {
 
   claim (succeeds and result is none) == (words_of(line).size == 0 and not hides_text(line))
 
-  var words = line[..line.find_or_end('#')].words()
+  hash = line.find_or_end('#')
+  cr = hash + line[hash..].find_or_end('\r')
+  if line.skip(cr, blanks) < line.size { fail SyntaxError.lone_cr }
+
+  var words = line[..hash].words()
   keyword = try words.next()
   event: Event = match keyword {
     "alloc" => :alloc(Allocation {

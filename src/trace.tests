@@ -26,6 +26,11 @@ test "a mistake says what was expected" {
   expect parse("root r0 1 2") fails :extra_words
 }
 
+test "only blanks can follow a CR in a comment" {
+  start = each("", "root r3 4", "root\rr3 4\r", "root")
+  expect parse("{start}#{each("\rx", " a\r \t\r#", "\r\u{c}", "#\r\u{0}")}") fails :lone_cr
+}
+
 test "a number that's too large is refused" {
   expect parse("alloc 18446744073709551615 9223372036854775807 r0") succeeds
   expect parse("alloc 18446744073709551616 8 r0") fails :bad_object

@@ -83,16 +83,15 @@ test "the scanner reads each line as the plain parser does" (seed: u64) {
     line = random_line(edit rng)
     var window = Window { text: concat([margin, "\n", line, "\n", margin, "\n"]) }
     window.scan()
-    expected = trace.parse(line) catch mistake {
+    tidy = tidied(concat([line, "\n"]))
+    expected = trace.parse(tidy[..tidy.size - 1]) catch mistake {
       expect window.mistake == mistake and window.events.count() == 0
       continue
     }
 
     expect window.mistake is none and window.line_count() == 3
     expect (if window.events.count() == 0 { none } else { window.event(0) }) == expected
-    if expected is not none {
-      expect concat([window.text_of(0), "\n"]) == tidied(concat([line, "\n"]))
-    }
+    if expected is not none { expect concat([window.text_of(0), "\n"]) == tidy }
   }
 }
 

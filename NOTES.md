@@ -1,10 +1,7 @@
 # Notes
 
 ## Open questions
-- Is it enough that a piped trace only has its recent deaths named? The ticket "Say where a dead
-  object died" asks for the line of any death. But a pipe can't be read twice, and remembering every
-  death would break rule 6, so rule 6 stands. Naming them all would take a temporary file that grows
-  with the trace, and package.stet doesn't allow the command one.
+None.
 
 ## Rules that must always hold
 1. An object dies at the first event after which no root leads to it, just as tracing after every
@@ -31,20 +28,24 @@
 ## Other rules that a user would notice
 - A rejected trace has no report, and leaves the `--annotate` file as it was. With `--annotate -`,
   every line before the rejected one is printed, with its deaths.
-- A use of a dead object is rejected with the line that killed it, however long ago, if the trace is
-  a file, as TRACE or by `< FILE`. The file is read again to find that line. If that fails, or isn't
+- Three kinds of file are read like a pipe: a standard input that isn't at its file's start, one
+  that's open for writing too, and any file that gives its size as 0, as the kernel's files do. They
+  lose the next two rules: an old death isn't named, and they're read to wherever they end, so one
+  that shrinks can give exit code 0.
+- With any other file, as TRACE or by `< FILE`, a use of a dead object is rejected with the line that
+  killed it, however long ago. The file is read again to find that line. If that fails, or isn't
   rejected for the same object at the same line, the message is as for a number that was never
   allocated.
-- From a pipe, or anything else that can't be read again, a death's line is given only if fewer than
-  250,000 objects have died on later lines (rule 6), whatever `--every` is (rule 2).
+- Such a file is read up to the size that it had when it was opened. If it shrinks before that's
+  been read, the command fails with exit code 2.
+- From a pipe, or a file that's read like one, a death's line is given only if fewer than 250,000
+  objects have died on later lines (rule 6), whatever `--every` is (rule 2). No temporary file is
+  used to name the older ones.
 - An event's `# dead:` comments in the input are dropped, and worked out again. Such a comment has
   only numbers and blanks, up to the next `#` or the end of the line. Other comments are kept.
 - A line that has text after a CR in its comment gets the message about that, whatever else is wrong
   with it. A CR before the comment is a blank.
 - The annotated trace ends each line with LF, whatever the input used.
-- A TRACE file is read up to the size that it had when it was opened. If it shrinks before that's
-  been read, the command fails with exit code 2. One that gives its size as 0, as the kernel's
-  files do, is read to its end like a pipe.
 - Of two events that killed as many bytes, the earlier ranks higher.
 - An object of 0 bytes fits in a full nursery. A size that's given twice has two rows.
 - Sites are told apart by their bytes, so two that differ only in control characters, or in bytes

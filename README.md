@@ -69,10 +69,25 @@ is alive, the message is about the one that's stored into. Where there's no line
 
     merlin: line 9: object 2 is dead, or was never allocated
 
-A file, as TRACE or by `< FILE`, is read again to find the death, however long ago it was. If the
-file has changed so that it's no longer rejected there for that object, no line is given. A pipe
-can't be read again, so its death is only named if fewer than 250,000 objects have died on later
-lines. For an older one, save the trace to a file first.
+A file is read again to find the death, however long ago it was. If the file has changed so that
+it's no longer rejected there for that object, no line is given. A pipe can't be read again, so its
+death is only named if fewer than 250,000 objects have died on later lines. For an older one, save
+the trace to a file first.
+
+### Files that are read like a pipe
+
+That second reading is for a TRACE, or for a plain `< FILE`. These files are read once, in order,
+just as a pipe is:
+- A standard input that isn't at its file's start, as in `{ read -r header; merlin; } < FILE`. The
+  trace is the rest of the file, and its lines are counted from there.
+- A standard input that's open for writing too, as by `<> FILE` or Python's `TemporaryFile()`.
+- A file that gives its size as 0, as the kernel's files do.
+
+With those you lose two things. An old death isn't named, as above. And a change of size isn't
+noticed: the trace ends wherever the file then does, so one that shrinks during the run can give
+exit code 0, with the results for a part of it. Any other file is read up to the size that it had at
+the start, and gives exit code 2 if it shrinks before that's been read. To get both back, give the
+file as TRACE, or first save the rest of it with `cat > rest.trace`.
 
 ## The output
 
@@ -277,6 +292,9 @@ It stops with a panic if any of these is false:
 - The death in a message is the model's, for each kind of use in random traces, from a file and from
   a pipe. With 249,999 later deaths the built program names it from both, and with 250,000 only from
   a file, at four intervals (test/old_deaths.py).
+- A file on standard input is read like a pipe just when it's been partly read or is open for
+  writing. That's tried with an old death, and with a file that shrinks or grows
+  (test/standard_input.py).
 - Memory doesn't grow with the length of the trace. The test counts the items in the stages'
   collections, over twelve traces with a small heap, with and without nurseries, sites and a log of
   deaths (src/memory.tests). A new collection has to be added to those counts by hand. The sizes

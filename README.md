@@ -55,6 +55,12 @@ A line ends with LF or CR LF, and a CR alone doesn't end one. So that no event c
 a line is malformed if its comment has a CR with anything after it but spaces, tabs and CRs. That
 goes for a line with no event too. An event's old `# dead:` annotations are dropped first.
 
+A last line without LF is taken as whole, since nothing shows whether it was cut. So if a tracer
+crashed or is still writing, that line can give a wrong death: `root r1 12` that has lost its last
+digit is `root r1 1`, which may kill 12. To drop such a line, keep only those that end in LF:
+
+    head -n "$(wc -l < app.trace)" app.trace > whole.trace
+
 The trace is rejected at the first line that's malformed, uses an object that isn't alive, allocates
 a live object's number, or takes the bytes allocated past 2^63 - 1. A dead object's number is free
 to be allocated again.

@@ -224,6 +224,13 @@ test "a CR that hides nothing is kept" with scenarios {
   })
 }
 
+test "a last line without LF is taken as whole" with scenarios {
+  input = "alloc 1 8 r0\nalloc 12 8 r1\nroot r1 1"
+  with_tool(() => {
+    expect run_command("-a -", input: input) == CommandResult { stdout: "{input} # dead: 12\n" }
+  })
+}
+
 test "a trace that can't be read" with scenarios {
   with_tool(() => {
     expect run_command("x")

@@ -50,6 +50,14 @@ cmp run7 original
 # Standard input isn't the trace if there's a TRACE.
 expect_exit 0 "$PROGRAM" in --annotate annotated < annotated
 
+# README.md's way to drop a line that was cut short leaves a whole trace as it is.
+printf 'alloc 1 8 r0\nalloc 12 8 r1\n' > whole
+{ cat whole; printf 'root r1 1'; } > cut
+for trace in cut whole; do
+  head -n "$(wc -l < $trace)" $trace | expect_exit 0 "$PROGRAM" -a -
+  cmp out whole
+done
+
 printf 'root r1 1\n' >> in
 expect_exit 1 "$PROGRAM" in
 expect_text err 'line 3: object 1 died at line 2'

@@ -93,6 +93,39 @@ test "the output is the same however often it collects" with scenarios {
   })
 }
 
+test "a list that's been moved among its siblings dies with its last link" with scenarios {
+  input = """
+    alloc 1 32 r0 # page
+    alloc 2 32 r1 # list A
+    store 2 0 1
+    store 1 1 2
+    store 1 2 2
+    alloc 3 32 r1 # list B
+    store 3 0 1
+    store 3 3 2
+    store 2 4 3
+    store 1 2 3
+    alloc 4 16 r1 # a row of A
+    store 4 0 2
+    store 2 1 4
+    root r1 2 # move A after B
+    store 1 1 3
+    store 3 3 null
+    store 2 4 null
+    store 2 3 3
+    store 3 4 2
+    store 1 2 2
+    root r1 null
+    store 1 2 3 # drop A
+    store 3 4 null
+    """
+
+  with_tool(() => {
+    expect run_command("-a -", input: "{input}\n")
+      == CommandResult { stdout: "{input} # dead: 2 4\n" }
+  })
+}
+
 test "a dead object is rejected at the line that uses it" with scenarios {
   with_tool(() => {
     input = "{sample}\nstore 1 0 3\nnonsense\n"
@@ -371,6 +404,16 @@ test "--annotate can't name the trace" with scenarios {
     expect run_command("in -a ./in")
       == CommandResult { exit_code: 2, stderr: "merlin: --annotate names the trace itself\n" }
     expect read_file("in") == sample
+  })
+}
+
+test "--annotate saves over a file that isn't the trace" with scenarios {
+  with_tool(() => {
+    write_file("T", "# run 7\nalloc 9 8 r0\n")
+    input = "alloc 1 8 r0\n"
+    expect run_command("-a T", input: input)
+      == CommandResult { stdout: run_command("", input: input).stdout }
+    expect run_command("T -a -") == CommandResult { stdout: input }
   })
 }
 

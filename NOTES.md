@@ -32,9 +32,9 @@ None.
   that's open for writing too, and any file that gives its size as 0, as the kernel's files do. They
   lose the next two rules: an old death isn't named, and they're read to wherever they end, so one
   that shrinks can give exit code 0.
-- With any other file, as TRACE or by `< FILE`, a use of a dead object is rejected with the line that
-  killed it, however long ago. The file is read again to find that line. If that fails, or isn't
-  rejected for the same object at the same line, the message is as for a number that was never
+- With any other file, as TRACE or by `< FILE`, a use of a dead object is rejected with the line
+  that killed it, however long ago. The file is read again to find that line. If that fails, or
+  isn't rejected for the same object at the same line, the message is as for a number that was never
   allocated.
 - Such a file is read up to the size that it had when it was opened. If it shrinks before that's
   been read, the command fails with exit code 2.

@@ -51,9 +51,9 @@ Two warnings about the annotated file:
 Objects and fields are decimal numbers of up to 64 bits, such as addresses and offsets. A root is an
 `r` and such a number, and a target is an object or `null`. A `#` starts a comment.
 
-A line ends with LF or CR LF, and a CR alone doesn't end one. So that no event can hide in a comment,
-a line is malformed if its comment has a CR with anything after it but spaces, tabs and CRs. That
-goes for a line with no event too. An event's old `# dead:` annotations are dropped first.
+A line ends with LF or CR LF, and a CR alone doesn't end one. So that no event can hide in a
+comment, a line is malformed if its comment has a CR with anything after it but spaces, tabs and
+CRs. That goes for a line with no event too. An event's old `# dead:` annotations are dropped first.
 
 A last line without LF is taken as whole, since nothing shows whether it was cut. So if a tracer
 crashed or is still writing, that line can give a wrong death: `root r1 12` that has lost its last
@@ -186,7 +186,8 @@ These times are for four cores. The server trace is what `python3 test/server.py
 | The server, for the report alone | 20 million | 0.6 s | 91 MB |
 | The server, with the annotated trace saved | 20 million | 0.9 s | 97 MB |
 | Lists, queues, caches and trees (test/shapes.py) | 2 to 4 million | 0.07 to 0.6 s | 24 to 136 MB |
-| Random graphs (test/shapes.py) | 1.3 million | 3 s | 74 MB |
+| Random graphs (test/shapes.py) | 1.3 million | 1.3 to 2.5 s | 80 MB |
+| Edits to a document tree (test/documents.py) | 1.5 to 3.6 million | 0.06 to 2 s | 30 to 240 MB |
 | A heap of a few objects | 90 million | 3.5 s | 27 MB |
 | examples/cache.trace | 9 | 3 ms | 3 MB |
 
@@ -202,10 +203,27 @@ the server trace is rejected in 2.7 s. From a pipe there's no second reading, an
 for the log of deaths instead: up to an eighth more time, about 6 MB, and about 50 bytes for each
 object of an event that kills many at once.
 
-It's slower when the only way into a large cyclic structure keeps moving, as in the random graphs,
-because each move needs a search. At worst each event searches the whole heap, as when a doubly
-linked list's only root jumps from end to end, which took 2 ms a jump for 10,000 objects. A tree
-with parent pointers is such a structure too: with 100,000 objects, 100,000 jumps took 10 s.
+### What's slow or large
+
+Editing a tree that one root holds is quick, at any depth and beside other structures, as long as
+each edit only uses objects that are near it or in roots. That's measured, and isn't guaranteed.
+These cost more, though the output is the same:
+
+- **The only way into a large cyclic structure keeps moving.** Each move needs a search, as in the
+  random graphs, and at worst of the whole heap. A doubly linked list's only root that jumped from
+  end to end took 1.4 ms a jump for 10,000 objects. A tree with parent pointers is such a structure
+  too, and with 100,000 objects a jump took 0.2 to 0.4 ms.
+- **A long doubly linked list is cut in two, and used at the cut before it's joined.** That happens
+  if a trace clears a row's links before it joins the row's neighbors, and no root holds those. One
+  of them can then only be reached from the far end, which took 2.7 ms an edit in lists of 30,000.
+  It's quick if the neighbors are joined first, or are held in roots.
+- **A large structure is reached through objects that are newer than it is.** Examples are a list or
+  a log that grows at its head, and a tree whose nodes are moved or inserted before older ones.
+  These can need the forest of paths, and then every live object takes some 400 bytes, which is
+  about four times the server's. A list of a million objects took 380 MB and 0.9 s.
+- **`--every` is small, for a trace that needs the forest.** Each collection can then take time in
+  proportion to the whole heap. With `--every 1000`, that list took 55 s, and a document beside a
+  growing log took 14 s in place of 0.8 s. Leave the option out.
 
 ## What's proved and what's tested
 
@@ -238,8 +256,8 @@ Finding the dead (src/sweep.stet, src/usual_steps.stet, src/tracker.stet):
 - Objects that reach one another are alive or dead together.
 - An event is refused exactly when it uses a dead object, or allocates a live one's number. This is
   only tested while the forest of paths is in use (see "How it works"), which an ordinary trace can
-  cause, such as a long list that grows at its head. Finding the object that a number stands for is
-  only tested too, and so is the limit on bytes.
+  cause, such as a long list that grows at its head, or edits to a document tree. Finding the object
+  that a number stands for is only tested too, and so is the limit on bytes.
 
 Dating them (src/merlin.stet, src/origins.stet):
 - Each dead object gets one stamp: the latest that leads to it through dead objects. So the members
@@ -313,6 +331,8 @@ It stops with a panic if any of these is false:
 - A TRACE file that grows is read to its first size, and one that shrinks fails.
 - The built program gets every death right in ten traces of about a million events, and rejects
   each when a use of a dead object is added (test/scale.py).
+- It gets every death right in 19 large document trees, each within 15 s of processor time. They
+  differ in depth, links, edits and the structures beside them (test/documents.py).
 - Its output for three server traces of a million events is the same at four intervals.
 - The ranking matches a sort.
 - The annotated file is saved whole or not at all. It isn't saved over the trace, under any name,

@@ -1,5 +1,5 @@
 #!/usr/bin/env python3
-"""Gives the built program, $PROGRAM, a file as standard input, opened in every way that it can be."""
+"""Gives the built program, $PROGRAM, a file as standard input, opened in several ways."""
 import itertools
 import os
 import subprocess
@@ -53,7 +53,8 @@ def check_saving():
             write("other", contents)
             with opened("trace", mode, position) as file:
                 assert run(*operand, "-a", "other", stdin=file) == (0, ""), case
-            assert read("other") == contents[position:].replace(b"2 8 r0", b"2 8 r0 # dead: 1"), case
+            annotated = contents[position:].replace(b"2 8 r0", b"2 8 r0 # dead: 1")
+            assert read("other") == annotated, case
 
 
 def check_saving_from_streams():
@@ -65,7 +66,7 @@ def check_saving_from_streams():
 
 
 def ways_to_open():
-    """Yields a mode, a position, and whether README.md says that such a file is read like a pipe."""
+    """Yields a mode, a position, and whether README.md says that it's read like a pipe."""
     for mode, position in itertools.product(MODES, [0, len(HEADER)]):
         yield mode, position, mode != "read" or position > 0
 

@@ -75,10 +75,10 @@ is alive, the message is about the one that's stored into. Where there's no line
 
     merlin: line 9: object 2 is dead, or was never allocated
 
-A file is read again to find the death, however long ago it was. If the file has changed so that
-it's no longer rejected there for that object, no line is given. A pipe can't be read again, so its
-death is only named if fewer than 250,000 objects have died on later lines. For an older one, save
-the trace to a file first.
+A file is read again to find the death, however long ago it was. If that fails, or the file has
+changed so that it's no longer rejected there for that object, no line is given. A pipe can't be
+read again, and no temporary copy is made, so its death is only named if fewer than 250,000 objects
+have died on later lines. For an older one, save the trace to a file first.
 
 ### Files that are read like a pipe
 

@@ -266,8 +266,16 @@ test "a last line without LF is taken as whole" with scenarios {
 
 test "a trace that can't be read" with scenarios {
   with_tool(() => {
-    expect run_command("x")
-      == CommandResult { exit_code: 2, stderr: "merlin: \"x\": no such file or folder\n" }
+    stderr = "merlin: \"missing.trace\": no such file or folder\n"
+    expect run_command("missing.trace {each("", "--sites")}")
+      == CommandResult { exit_code: 2, stderr }
+  })
+}
+
+test "if neither file can be opened, the message is about the annotated one" with scenarios {
+  with_tool(() => {
+    expect run_command("missing.trace -a nowhere/out {each("", "--every 1")}")
+      == CommandResult { exit_code: 2, stderr: "merlin: \"nowhere/out\": no such file or folder\n" }
   })
 }
 
@@ -401,9 +409,11 @@ test "a rejected trace is printed up to that line, and isn't saved" with scenari
 
 test "--annotate can't name the trace" with scenarios {
   with_tool(() => {
-    expect run_command("in -a ./in")
+    trace = each(sample, "# run 7\nalloc 1 8 r0\nalloc 2 8 r0\n")
+    write_file("T", trace)
+    expect run_command("T -a ./T")
       == CommandResult { exit_code: 2, stderr: "merlin: --annotate names the trace itself\n" }
-    expect read_file("in") == sample
+    expect read_file("T") == trace
   })
 }
 
@@ -859,5 +869,156 @@ test "the workers' nurseries and sites agree with the model" (seed: u64) with sc
     expect result.exit_code == 0 and result.stdout.starts_with(usual)
     expect rows_of(result.stdout[usual.size..])
       == expected_tuning(lines, [200, 1 << 30], lists_sites: true, top: default_top)
+  })
+}
+
+test "a byte order mark is dropped, and a comment that isn't an annotation is kept" with scenarios {
+  input = "\u{feff}alloc 1 8 r0\r\n# dead: 1\r\nalloc 2 8 r0 # dead: code\r\n"
+  stdout = "alloc 1 8 r0\n# dead: 1\nalloc 2 8 r0 # dead: code # dead: 1\n"
+  with_tool(() => {
+    expect run_command("-a -", input: input) == CommandResult { stdout }
+  })
+}
+
+test "a dead object's number can be allocated again, and a live one's can't" with scenarios {
+  start = "alloc 1 8 r0\nalloc 2 8 r1\nstore 1 0 2\nalloc 3 8 r1\n"
+  with_tool(
+    () => expect_rejected(
+      "-a -",
+      "{start}alloc 4 8 r1\nalloc 3 8 r2\nalloc 2 8 r1\n",
+      "line 7: object 2 is allocated again while it's still alive",
+      stdout: "{start}alloc 4 8 r1 # dead: 3\nalloc 3 8 r2\n",
+    )
+  )
+}
+
+test "the allocation that takes the bytes past 2^63 - 1 is rejected" with scenarios {
+  with_tool(
+    () => expect_rejected(
+      "-a -",
+      "alloc 1 9223372036854775807 r0\nalloc 2 0 r0\nalloc 3 1 r0\n",
+      "line 3: the allocations add up to more than 9223372036854775807 bytes",
+      stdout: "alloc 1 9223372036854775807 r0\nalloc 2 0 r0 # dead: 1\n",
+    )
+  )
+}
+
+test "a malformed line is rejected before a later misuse" with scenarios {
+  input = "alloc 1 8 r0\n\nstore 1 next 1\nroot r1 9\n"
+  with_tool(() => expect_rejected("", input, "line 3: expected a field's number"))
+}
+
+test "of two events that killed as many bytes, --top keeps the earlier" with scenarios {
+  input = """
+    alloc 1 8 r0
+    alloc 2 32 r1
+    store 1 0 2
+    alloc 3 32 r1
+    store 1 0 3
+    root r1 null
+    store 1 0 null # second
+    alloc 4 8 r0
+    root r0 null
+
+    """
+
+  stdout = """
+    9 events: 4 allocations, 3 stores, 2 root changes
+
+                      objects  bytes
+    allocated               4     80
+    died                    4     80
+    alive at the end        0      0
+
+    Lifetimes in events
+    from  to  objects  bytes  so far
+       1   1        1      8   25.0%  ###############
+       2   3        2     64   75.0%  ##############################
+       4   7        1      8  100.0%  ###############
+
+    Lifetimes in bytes allocated
+    from   to  objects  bytes  so far
+       0    0        2     40   50.0%  ##############################
+       1    1        0      0   50.0%
+       2    3        0      0   50.0%
+       4    7        0      0   50.0%
+       8   15        0      0   50.0%
+      16   31        0      0   50.0%
+      32   63        1     32   75.0%  ###############
+      64  127        1      8  100.0%  ###############
+
+    Stores that killed the most bytes
+    line  objects  bytes  event
+       5        1     32  store 1 0 3
+
+    Root changes that killed the most bytes
+    line  objects  bytes  event
+       8        1      8  alloc 4 8 r0
+
+    """
+
+  with_tool(() => {
+    expect run_command("--top 1", input: input) == CommandResult { stdout }
+  })
+}
+
+test "a size that's given twice has two rows, and (none) is the site of no comment" with scenarios {
+  input = """
+    alloc 1 10 r0 # A
+    alloc 2 0 r1 # (none)
+    alloc 3 0 r1
+    alloc 4 1 r0 # A
+
+    """
+
+  stdout = """
+    4 events: 4 allocations, 0 stores, 0 root changes
+
+                      objects  bytes
+    allocated               4     11
+    died                    2     10
+    alive at the end        2      1
+
+    Lifetimes in events
+    from  to  objects  bytes  so far
+       1   1        1      0   50.0%  ##############################
+       2   3        1     10  100.0%  ##############################
+
+    Lifetimes in bytes allocated
+    from  to  objects  bytes  so far
+       0   0        1      0   50.0%  ##############################
+       1   1        1     10  100.0%  ##############################
+
+    Stores that killed the most bytes: none
+
+    Root changes that killed the most bytes
+    line  objects  bytes  event
+       4        1     10  alloc 4 1 r0 # A
+       3        1      0  alloc 3 0 r1
+
+    Nurseries, in bytes
+    size  collections  died young  promoted  too large  still young  worst  survival
+      10            1           0        10          0            1     10    100.0%
+      10            1           0        10          0            1     10    100.0%
+
+    Sites that allocated the most bytes
+    objects  bytes  alive  mean life  site
+          2     11      1          1  A
+          2      0      0          0  (none)
+
+    Sites that killed the most bytes
+    events  objects  bytes  site
+         1        1     10  A
+         1        1      0  (none)
+
+    Sites that had the most bytes promoted from a nursery of 10
+    promoted  survival  site
+          10    100.0%  A
+
+    """
+
+  with_tool(() => {
+    expect run_command("--nursery 10 --nursery 10 --sites", input: input)
+      == CommandResult { stdout }
   })
 }

@@ -3,13 +3,12 @@ part of main
 // Syncs the annotated trace while it's still being written, so that the sync which ends the save
 // has little left to wait for. The save itself is std's, and is no different for this.
 
-// The disk is asked to start whenever this much more has been written.
-const default_sync_step = 16 << 20
-
 const draft_changed = tasks.Notify.new()
 
 type DraftState {
-  step: Int,
+  // The disk is asked to start whenever this much more has been written. A test makes it small, so
+  // that a short trace is synced early too.
+  step: Int = 16 << 20,
   file: FileId? = none,
   unsynced_bytes: Int = 0,
   is_syncing: Bool = false,
@@ -18,6 +17,8 @@ type DraftState {
 }
 
 locked port Draft = DraftState { begin, add, start_sync, end_sync, close, sync_failure }
+
+default Draft = DraftState {}
 
 type SyncRequest = sync(FileId) | stop
 

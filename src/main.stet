@@ -156,11 +156,9 @@ fn run_worker(worker: Worker, options: Options, settings: Settings) {
 }
 
 // If it fails, it leaves the trace in `source`.
-fn run_on_all_cores(options: Options, settings: Settings, edit source: Source, sync_step: Int) {
+fn run_on_all_cores(options: Options, settings: Settings, edit source: Source) {
   is_saving = options.annotated?.path() is not none
-  with Jobs = Schedule(settings),
-      Draft = DraftState { step: sync_step },
-      UsedSource = SourceHolder {} {
+  with Jobs = Schedule(settings), UsedSource = SourceHolder {} {
     cores.each(Worker.all.size + Int(is_saving), core => {
       if Worker.all.get(core) is some(worker) {
         run_worker(worker, options, settings)
@@ -226,7 +224,7 @@ fn with_death(rejection: Rejection, options: Options, edit source: Source) -> Re
   rejection
 }
 
-fn run(options: Options, sync_step: Int) {
+fn run(options: Options) {
   if options.annotated?.path() is some(file) and is_trace(file, options.trace?.path()) {
     fail OverwritesTrace {}
   }
@@ -250,7 +248,7 @@ fn run(options: Options, sync_step: Int) {
     if cores.count() == 1 or (options.interval is some(lines) and lines < min_shared_interval) {
       write_results(options, write => analyze_on_one_core(options, settings, edit source, write))
     } else {
-      run_on_all_cores(options, settings, edit source, sync_step)
+      run_on_all_cores(options, settings, edit source)
     }
   } catch Rejection(rejection) {
     fail with_death(rejection, options, edit source)
@@ -261,9 +259,9 @@ fn report_error(exit_code: u8, message: Str) -> u8 {
   io.report(exit_code, "merlin: {system.unquoted_line(message)}")
 }
 
-fn run_command_line(sync_step: Int) -> u8 {
+fn main() -> u8 {
   options = cli.read<Options>("merlin") catch e { return cli.report(e) }
-  run(options, sync_step) catch e {
+  run(options) catch e {
     return match e {
       Rejection(rejection) => report_error(1, rejection.message())
       OverwritesTrace(_) => report_error(2, "--annotate names the trace itself")
@@ -273,5 +271,3 @@ fn run_command_line(sync_step: Int) -> u8 {
 
   0
 }
-
-fn main() -> u8 { run_command_line(default_sync_step) }

@@ -431,7 +431,9 @@ test "whatever fails, the annotated trace is saved whole or not at all" with sce
   with_tool(() => check_all_or_nothing("in -a out --every 5"))
 }
 
-fn main_that_syncs_often() -> u8 { run_command_line(sync_step: 1) }
+fn main_that_syncs_often() -> u8 {
+  with Draft = DraftState { step: 1 } { main() }
+}
 
 test "the same goes for a trace that the workers share, and sync as they go" with scenarios {
   long = "#{"x".repeat(600_000)}{"\n".repeat(600)}{sample}"  // A save buffers less than this.

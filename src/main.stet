@@ -13,6 +13,7 @@ import ./death_log { DeathLog }
 import ./nursery { NurserySize }
 import ./pipeline { Jobs, Schedule, Worker }
 import ./ranking { Limit }
+import ./source { Source }
 
 // With fewer lines than this in a window, passing it between cores costs more than it saves.
 const min_shared_interval = 256
@@ -48,59 +49,15 @@ Options is cli.Cli {
 
 data OverwritesTrace {}
 
-// A regular file is read straight into a window, up to the size that it had when it was opened.
-data SizedFile { file: io.File, size: Size, at: Size = 0 }
-type Source = unopened | file(SizedFile) | stream(io.Reader)
+// A worker can't edit a variable of the task that started it. So the source is passed through this
+// to the reader, and back again for a second reading.
+type SourceSlot { source: Source? }
 
-fn open(path: Path?) -> Source {
-  file = io.open(path else return :stream(io.stdin()))
-  stat = file.stat()
-  if stat.kind is :file and stat.size > 0 {
-    :file(SizedFile { file, size: stat.size })
-  } else {
-    :stream(file.into_reader())
-  }
-}
+locked port SharedSource = SourceSlot { put, remove }
 
-fn Source.read(edit self, path: Path?, edit into: [u8]) -> Int {
-  if self is :unopened { self = open(path) }
-  match edit self {
-    :unopened => panic("it was just opened")
-    :file(sized) => {
-      count = min(sized.size - sized.at, into.size)
-      if sized.file.read_at(sized.at, edit into[..count]) < count { fail sized.file.error(:busy) }
-      sized.at += count
-      count
-    }
-    :stream(reader) => {
-      count = min(reader.fill(1), into.size)
-      into[..count].copy_from(reader.buffered()[..count])
-      reader.skip(count)
-      count
-    }
-  }
-}
+fn SourceSlot.put(edit self, take source: Source) { @source = source }
 
-// Goes back to the start of the trace, or returns false if it can't be read again.
-fn Source.rewind(edit self) -> Bool {
-  match edit self {
-    :unopened => false
-    :file(sized) => {
-      sized.at = 0
-      true
-    }
-    :stream(reader) => reader.size() is not none and reader.seek(0)
-  }
-}
-
-// Passes the source from the worker that read it back to main's task.
-type SourceHolder { source: Source = :unopened }
-
-locked port UsedSource = SourceHolder { put, remove }
-
-fn SourceHolder.put(edit self, take source: Source) { @source = source }
-
-fn SourceHolder.remove(edit self) -> Source { replace(edit @source, :unopened) }
+fn SourceSlot.remove(edit self) -> Source { @source.take() else panic("it's always put back") }
 
 // `analyze` passes on the annotated trace in pieces, and returns the report.
 fn write_results(
@@ -114,18 +71,13 @@ fn write_results(
 }
 
 fn analyze_on_one_core(
-  options: Options,
   settings: Settings,
   edit source: Source,
   write: fn([u8]) fails io.Error,
 ) -> Text {
   var analyzer = Analyzer(settings), batch = settings.new_batch(), cutter = Cutter()
   while not batch.is_last {
-    batch.fill(
-      edit cutter,
-      analyzer.wanted_lines(),
-      (edit into) => source.read(options.trace?.path(), edit into),
-    )
+    batch.fill(edit cutter, analyzer.wanted_lines(), (edit into) => source.read(edit into))
     analyzer.read(edit batch)
     batch.finish(write)
   }
@@ -146,29 +98,42 @@ fn run_worker(worker: Worker, options: Options, settings: Settings) {
       })
     }
     :reader => {
-      var source = Source.unopened
-      pipeline.run_reader((edit into) => source.read(options.trace?.path(), edit into))
-      UsedSource.put(source)
+      var source = SharedSource.remove()
+      pipeline.run_reader((edit into) => source.read(edit into))
+      SharedSource.put(source)
     }
     :namer => pipeline.run_namer()
     :replayer => pipeline.run_replayer()
   }
 }
 
-// If it fails, it leaves the trace in `source`.
-fn run_on_all_cores(options: Options, settings: Settings, edit source: Source) {
+fn run_workers(options: Options, settings: Settings) {
   is_saving = options.annotated?.path() is not none
-  with Jobs = Schedule(settings), UsedSource = SourceHolder {} {
+  with Jobs = Schedule(settings) {
     cores.each(Worker.all.size + Int(is_saving), core => {
       if Worker.all.get(core) is some(worker) {
         run_worker(worker, options, settings)
       } else {
         run_syncer()
       }
-    }) catch e {
-      source = UsedSource.remove()
-      fail e
+    })
+  }
+}
+
+fn run_on_all_cores(options: Options, settings: Settings, take source: Source) {
+  with SharedSource = SourceSlot { source } {
+    run_workers(options, settings) catch Rejection(rejection) {
+      fail with_death(rejection, settings.interval, SharedSource.remove())
     }
+  }
+}
+
+fn run_on_one_core(options: Options, settings: Settings, take source: Source) {
+  write_results(
+    options,
+    write => analyze_on_one_core(settings, edit source, write),
+  ) catch Rejection(rejection) {
+    fail with_death(rejection, settings.interval, source)
   }
 }
 
@@ -186,19 +151,10 @@ fn stat_of_stdin() -> io.Stat? {
   if Stdin.stat_file() is :ok(input) { input } else { io.stat("/dev/stdin") }
 }
 
-// Says whether the trace can be read again, as far as can be told before it's opened.
-fn is_sized_file(trace: Path?) -> Bool {
-  if trace is some(path) {
-    return io.stat(path) is some(stat) and stat.kind is :file and stat.size > 0
-  }
-
-  Stdin.stat_file() is :ok(input) and input.size > 0
-}
-
 // If a rejection doesn't say where its object died, this reads the trace again to find out. The
 // file may have changed, so the answer only counts if it's rejected for the same object at the same
 // line.
-fn with_death(rejection: Rejection, options: Options, edit source: Source) -> Rejection {
+fn with_death(rejection: Rejection, interval: Interval?, take source: Source) -> Rejection {
   // All that it can change is to add a death of the same object.
   claim result == rejection
     or (result.line == rejection.line
@@ -207,11 +163,11 @@ fn with_death(rejection: Rejection, options: Options, edit source: Source) -> Re
       and found.object == used)
 
   :misuse(:not_alive(object)) = rejection.reason else return rejection
-  settings = Settings { interval: options.interval, death_log: DeathLog.of_one(object) }
+  if not source.can_rewind() { return rejection }
+  settings = Settings { interval, death_log: DeathLog.of_one(object) }
   {
-    if source.rewind() {
-      _ = analyze_on_one_core(options, settings, edit source, _ => {})
-    }
+    source.rewind()
+    _ = analyze_on_one_core(settings, edit source, _ => {})
   } catch e {
     if e is Rejection(again)
         and again.line == rejection.line
@@ -229,6 +185,8 @@ fn run(options: Options) {
     fail OverwritesTrace {}
   }
 
+  source = Source.open(options.trace?.path())
+
   // A file's deaths aren't logged until one is needed, so that a sound trace pays nothing for them.
   settings = Settings {
     interval: options.interval,
@@ -236,22 +194,13 @@ fn run(options: Options) {
     top: options.top,
     nurseries: options.nurseries.map(size => size.bytes),
     lists_sites: options.sites,
-    death_log: if is_sized_file(options.trace?.path()) {
-      none
-    } else {
-      DeathLog(remembered_deaths)
-    },
+    death_log: if source.can_rewind() { none } else { DeathLog(remembered_deaths) },
   }
 
-  var source = Source.unopened
-  {
-    if cores.count() == 1 or (options.interval is some(lines) and lines < min_shared_interval) {
-      write_results(options, write => analyze_on_one_core(options, settings, edit source, write))
-    } else {
-      run_on_all_cores(options, settings, edit source)
-    }
-  } catch Rejection(rejection) {
-    fail with_death(rejection, options, edit source)
+  if cores.count() == 1 or (options.interval is some(lines) and lines < min_shared_interval) {
+    run_on_one_core(options, settings, source)
+  } else {
+    run_on_all_cores(options, settings, source)
   }
 }
 

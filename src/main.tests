@@ -297,26 +297,23 @@ fn results_if_changed(command: Str, before: Str, after: Str) -> List<CommandResu
   }
 }
 
-// The operations are to look at it, open it, get its size, read it and find its end.
+// The operations are to open it, get its size, read it and find its end.
 test "a trace is read up to the size that it had when it was opened" with scenarios {
   with_tool(() => {
     command = each("in", "in --every 1")
     (short, long) = ("{sample}\n", "{sample}\nroot r0 null\n")
     (of_short, of_long) = (run_command("", input: short), run_command("", input: long))
-    expect results_if_changed(command, short, long)
-      == [of_long, of_long, of_long, of_short, of_short]
+    expect results_if_changed(command, short, long) == [of_long, of_long, of_short, of_short]
 
     shrank = CommandResult { exit_code: 2, stderr: "merlin: \"in\": it's busy\n" }
-    expect results_if_changed(command, long, short)
-      == [of_short, of_short, of_short, shrank, of_long]
+    expect results_if_changed(command, long, short) == [of_short, of_short, shrank, of_long]
   })
 }
 
 test "a file that says it's empty is read to its end, like a pipe" with scenarios {
   with_tool(() => {
     (of_nothing, of_sample) = (run_command("", input: ""), run_command("in"))
-    expect results_if_changed("in", "", sample)
-      == [of_sample, of_sample, of_sample, of_sample, of_nothing]
+    expect results_if_changed("in", "", sample) == [of_sample, of_sample, of_sample, of_nothing]
   })
 }
 
@@ -342,7 +339,7 @@ test "a trace that grows after it's opened still has its death found" with scena
   before = "alloc 1 8 r0\nalloc 2 8 r0\nroot r1 1"
   with_tool(() => {
     results = results_if_changed("in", before, "{before}0\nalloc 3 8 r0\n")
-    expect results[3..].map(result => result.stderr)
+    expect results[2..].map(result => result.stderr)
       == List.filled(4, "merlin: line 3: object 1 died at line 2\n")
   })
 }
@@ -369,7 +366,8 @@ test "a trace that shrinks between two reads has no report, and isn't saved" wit
       expect read_file("out") == "as it was"
     }
 
-    expect failures == 2
+    // Its size is known before the four operations that start the save, and its two reads.
+    expect failures == 6
   })
 }
 

@@ -4,4 +4,4 @@ stet 55 sha384:26ddffcae810c9e652173bd82c143449b901fbec22662ef3d37be99e9c436ea6b
 limits src/main.stet
   may read $1, /dev/stdin
   may edit $--annotate
-  only src/main, src/source may use files
+  only src/source, src/overwriting, src/runner, src/early_sync may use files

@@ -1,10 +1,13 @@
 // Takes a trace a window at a time, and collects after each.
+import io
 import ./batch { Batch }
+import ./cutter { Cutter }
 import ./death_log { DeathLog }
 import ./names { Names }
 import ./nursery { Capacity }
 import ./ranking { Limit }
 import ./report { Report }
+import ./source { Source }
 import ./tracker { Tracker }
 import ./tuning { Tuning }
 
@@ -50,4 +53,20 @@ pub fn Analyzer.read(edit self, edit batch: Batch) {
   batch.release(edit @names)
   batch.settle(edit @report)
   batch.annotate()
+}
+
+// Passes on the annotated trace in pieces, and returns the report.
+pub fn analyze_on_one_core(
+  settings: Settings,
+  edit source: Source,
+  write: fn([u8]) fails io.Error,
+) -> Text {
+  var analyzer = Analyzer(settings), batch = settings.new_batch(), cutter = Cutter()
+  while not batch.is_last {
+    batch.fill(edit cutter, analyzer.wanted_lines(), (edit into) => source.read(edit into))
+    analyzer.read(edit batch)
+    batch.finish(write)
+  }
+
+  analyzer.report.text()
 }

@@ -1,11 +1,11 @@
-part of main
-
 // Syncs the annotated trace while it's still being written, so that the sync which ends the save
 // has little left to wait for. The save itself is std's, and is no different for this.
+import system { Disk, FileId, Fs, FsError, OpenFile, Overwrite }
+import tasks
 
 const draft_changed = tasks.Notify.new()
 
-type DraftState {
+pub type DraftState {
   // The disk is asked to start whenever this much more has been written. A test makes it small, so
   // that a short trace is synced early too.
   step: Int = 16 << 20,
@@ -16,7 +16,7 @@ type DraftState {
   failure: FsError? = none,
 }
 
-locked port Draft = DraftState { begin, add, start_sync, end_sync, close, sync_failure }
+pub locked port Draft = DraftState { begin, add, start_sync, end_sync, close, sync_failure }
 
 default Draft = DraftState {}
 
@@ -53,9 +53,9 @@ fn DraftState.close(edit self) -> Bool {
 fn DraftState.sync_failure(self) -> FsError? { @failure }
 
 // A save doesn't hand out its file, so this notes it as the calls go by.
-type DraftWatcher {}
+pub data DraftWatcher {}
 
-DraftWatcher is Disk {
+pub DraftWatcher is Disk {
   fn draft(self, folder: OpenFile, name: [u8], overwrite: Overwrite, mode: Int?) -> Disk.draft {
     answer = Disk.draft(folder, name, overwrite, mode)
     if answer is :ok(file) { Draft.begin(file.id()) }
@@ -74,19 +74,19 @@ DraftWatcher is Disk {
   forward unlink, keep_open, free_space, close, real_path
 }
 
-DraftWatcher is Fs {
+pub DraftWatcher is Fs {
   forward begin, read, write, list, list_with_stat, stat_path, prefetch, mkdir, mkdir_above
   forward rename, remove
 }
 
 // This needs a thread of its own, since it blocks.
-fn run_syncer() {
+pub fn run_syncer() {
   while draft_changed.wait_for_item(() => Draft.start_sync()) is :ok(:sync(file)) {
     Draft.end_sync(if Disk.sync(file, false) is :failed(reason) { reason } else { none })
   }
 }
 
 // A system may report a lost write only once. So the save has to fail if this returns a failure.
-fn stop_syncer() -> FsError? {
+pub fn stop_syncer() -> FsError? {
   if draft_changed.wait_until(() => Draft.close()) { Draft.sync_failure() } else { :canceled }
 }

@@ -1,10 +1,12 @@
 // These tests run the real main on a simulated machine.
 import sim
 import server/scenarios { CommandResult, check_all_or_nothing, read_file, run_command, write_file }
+import ./early_sync { Draft, syncing_after_each_write }
 import ./model { random_trace }
 import ./model_misuse { misused_trace }
 import ./model_report { Output, expected_output, lines_for, rows_of }
 import ./model_tuning { expected_tuning, lines_with_sites }
+import ./runner { min_shared_interval }
 
 const sample = """
   # A holder, and a cycle that it lets go of.
@@ -430,7 +432,7 @@ test "whatever fails, the annotated trace is saved whole or not at all" with sce
 }
 
 fn main_that_syncs_often() -> u8 {
-  with Draft = DraftState { step: 1 } { main() }
+  with Draft = syncing_after_each_write() { main() }
 }
 
 test "the same goes for a trace that the workers share, and sync as they go" with scenarios {
@@ -438,18 +440,6 @@ test "the same goes for a trace that the workers share, and sync as they go" wit
   scenarios.run(main_that_syncs_often, autostart: false, files: [("in", long)], () => {
     check_all_or_nothing("in -a out --every {min_shared_interval}")
   })
-}
-
-test "an early sync is waited for, and its failure is kept"
-    with Draft = DraftState { step: 1, is_syncing: true } {
-  tasks.all(
-    () => { expect stop_syncer() == :full },
-    () => {
-      _ = tasks.sleep(1s)
-      Draft.end_sync(:full)
-      Draft.end_sync(none)
-    },
-  )
 }
 
 test "--top keeps the lines that killed the most" with scenarios {

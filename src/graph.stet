@@ -110,8 +110,7 @@ pub inline fn Graph.each_reference(self, owner: ObjectRef, visit: fn(FieldRef, O
   }
 }
 
-// Frees objects that no remaining object refers to. This stamps nothing, because the references
-// that they held stopped counting when they died.
+// Frees objects that no remaining object refers to, along with their fields.
 pub fn Graph.free(edit self, dead: [ObjectRef]) {
   for object in dead {
     @drop_fields(object, _ => true)

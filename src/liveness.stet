@@ -33,14 +33,24 @@ data Link { source: ObjectRef, next: FieldRef, previous: FieldRef }
 
 type Entry {
   first_incoming: FieldRef? = none,
-
-  // While a search has this object queued, the field by which the search came to it.
-  route: FieldRef? = none,
   is_retired: Bool = false,
+
+  // Whether the search that's under way has met this object.
+  is_queued: Bool = false,
+
+  // The object's own field by which a backward search met it, which leads toward that one's start.
+  route: FieldRef? = none,
 }
+
+// What following an object's tree upward showed.
+type Finding = alive | dead | stuck_at(top: ObjectRef)
 
 type Outcome = way_in(FieldRef) | no_way_in | gave_up
 
+// Which of the objects that a forward search meets are moved under the ones that it came from.
+type Adoption = unrooted_trees | everything
+
+// How many references a search may look at.
 pub type Budget = Int where it >= 1
 
 pub type Liveness {
@@ -52,33 +62,64 @@ pub type Liveness {
   queue: List<ObjectRef> = [],
 
   // The budgets that have run out since the forest was last replanted.
-  spent: Int = 0,
+  wasted_steps: Int = 0,
 }
 
 // The budget only affects speed. Tests make it small, so that a small heap takes every path.
 pub fn Liveness.new(first_budget: Budget) -> Liveness { Liveness { first_budget } }
 
+// It works in rounds. Each tries the usual way to an answer, and if that runs out of steps, gives
+// as many to each of the other ways. So no way costs much more than the one that works.
 pub fn Liveness.is_alive(edit self, graph: Graph, object: ObjectRef) -> Bool {
-  // This ends, because each pass joins two trees, retires an object or doubles the budget.
-  var budget: Int = @first_budget, steps_left = budget
+  // This ends, because the budget becomes enough for any climb.
+  var budget = @first_budget
+  loop {
+    match @climb(graph, object, budget) {
+      :alive => return true
+      :dead => return false
+      :stuck_at(top) => @try_other_ways(graph, object, top, budget)
+    }
+
+    @count_waste(graph, budget)
+    budget *= 2
+  }
+}
+
+// Mends the top of an object's tree, and then the next top, until one is in a root or is dead.
+fn Liveness.climb(edit self, graph: Graph, object: ObjectRef, budget: Budget) -> Finding {
+  var steps: Int = budget
   loop {
     top = @forest.top(object)
-    if graph.is_rooted(top) { return true }
-    if @entries[top].is_retired { return false }
-    if @mend(graph, top, top, edit steps_left) { continue }
-
-    // Mending the top helps the whole tree, but its way in can be far off, as when the only root of
-    // a large graph has moved. So we spend as much on the spares, on the roots, and on the object's
-    // own way in.
-    @try_spares(graph, budget)
-    if @forest.top(object) == top { @spread_from_roots(graph, budget) }
-    steps_left = budget
-    if @forest.top(object) == top { _ = @mend(graph, object, top, edit steps_left) }
-    @spent += budget
-    if @spent > graph.field_count() + graph.roots.size { @replant(graph) }
-    budget *= 2
-    steps_left = budget
+    if graph.is_rooted(top) { return :alive }
+    if @entries[top].is_retired { return :dead }
+    if not @mend(graph, top, top, edit steps) { return :stuck_at(top) }
   }
+}
+
+// Mending the top helps the whole tree, but its way in can be far off, as when the only root of a
+// large graph has moved. So this tries the spares, the roots and the object's own way in, until one
+// of them moves the object to another tree.
+fn Liveness.try_other_ways(
+  edit self,
+  graph: Graph,
+  object: ObjectRef,
+  top: ObjectRef,
+  budget: Budget,
+) {
+  @try_spares(graph, budget)
+  if @forest.top(object) != top { return }
+  @spread_from_roots(graph, budget)
+  if @forest.top(object) != top { return }
+  var steps: Int = budget
+  _ = @mend(graph, object, top, edit steps)
+}
+
+// Replants the forest once the budgets that ran out add up to more than that costs.
+fn Liveness.count_waste(edit self, graph: Graph, budget: Budget) {
+  @wasted_steps += budget
+  if @wasted_steps <= graph.field_count() + graph.roots.size { return }
+  @wasted_steps = 0
+  @replant(graph)
 }
 
 // Call this for each new object. If it has a freed object's place, that one was retired.
@@ -127,7 +168,7 @@ pub fn Liveness.remove_reference(edit self, field: FieldRef, target: ObjectRef) 
 }
 
 // Stops following a dead object's references, so that no search meets it again. The graph keeps
-// them, since the next collection pushes stamps along them.
+// the object and its fields until a collection frees them.
 pub fn Liveness.retire(edit self, graph: Graph, object: ObjectRef) {
   if replace(edit @entries[object].is_retired, true) { return }
   graph.each_reference(object, (field, target) => @remove_reference(field, target))
@@ -161,7 +202,7 @@ fn Liveness.search_backward(
   top: ObjectRef,
   edit steps: Int,
 ) -> Outcome {
-  @queue.push(start)
+  @enqueue(start)
   var searched = 0
   while searched < @queue.size {
     object = @queue[searched]
@@ -172,10 +213,9 @@ fn Liveness.search_backward(
       if steps == 0 { return :gave_up }
       steps -= 1
       source = @links[field].source
-      if source != start and @entries[source].route is none {
+      if not @entries[source].is_queued {
         if @forest.top(source) != top { return :way_in(field) }
-        @entries[source].route = field
-        @queue.push(source)
+        @enqueue(source, route: field)
       }
 
       field = @links[field].next
@@ -198,7 +238,7 @@ fn Liveness.follow_route(edit self, graph: Graph, way_in: FieldRef) {
 
 // Takes each of the newest spares that leads from a root's tree into another. Each costs two
 // steps, since it looks at two trees.
-fn Liveness.try_spares(edit self, graph: Graph, budget: Int) {
+fn Liveness.try_spares(edit self, graph: Graph, budget: Budget) {
   var next = @spares.newest
   for _ in 0..budget by 2 {
     field = next else return
@@ -212,45 +252,39 @@ fn Liveness.try_spares(edit self, graph: Graph, budget: Int) {
 
 // Moves the objects that are nearest the roots into the roots' trees, for a backward search to
 // meet.
-fn Liveness.spread_from_roots(edit self, graph: Graph, budget: Int) {
-  for index in 0..min(budget, graph.roots.size) { @queue.push(graph.roots.key_at(index)) }
-  var searched = 0, spent = 0
-  while searched < @queue.size and spent < budget {
-    var next = graph.objects[@queue[searched]].first_field
-    searched += 1
-    while next is some(field) and spent < budget {
-      spent += 1
-      next = graph.fields[field].next
-      target = graph.fields[field].target else continue
-      if graph.is_rooted(target) or @entries[target].route is not none { continue }
-      if not @hangs_from_root(graph, target) { @adopt(field, target) }
-      @entries[target].route = field
-      @queue.push(target)
-    }
-  }
-
+fn Liveness.spread_from_roots(edit self, graph: Graph, budget: Budget) {
+  for index in 0..min(budget, graph.roots.size) { @enqueue(graph.roots.key_at(index)) }
+  @search_forward(graph, 0, budget, :unrooted_trees)
   @clear_queue()
 }
 
 // Hangs each live object from the oldest root that leads to it, by a shortest path.
 fn Liveness.replant(edit self, graph: Graph) {
-  @spent = 0
-  var searched = 0
   for rooted in graph.longest_rooted_first() {
-    @queue.push(rooted)
-    while searched < @queue.size {
-      graph.each_reference(@queue[searched], (field, target) => {
-        if graph.is_rooted(target) or @entries[target].route is not none { return }
-        @adopt(field, target)
-        @entries[target].route = field
-        @queue.push(target)
-      })
-
-      searched += 1
-    }
+    @enqueue(rooted)
+    @search_forward(graph, @queue.size - 1, graph.field_count(), :everything)
   }
 
   @clear_queue()
+}
+
+// Searches breadth first from the queue's objects, starting at position `first`, and looks at no
+// more than `max_fields`. It passes over objects that are in roots, or were queued before.
+fn Liveness.search_forward(edit self, graph: Graph, first: Int, max_fields: Int, adopts: Adoption) {
+  var searched = first, steps = max_fields
+  while searched < @queue.size {
+    var next = graph.objects[@queue[searched]].first_field
+    searched += 1
+    while next is some(field) {
+      if steps == 0 { return }
+      steps -= 1
+      next = graph.fields[field].next
+      target = graph.fields[field].target else continue
+      if graph.is_rooted(target) or @entries[target].is_queued { continue }
+      if adopts is :everything or not @hangs_from_root(graph, target) { @adopt(field, target) }
+      @enqueue(target)
+    }
+  }
 }
 
 // Makes a reference's source the parent of its target. That also turns the ring, so the references
@@ -278,6 +312,13 @@ fn target_of(graph: Graph, field: FieldRef) -> ObjectRef {
   graph.fields[field].target else panic("a field in a ring isn't null")
 }
 
+fn Liveness.enqueue(edit self, object: ObjectRef, route: FieldRef? = none) {
+  edit entry = @entries[object]
+  entry.is_queued = true
+  entry.route = route
+  @queue.push(object)
+}
+
 fn Liveness.clear_queue(edit self) {
-  while @queue.pop() is some(object) { @entries[object].route = none }
+  while @queue.pop() is some(object) { @entries[object].is_queued = false }
 }

@@ -6,6 +6,7 @@ pub fn expect_sound(liveness: Liveness, graph: Graph) {
   var in_rings = List<FieldRef>(), spares = List<FieldRef>(), references = List<FieldRef>()
   for object in graph.in_use {
     entry = liveness.entries[object]
+    expect not entry.is_queued
     if not entry.is_retired {
       graph.each_reference(object, (field, _) => references.push(field))
     }

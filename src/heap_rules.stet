@@ -310,7 +310,7 @@ spec fn lists_new_suspects(a: Heap, b: Heap) -> Bool {
 }
 
 // Says that references to these targets, from an object of this rank, are no longer counted.
-spec fn is_released(a: Heap, b: Heap, rank: Int, targets: [ObjectRef]) -> Bool {
+spec fn are_uncounted(a: Heap, b: Heap, rank: Int, targets: [ObjectRef]) -> Bool {
   has_same_references(a, b)
     and lists_new_suspects(a, b)
     and b.last_rank == a.last_rank

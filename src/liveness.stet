@@ -53,6 +53,10 @@ type Adoption = unrooted_trees | everything
 // How many references a search may look at.
 pub type Budget = Int where it >= 1
 
+// A way in is often just a step or two away, but by only one of the ways to look for it. So each
+// gets few steps at first. With 32, graph_walk in test/shapes.py takes about three times as long.
+pub const default_first_budget = 4
+
 pub type Liveness {
   first_budget: Budget,
   forest: Forest = Forest(),
@@ -65,7 +69,7 @@ pub type Liveness {
   wasted_steps: Int = 0,
 }
 
-// The budget only affects speed. Tests make it small, so that a small heap takes every path.
+// The budget only affects speed. Tests vary it, so that a small heap takes every path.
 pub fn Liveness.new(first_budget: Budget) -> Liveness { Liveness { first_budget } }
 
 // It works in rounds. Each tries the usual way to an answer, and if that runs out of steps, gives
@@ -133,7 +137,7 @@ pub fn Liveness.add_root(edit self, target: ObjectRef) { @orphan(target) }
 
 // Call this when an object has lost its last root. If a program has just moved it, its new parent
 // is easiest to find now, before other trees have been cut from below it.
-pub fn Liveness.release(edit self, graph: Graph, object: ObjectRef) {
+pub fn Liveness.look_for_parent(edit self, graph: Graph, object: ObjectRef) {
   var steps: Int = @first_budget
   _ = @mend(graph, object, object, edit steps)
 }

@@ -35,7 +35,7 @@ pub fn expect_sound(liveness: Liveness, graph: Graph) {
 fn in_order(fields: [FieldRef]) -> List<Int> { fields.map(field => Int(field)).sorted() }
 
 test "replanting takes a list back from a row that's in a newer root" {
-  var graph = Graph(), liveness = Liveness(4)
+  var graph = Graph(), liveness = Liveness(default_first_budget)
   (page, list, row) = (ObjectRef(1), ObjectRef(2), ObjectRef(3))
   for object in [page, list, row] {
     graph.allocate(object)

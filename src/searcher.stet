@@ -39,7 +39,7 @@ pub fn Searcher.set_root(edit self, target: ObjectRef, loser: ObjectRef) {
 
   if loser == null { return }
   @graph.remove_root(loser)
-  if not @graph.is_rooted(loser) { @liveness.release(@graph, loser) }
+  if not @graph.is_rooted(loser) { @liveness.look_for_parent(@graph, loser) }
 }
 
 // The object mustn't have been freed.

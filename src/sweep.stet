@@ -112,27 +112,27 @@ inline fn Heap.take_away(
   if object.keys == in_table {
     position = Int(object.targets[0])
     for slot in 0..@tables[position].slot_count() {
-      invariant is_released(start, self, object.rank, held[..slot])
+      invariant are_uncounted(start, self, object.rank, held[..slot])
       invariant targets == listed + without_nulls(held[..slot])
 
       target = @tables[position].target_at(slot)
       if target != null {
-        @release(object.rank, target, edit from_outside, edit targets)
+        @uncount_reference(object.rank, target, edit from_outside, edit targets)
       }
     }
   } else {
-    // Releasing nulls takes fewer branches than leaving them out, since the number of fields can't
+    // Uncounting nulls takes fewer branches than leaving them out, since the number of fields can't
     // be predicted.
     for lane in 0..4 {
-      invariant is_released(start, self, object.rank, held[..lane])
+      invariant are_uncounted(start, self, object.rank, held[..lane])
       invariant targets == listed + without_nulls(held[..lane])
 
       if lane == 2 and object.keys >> 16 == 0 { break }
-      @release(object.rank, object.targets[lane], edit from_outside, edit targets)
+      @uncount_reference(object.rank, object.targets[lane], edit from_outside, edit targets)
     }
   }
 
-  prove is_released(start, self, object.rank, held)
+  prove are_uncounted(start, self, object.rank, held)
   prove every other: ObjectRef {
     @incoming(other, any_rank) == before.incoming(other, any_rank) - held.count_of(other)
       and @incoming(other, @record(other).rank)
@@ -144,7 +144,7 @@ inline fn Heap.take_away(
   }
 }
 
-inline fn Heap.release(
+inline fn Heap.uncount_reference(
   edit self,
   source_rank: u32,
   target: ObjectRef,
@@ -152,7 +152,7 @@ inline fn Heap.release(
   edit targets: List<ObjectRef>,
 ) {
   proved require @record(null).rank == null_rank, source_rank > null_rank
-  claim is_released(old self, self, source_rank, [target])
+  claim are_uncounted(old self, self, source_rank, [target])
   claim targets == old targets + without_nulls([target])
   claim from_outside - @references_to_swept() == old from_outside - (old self).references_to_swept()
 

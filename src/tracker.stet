@@ -8,7 +8,7 @@
 // and for those we change to a searcher, which costs more for each step and needs no sweeps.
 import ./events { Name }
 import ./heap { Change, Heap, ObjectRef, Progress, has_same_live_objects, null }
-import ./liveness { Budget }
+import ./liveness { Budget, default_first_budget }
 import ./merlin { Graveyard }
 import ./names { Script }
 import ./searcher { Searcher }
@@ -37,7 +37,7 @@ const waste_per_step = 8
 pub type Tracker {
   heap: Heap = Heap(),
   searcher: Searcher? = none,
-  first_budget: Budget = 4,
+  first_budget: Budget = default_first_budget,
   steps: Int = 0,
 
   // The heap's wasted work that the steps so far have made up for.

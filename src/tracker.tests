@@ -18,7 +18,15 @@ type Rig {
 // How a rig checks uses. If it's `changing`, it also keeps running out of ranks.
 type Method = sweeps | search(first_budget: Budget) | changing
 
-const methods: List<Method> = [:sweeps, :search(1), :search(32), :changing]
+// With the smallest budget nearly every search runs out, and with the largest few do.
+const steady_methods: List<Method> = [
+  :sweeps,
+  :search(1),
+  :search(default_first_budget),
+  :search(8 * default_first_budget),
+]
+
+const methods: List<Method> = steady_methods + [Method.changing]
 
 fn Rig.new(method: Method) -> Rig {
   match method {
@@ -240,7 +248,7 @@ test "a large heap agrees with the model, and a use of any object that just died
 
   expect model.live_ids().size > 1024 and model.deaths.size > 200
   for interval in [50, 10_000] {
-    for method in methods[..3] { expect deaths_of(events, interval, method) == model.deaths }
+    for method in steady_methods { expect deaths_of(events, interval, method) == model.deaths }
   }
 }
 
@@ -266,7 +274,7 @@ fn explore(start: Rig, so_far: [Event], model: Model, events: [Event], depth: In
 
 test "every three events after a ring is built agree with the model" {
   var events = List<Event>(), model = Model()
-  rig = Rig(each(methods[..3]))
+  rig = Rig(each(steady_methods))
   for target in ["1", "2", "3", "null"] {
     events.append(events_of("root r0 {target}; root r1 {target}; store 1 1 {target}"))
     for object in 1..=3 { events.append(events_of("store {object} 0 {target}")) }

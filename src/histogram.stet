@@ -1,6 +1,7 @@
 // Counts objects and their bytes by lifetime, in buckets that double: 0, 1, 2 to 3, 4 to 7 and so
 // on.
 import unicode
+import ./percentage { percentage }
 import ./trace { ByteCount }
 
 const bucket_count = 64
@@ -68,13 +69,12 @@ pub fn Histogram.text(self, title: Str) -> Text {
   for bucket in first..=last {
     tally = @buckets[bucket]
     so_far += tally.objects
-    per_thousand = so_far * 1000 / total  // It's rounded down, so only the last row says 100%.
     rows.push([
       shortest(bucket).with_commas(),
       longest(bucket).with_commas(),
       tally.objects.with_commas(),
       tally.bytes.with_commas(),
-      "{per_thousand / 10}.{per_thousand % 10}%",
+      percentage(so_far, total),
       "#".repeat((tally.objects * bar_width).ceil_div(most)),
     ])
   }

@@ -2,6 +2,7 @@
 import ./merlin { Collector, Graveyard }
 import ./names { Script }
 import ./origins { Origin, Origins, Time }
+import ./trace { ByteCount }
 
 // How many births ahead to fetch.
 const lookahead = 16
@@ -32,19 +33,20 @@ pub inline fn Ledger.add(
 
   @origins.grow_to(script.object_limit)
   start = @now
-  var total = start.bytes
-  for index, each in script.births {
+  each_birth(script, start, (index, origin) => {
     if script.births.get(index + lookahead) is some(later) { @origins.prefetch(later.object) }
-    birth = Time { events: start.events + each.event + 1, bytes: each.total }
-    @origins.put(each.object, Origin { bytes: each.total - total, birth })
-    total = each.total
-  }
+    @origins.put(script.births[index].object, origin)
+  })
 
   for stamp in graveyard.stamps { @origins.prefetch(stamp.object) }
   @dead_origins.clear()
   for position, object in graveyard.dead { @dead_origins.push(@origins.bury(object, position)) }
 
-  @now = Time { events: start.events + event_count, bytes: total }
+  @now = Time {
+    events: start.events + event_count,
+    bytes: bytes_after(script, start, script.births.size),
+  }
+
   @collector.prepare(graveyard)
   var undated = graveyard.dead.size
   for index, stamp in reverse graveyard.stamps {
@@ -53,10 +55,26 @@ pub inline fn Ledger.add(
     count = @collector.push_stamp(graveyard, index, edit @origins)
     if count == 0 { continue }
     undated -= count
-    bytes = if stamp.births == 0 { start.bytes } else { script.births[stamp.births - 1].total }
+    bytes = bytes_after(script, start, stamp.births)
     time = Time { events: start.events + stamp.event + 1, bytes }
     visit(time, @collector.queue[..count], @dead_origins)
   }
 
   if undated != 0 { panic("some stamp leads to every dead object") }
+}
+
+// Calls visit with the position and the origin of each of a window's births, in order. `start` is
+// the end of the window before it.
+pub inline fn each_birth(script: Script, start: Time, visit: fn(Int, Origin)) {
+  var total = start.bytes
+  for index, each in script.births {
+    birth = Time { events: start.events + each.event + 1, bytes: each.total }
+    visit(index, Origin { bytes: each.total - total, birth })
+    total = each.total
+  }
+}
+
+// Returns the bytes that the trace has allocated, after this many of a window's births.
+inline fn bytes_after(script: Script, start: Time, births: Int) -> ByteCount {
+  if births == 0 { start.bytes } else { script.births[births - 1].total }
 }

@@ -6,6 +6,7 @@ part nursery_rules
 
 import unicode
 import ./origins { Origin }
+import ./percentage { percentage }
 import ./trace { ByteCount }
 
 pub type Capacity = Int where it >= 1
@@ -149,8 +150,7 @@ pub fn Share.add_death(edit self, nursery: Nursery, object: Origin) {
 
 pub fn survival(promoted: ByteCount, died_young: ByteCount) -> Text {
   if promoted + died_young == 0 { return "-" }
-  per_thousand = Int(i128(promoted) * 1000 / (promoted + died_young))
-  "{per_thousand / 10}.{per_thousand % 10}%"
+  percentage(promoted, promoted + died_young)
 }
 
 pub fn table_of(nurseries: [Nursery]) -> Text {

@@ -4,6 +4,7 @@
 // window's deaths latest first, so they wait here to be merged with its births.
 import ./heap { ObjectRef }
 import ./histogram { Tally }
+import ./ledger { each_birth }
 import ./names { Birth, Script }
 import ./nursery { Capacity, Nursery }
 import ./origins { Origin, Time }
@@ -42,13 +43,13 @@ pub fn Tuning.add_killing(edit self, window: Window, event: Int, killed: Tally) 
 
 // Call this after queuing all of a window's deaths. `start` is the end of the window before it.
 pub fn Tuning.finish_window(edit self, start: Time, window: Window, script: Script) {
-  var total = start.bytes
-  for each in script.births {
-    birth = Time { events: start.events + each.event + 1, bytes: each.total }
-    while @waiting.last() is some(death) and death.time.events < birth.events { @add_next_death() }
-    @add_birth(window, each, Origin { bytes: each.total - total, birth })
-    total = each.total
-  }
+  each_birth(script, start, (index, origin) => {
+    while @waiting.last() is some(death) and death.time.events < origin.birth.events {
+      @add_next_death()
+    }
+
+    @add_birth(window, script.births[index], origin)
+  })
 
   while not @waiting.is_empty() { @add_next_death() }
 }

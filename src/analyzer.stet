@@ -27,7 +27,7 @@ pub data Settings {
 }
 
 pub fn Settings.new_report(self) -> Report {
-  Report(@top, Tuning.of(@nurseries, @lists_sites, @top), @death_log)
+  Report(@top, Tuning.of(@nurseries, @lists_sites, @top))
 }
 
 pub fn Settings.new_batch(self) -> Batch { Batch(@annotates, logs_deaths: @death_log is not none) }
@@ -37,10 +37,11 @@ pub type Analyzer {
   names: Names = Names(),
   tracker: Tracker = Tracker(),
   pub readonly report: Report,
+  death_log: DeathLog?,
 }
 
 pub fn Analyzer.new(settings: Settings) -> Analyzer {
-  Analyzer { settings, report: settings.new_report() }
+  Analyzer { settings, report: settings.new_report(), death_log: settings.death_log }
 }
 
 pub fn Analyzer.wanted_lines(self) -> Int? { @settings.interval else @tracker.wanted_lines() }
@@ -51,7 +52,7 @@ pub fn Analyzer.read(edit self, edit batch: Batch) {
   batch.resolve(edit @names)
   batch.replay(edit @tracker)
   batch.release(edit @names)
-  batch.settle(edit @report)
+  batch.settle(edit @report, edit @death_log)
   batch.annotate()
 }
 

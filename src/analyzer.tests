@@ -240,4 +240,5 @@ pub fn footprint(analyzer: Analyzer) -> Int {
   names.footprint(analyzer.names)
     + tracker.footprint(analyzer.tracker)
     + report.footprint(analyzer.report)
+    + (analyzer.death_log.map(log => death_log.footprint(log)) else 0)
 }

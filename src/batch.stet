@@ -4,7 +4,8 @@
 import io
 import ./annotation { Obituary }
 import ./cutter { Cutter }
-import ./death_log { Death }
+import ./death_log { Death, DeathLog }
+import ./ledger { Killing }
 import ./merlin { Graveyard }
 import ./names { Names, Script }
 import ./report { Report }
@@ -30,6 +31,9 @@ pub fn Rejection.message(self) -> Text {
   "line {@line}: {reason}"
 }
 
+// One of the graveyard's dead, and the event that killed it.
+data Casualty { position: u32, event: u32 }
+
 pub type Batch {
   annotates: Bool,
   logs_deaths: Bool,
@@ -42,8 +46,13 @@ pub type Batch {
   // Its line is counted from the start of the window, until the batch is settled.
   pub readonly rejection: Rejection? = none,
 
-  // These stay empty unless it annotates or logs deaths.
+  // The numbers of the graveyard's dead, if it annotates or logs deaths.
   dead_ids: List<ObjectId> = [],
+
+  // If it logs deaths, those that the log hasn't been given yet. The earliest is last.
+  unlogged: List<Casualty> = [],
+
+  // These stay empty unless it annotates.
   obituaries: List<Obituary> = [],
   pub readonly annotated: List<u8> = [],
 }
@@ -94,17 +103,46 @@ pub fn Batch.release(edit self, edit names: Names) {
   names.release(@graveyard.dead)
 }
 
-pub fn Batch.settle(edit self, edit report: Report) {
+pub simd fn Batch.settle(edit self, edit report: Report, edit death_log: DeathLog?) {
+  require @logs_deaths == (death_log is not none)
+
+  lines_before = report.lines
   if edit @rejection is some(rejection) {
-    rejection.line += report.lines
+    rejection.line += lines_before
     report.stop_tuning()
   }
 
   @obituaries.clear()
-  report.add(@window, @script, @graveyard, @dead_ids, edit @obituaries)
+  report.add(@window, @script, @graveyard, killing => {
+    if @annotates { add_obituaries(edit @obituaries, killing, @dead_ids) }
+    if @logs_deaths { add_casualties(edit @unlogged, killing) }
+  })
+
+  if edit death_log is some(log) { @log_deaths(edit log, lines_before) }
+}
+
+inline fn add_obituaries(edit obituaries: List<Obituary>, killing: Killing, ids: [ObjectId]) {
+  for position in killing.victims {
+    born = killing.origins[position].birth.events
+    obituaries.push(Obituary { object: ids[position], born, event: killing.event })
+  }
+}
+
+inline fn add_casualties(edit casualties: List<Casualty>, killing: Killing) {
+  for position in killing.victims { casualties.push(Casualty { position, event: killing.event }) }
+}
+
+// Brings the log up to date, and asks it where the object died if a use of one was rejected.
+fn Batch.log_deaths(edit self, edit log: DeathLog, lines_before: Int) {
+  for each in reverse @unlogged {
+    line = lines_before + @window.line_of(each.event)
+    log.add(Death { object: @dead_ids[each.position], line })
+  }
+
+  @unlogged.clear()
   if edit @rejection is some(rejection)
       and rejection.reason is :misuse(:not_alive(object))
-      and report.death_log?.find(object) is some(death) {
+      and log.find(object) is some(death) {
     rejection.reason = :dead(death)
   }
 }

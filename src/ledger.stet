@@ -1,4 +1,5 @@
 // Remembers each object's size and birth, and dates its death at the next collection.
+import ./heap { ObjectRef }
 import ./merlin { Collector, Graveyard }
 import ./names { Script }
 import ./origins { Origin, Origins, Time }
@@ -6,6 +7,17 @@ import ./trace { ByteCount }
 
 // How many births ahead to fetch.
 const lookahead = 16
+
+// An event of a window that killed something.
+pub data Killing {
+  event: u32,
+  time: Time,
+
+  // Its victims' positions among the window's dead, which the two slices below list.
+  victims: [u32],
+  dead: [ObjectRef],
+  origins: [Origin],
+}
 
 pub type Ledger {
   // The end of the last window.
@@ -18,14 +30,13 @@ pub type Ledger {
 
 pub fn Ledger.new() -> Ledger { Ledger {} }
 
-// Adds a window. Calls visit for each of its events that killed something, latest first, with its
-// time, the positions of its victims among the graveyard's dead, and the origins of all of those.
+// Adds a window. Calls visit for each of its events that killed something, latest first.
 pub inline fn Ledger.add(
   edit self,
   event_count: Int,
   script: Script,
   graveyard: Graveyard,
-  visit: fn(Time, [u32], [Origin]),
+  visit: fn(Killing),
 ) {
   // Every dead object has been dated, and none is listed twice.
   claim every position in 0..graveyard.dead.size { graveyard.last_stamp(position) >= 0 }
@@ -56,8 +67,13 @@ pub inline fn Ledger.add(
     if count == 0 { continue }
     undated -= count
     bytes = bytes_after(script, start, stamp.births)
-    time = Time { events: start.events + stamp.event + 1, bytes }
-    visit(time, @collector.queue[..count], @dead_origins)
+    visit(Killing {
+      event: stamp.event,
+      time: Time { events: start.events + stamp.event + 1, bytes },
+      victims: @collector.queue[..count],
+      dead: graveyard.dead,
+      origins: @dead_origins,
+    })
   }
 
   if undated != 0 { panic("some stamp leads to every dead object") }

@@ -165,9 +165,9 @@ pub fn run_replayer() {
 // Passes on the annotated trace in pieces, and returns the report. It's the only worker that fails,
 // so the failure is always the one that's first in the trace.
 pub fn run_reporter(settings: Settings, write: fn([u8]) fails io.Error) -> Text {
-  var report = settings.new_report(), is_complete = false
+  var report = settings.new_report(), death_log = settings.death_log, is_complete = false
   serve(:reporter, (stage, edit batch) => {
-    if stage is :settle { return batch.settle(edit report) }
+    if stage is :settle { return batch.settle(edit report, edit death_log) }
     batch.finish(write)
     is_complete = batch.is_last
     if is_complete { Jobs.stop() }

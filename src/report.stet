@@ -1,94 +1,61 @@
 // Adds up a trace's events and deaths, and writes the report that a person reads.
 import unicode
-import ./annotation { Obituary }
-import ./death_log { DeathLog }
 import ./histogram { Histogram, Tally }
-import ./ledger { Ledger }
+import ./killers { Killers }
+import ./ledger { Killing, Ledger }
 import ./merlin { Graveyard }
 import ./names { Script }
 import ./origins { Origin }
-import ./ranking { Limit, Ranking }
-import ./trace { ObjectId }
-import ./tuning { Death, Tuning }
+import ./ranking { Limit }
+import ./tuning { Tuning }
 import ./window { Window }
 
-data Killing { event: Int, killed: Tally }
+type Lifetimes { by_events: Histogram = Histogram(), by_bytes: Histogram = Histogram() }
+
+// Returns the sum of the victims.
+inline fn Lifetimes.add(edit self, killing: Killing) -> Tally {
+  var killed = Tally {}
+  for position in killing.victims {
+    Origin { bytes, birth } = killing.origins[position]
+    killed.add(bytes)
+    @by_events.add(killing.time.events - birth.events, bytes)
+    @by_bytes.add(killing.time.bytes - birth.bytes, bytes)
+  }
+
+  killed
+}
 
 pub type Report {
   ledger: Ledger = Ledger(),
   pub readonly lines: Int = 0,
   allocations: Int = 0,
   stores: Int = 0,
-  by_events: Histogram = Histogram(),
-  by_bytes: Histogram = Histogram(),
-  top_stores: Ranking,
-
-  // These include allocations, which kill by replacing what a root held.
-  top_root_changes: Ranking,
+  lifetimes: Lifetimes = Lifetimes {},
+  killers: Killers,
   tuning: Tuning?,
-  pub readonly death_log: DeathLog?,
 }
 
-pub fn Report.new(top: Limit, take tuning: Tuning?, take death_log: DeathLog?) -> Report {
-  Report { top_stores: Ranking(top), top_root_changes: Ranking(top), tuning, death_log }
+pub fn Report.new(top: Limit, take tuning: Tuning?) -> Report {
+  Report { killers: Killers(top), tuning }
 }
 
-// Adds the next window. If it's given the dead objects' ids, it also writes an obituary for each,
-// latest first. The log of deaths needs those.
-pub simd fn Report.add(
+// Adds the next window, and calls visit for each of its events that killed something, latest first.
+pub inline fn Report.add(
   edit self,
   window: Window,
   script: Script,
   graveyard: Graveyard,
-  dead_ids: [ObjectId],
-  edit obituaries: List<Obituary>,
+  visit: fn(Killing),
 ) {
   start = @ledger.now
-  first_event = start.events + 1
-  store_bar = @top_stores.bar()
-  root_bar = @top_root_changes.bar()
-  var contenders = List<Killing>()
-  @ledger.add(window.events.count(), script, graveyard, (time, victims, origins) => {
-    event = time.events - first_event
-    var killed = Tally {}
-    for position in victims {
-      Origin { bytes, birth } = origins[position]
-      killed.add(bytes)
-      @by_events.add(time.events - birth.events, bytes)
-      @by_bytes.add(time.bytes - birth.bytes, bytes)
-      if dead_ids.get(position) is some(object) {
-        obituaries.push(Obituary { object, born: birth.events, event })
-      }
-    }
-
-    if edit @tuning is some(tuning) {
-      tuning.add_killing(window, event, killed)
-      for position in victims {
-        tuning.queue_death(Death {
-          object: graveyard.dead[position],
-          origin: origins[position],
-          time,
-        })
-      }
-    }
-
-    if killed.bytes > min(store_bar, root_bar)
-        and killed.bytes > (if window.is_store(event) { store_bar } else { root_bar }) {
-      contenders.push(Killing { event, killed })
-    }
+  @ledger.add(window.events.count(), script, graveyard, killing => {
+    killed = @lifetimes.add(killing)
+    @killers.add(window, killing.event, killed)
+    if edit @tuning is some(tuning) { tuning.add_killing(window, killing, killed) }
+    visit(killing)
   })
 
-  for each in reverse contenders {
-    edit ranking = if window.is_store(each.event) { @top_stores } else { @top_root_changes }
-    ranking.offer(@lines + window.line_of(each.event), each.killed, window.text_of(each.event))
-  }
-
-  if edit @death_log is some(log) {
-    for each in reverse obituaries {
-      log.add(death_log.Death { object: each.object, line: @lines + window.line_of(each.event) })
-    }
-  }
-
+  @killers.finish_window(window, @lines)
   if edit @tuning is some(tuning) { tuning.finish_window(start, window, script) }
   @lines += window.line_count()
   @allocations += script.births.size
@@ -101,12 +68,11 @@ pub fn Report.stop_tuning(edit self) { @tuning = none }
 pub fn Report.text(self) -> Text {
   var sections: List<Text> = [
     @totals(),
-    @by_events.text("Lifetimes in events"),
-    @by_bytes.text("Lifetimes in bytes allocated"),
-    @top_stores.text("Stores that killed the most bytes"),
-    @top_root_changes.text("Root changes that killed the most bytes"),
+    @lifetimes.by_events.text("Lifetimes in events"),
+    @lifetimes.by_bytes.text("Lifetimes in bytes allocated"),
   ]
 
+  sections.append(@killers.tables())
   if @tuning is some(tuning) { sections.append(tuning.tables()) }
   sections.join("\n")
 }
@@ -114,7 +80,7 @@ pub fn Report.text(self) -> Text {
 fn Report.totals(self) -> Text {
   events = @ledger.now.events
   allocated = Tally { objects: @allocations, bytes: @ledger.now.bytes }
-  died = @by_events.total()
+  died = @lifetimes.by_events.total()
   kinds = [
     counted(allocated.objects, "allocation"),
     counted(@stores, "store"),

@@ -71,16 +71,13 @@ fn Rig.run(edit self, events: [Event]) -> List<Death> fails Refusal {
   @replay(events)
   @tracker.collect(edit @graveyard)
   var deaths = List<Death>()
-  @ledger.add(
-    events.size,
-    @script,
-    @graveyard,
-    (time, victims, origins) => for position in victims {
-      object = @graveyard.dead[position]
-      Origin { bytes, birth } = origins[position]
-      deaths.push(Death { object: @names.id_of(object), bytes, birth, time })
-    },
-  )
+  @ledger.add(events.size, @script, @graveyard, killing => {
+    for position in killing.victims {
+      object = @names.id_of(killing.dead[position])
+      Origin { bytes, birth } = killing.origins[position]
+      deaths.push(Death { object, bytes, birth, time: killing.time })
+    }
+  })
 
   @names.release(@graveyard.dead)
   @graveyard.clear()

@@ -4,7 +4,7 @@
 // window's deaths latest first, so they wait here to be merged with its births.
 import ./heap { ObjectRef }
 import ./histogram { Tally }
-import ./ledger { each_birth }
+import ./ledger { Killing, each_birth }
 import ./names { Birth, Script }
 import ./nursery { Capacity, Nursery }
 import ./origins { Origin, Time }
@@ -12,7 +12,7 @@ import ./ranking { Limit }
 import ./sites { Sites, collection_promotes_all }
 import ./window { Window }
 
-pub data Death { object: ObjectRef, origin: Origin, time: Time }
+data Victim { object: ObjectRef, origin: Origin, time: Time }
 
 pub type Tuning {
   nurseries: List<Nursery>,
@@ -20,7 +20,7 @@ pub type Tuning {
   top: Limit,
 
   // The earliest is last.
-  waiting: List<Death> = [],
+  waiting: List<Victim> = [],
 }
   claim if @sites is some(sites) and @nurseries.size > 0 { sites.adds_up_to(@nurseries[0]) }
 
@@ -34,14 +34,16 @@ pub fn Tuning.of(capacities: [Capacity], lists_sites: Bool, top: Limit) -> Tunin
   }
 }
 
-// A window's deaths have to come latest first.
-pub fn Tuning.queue_death(edit self, death: Death) { @waiting.push(death) }
-
-pub fn Tuning.add_killing(edit self, window: Window, event: Int, killed: Tally) {
-  if edit @sites is some(sites) { sites.add_killing(window.comment_of(event), killed) }
+// A window's killings have to come latest first. `killed` is the sum of this one's victims.
+pub inline fn Tuning.add_killing(edit self, window: Window, killing: Killing, killed: Tally) {
+  if edit @sites is some(sites) { sites.add_killing(window.comment_of(killing.event), killed) }
+  Killing { time, victims, dead, origins, .. } = killing
+  for position in victims {
+    @waiting.push(Victim { object: dead[position], origin: origins[position], time })
+  }
 }
 
-// Call this after queuing all of a window's deaths. `start` is the end of the window before it.
+// Call this after adding all of a window's killings. `start` is the end of the window before it.
 pub fn Tuning.finish_window(edit self, start: Time, window: Window, script: Script) {
   each_birth(script, start, (index, origin) => {
     while @waiting.last() is some(death) and death.time.events < origin.birth.events {
@@ -67,7 +69,7 @@ fn Tuning.add_birth(edit self, window: Window, birth: Birth, origin: Origin) {
 }
 
 fn Tuning.add_next_death(edit self) {
-  Death { object, origin, time } = @waiting.pop() else panic("a death is waiting")
+  Victim { object, origin, time } = @waiting.pop() else panic("a death is waiting")
   spec before = @nurseries
   for edit nursery in @nurseries { nursery.add_death(origin) }
   prove if before.size > 0 { @nurseries[0].follows_death(before[0], origin) }

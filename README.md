@@ -318,7 +318,7 @@ It stops with a panic if any of these is false:
   a file, at four intervals (test/old_deaths.py).
 - A file on standard input is read like a pipe just when it's been partly read or is open for
   writing. That's tried with an old death, and with a file that shrinks or grows
-  (test/standard_input.py).
+  (test/old_deaths.py and test/resizing.py).
 - Memory doesn't grow with the length of the trace. The test counts the items in the stages'
   collections, over twelve traces with a small heap, with and without nurseries, sites and a log of
   deaths (src/memory.tests). A new collection has to be added to those counts by hand. The sizes
@@ -336,4 +336,4 @@ It stops with a panic if any of these is false:
 - Its output for three server traces of a million events is the same at four intervals.
 - The ranking matches a sort.
 - The annotated file is saved whole or not at all. It isn't saved over the trace, under any name,
-  whether that's TRACE or standard input, and however that was opened (test/standard_input.py).
+  whether that's TRACE or standard input, and however that was opened (test/overwriting.py).

@@ -7,13 +7,11 @@ One root holds the page throughout. To time the program on a trace, save what
 import itertools
 import os
 import random
-import re
-import resource
-import subprocess
 import sys
 from dataclasses import dataclass
 from multiprocessing import Pool
 
+from harness import run, text_of, without_deaths, write
 from shapes import dead
 
 PARENT, FIRST, LAST, PREVIOUS, NEXT = range(5)
@@ -205,7 +203,7 @@ class Document:
             getattr(self, self.rng.choice(self.habits.edits))()
             for chore in self.chores:
                 chore()
-        return "\n".join(self.lines) + "\n"
+        return text_of(self.lines)
 
 
 CASES = {
@@ -220,21 +218,14 @@ def habits_of(name):
     return CASES.get(name) or drawn_habits(int(name))
 
 
-def limit_time():
-    resource.setrlimit(resource.RLIMIT_CPU, (MAX_SECONDS, MAX_SECONDS))
-
-
 def problem_with(name):
     expected = Document(habits_of(name)).trace()
-    with open(name, "w") as file:
-        file.write(re.sub(" # dead:.*", "", expected))
-
-    command = [os.environ["PROGRAM"], name, "--annotate", "-"]
-    result = subprocess.run(command, capture_output=True, text=True, preexec_fn=limit_time)
+    write(name, without_deaths(expected))
+    result = run(name, "--annotate", "-", cpu_seconds=MAX_SECONDS)
     os.remove(name)
-    if result.returncode < 0:
+    if result.code < 0:
         return f"{name} was stopped, with a limit of {MAX_SECONDS} s: {habits_of(name)}"
-    if (result.returncode, result.stderr, result.stdout) != (0, "", expected):
+    if result != (0, expected, ""):
         return f"{name} has the wrong output: {habits_of(name)} {result.stderr}"
 
 

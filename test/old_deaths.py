@@ -1,7 +1,8 @@
 #!/usr/bin/env python3
-"""Checks which deaths the built program, $PROGRAM, names when many others have followed them."""
+"""Checks which deaths the built program names when many others have followed them."""
 import os
-import subprocess
+
+from harness import HEADER, opened, rejection, ways_to_open, write
 
 # From README.md: a pipe's death is forgotten once this many objects have died on later lines.
 LIMIT = 250_000
@@ -12,45 +13,57 @@ OPTIONS = [[], ["--every", "7"], ["--every", "1000"], ["--every", "1000000000"],
 
 
 def message(*arguments, **stdin):
-    command = [os.environ["PROGRAM"], *arguments]
-    result = subprocess.run(command, capture_output=True, text=True, timeout=60, **stdin)
-    assert (result.returncode, result.stdout) == (1, ""), (arguments, result)
+    printed = rejection(*arguments, **stdin)
     assert not os.path.exists("saved"), arguments
-    return result.stderr
+    return printed
 
 
-def check(later_deaths, used):
+def trace_with(later_deaths, used):
     churn = "".join(f"alloc {4 + n} 8 r0\n" for n in range(later_deaths))
-    trace = f"{START}{churn}root r1 {used}\n"
-    with open("trace", "w") as file:
-        file.write(trace)
+    return f"{START}{churn}root r1 {used}\n"
 
-    start = f"merlin: line {later_deaths + 6}: object {used}"
-    named = f"{start} died at line 5\n"
-    piped = named if later_deaths < LIMIT else f"{start} is dead, or was never allocated\n"
+
+def expected_message(later_deaths, used, is_like_pipe, death=5):
+    is_forgotten = is_like_pipe and later_deaths >= LIMIT
+    fate = "is dead, or was never allocated" if is_forgotten else f"died at line {death}"
+    return f"merlin: line {death + later_deaths + 1}: object {used} {fate}\n"
+
+
+def check_file_and_pipe(later_deaths, used):
+    trace = trace_with(later_deaths, used)
+    write("trace", trace)
+    named = expected_message(later_deaths, used, is_like_pipe=False)
+    piped = expected_message(later_deaths, used, is_like_pipe=True)
     for options in OPTIONS:
         case = (later_deaths, used, options)
         assert message("trace", *options) == named, case
         for name in ["-", "/dev/stdin"]:
             assert message(name, *options, input=trace) == piped, (case, name)
-            with open("trace") as file:
+            with opened("trace") as file:
                 assert message(name, *options, stdin=file) == named, (case, name)
+
+
+def check_ways_to_open(later_deaths, used):
+    """The header only counts as a line if standard input is at its start."""
+    write("trace", HEADER + trace_with(later_deaths, used))
+    for mode, position, is_like_pipe in ways_to_open():
+        expected = expected_message(later_deaths, used, is_like_pipe, 6 if position == 0 else 5)
+        with opened("trace", mode, position) as file:
+            assert message(stdin=file) == expected, (later_deaths, used, mode, position)
 
 
 def check_partly_read_input():
     """The trace is only what's left of the file, though the part before it is rejected alike."""
     skipped = "alloc 1 8 r0\nroot r0 null\n\nroot r0 1\n"
-    with open("trace", "w") as file:
-        file.write(f"{skipped}alloc 1 8 r0\n\nroot r0 null\nroot r0 1\n")
-
-    with open("trace", "rb", buffering=0) as file:
-        file.seek(len(skipped))
+    write("trace", f"{skipped}alloc 1 8 r0\n\nroot r0 null\nroot r0 1\n")
+    with opened("trace", position=len(skipped)) as file:
         assert message(stdin=file) == "merlin: line 4: object 1 died at line 3\n"
 
 
 if __name__ == "__main__":
     for later_deaths in [LIMIT - 1, LIMIT]:
         for used in [1, 2]:
-            check(later_deaths, used)
+            check_file_and_pipe(later_deaths, used)
+            check_ways_to_open(later_deaths, used)
 
     check_partly_read_input()

@@ -1,5 +1,5 @@
 #!/bin/sh
-# Tests the output and exit codes of the built program, $PROGRAM. It runs in an empty folder.
+# Checks the exit codes of the built program, $PROGRAM, and its use from a shell's pipes.
 set -eu
 
 # Runs a command, saves what it prints in the files out and err, and checks its exit code.
@@ -24,31 +24,6 @@ expect_text out '2 events'
 
 expect_exit 0 "$PROGRAM" in --annotate annotated
 expect_text annotated 'root r0 null # dead: 1'
-expect_exit 2 "$PROGRAM" in --annotate in
-
-# However the trace comes in, and whatever it's called, it isn't overwritten. Another file is.
-cp in original
-ln in hard
-ln -s in soft
-for trace in '' - /dev/stdin in hard soft; do
-  for output in in ./in hard soft; do
-    expect_exit 2 "$PROGRAM" $trace --annotate $output < in
-    expect_text err 'names the trace itself'
-    cmp $output original
-  done
-
-  expect_exit 0 "$PROGRAM" $trace --annotate annotated < in
-done
-
-# That goes for a standard input that's been partly read, or is open for writing too.
-printf '# run 7\nalloc 1 8 r0\nalloc 2 8 r0\n' | tee run7 > original
-{ read -r header; expect_exit 2 "$PROGRAM" -a run7; } < run7
-cmp run7 original
-expect_exit 2 "$PROGRAM" -a run7 <> run7
-cmp run7 original
-
-# Standard input isn't the trace if there's a TRACE.
-expect_exit 0 "$PROGRAM" in --annotate annotated < annotated
 
 # README.md's way to drop a line that was cut short leaves a whole trace as it is.
 printf 'alloc 1 8 r0\nalloc 12 8 r1\n' > whole

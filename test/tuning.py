@@ -5,7 +5,7 @@ The expected tables are worked out from the deaths in the annotated trace, which
 """
 from collections import Counter, defaultdict
 
-from scale import INTERVALS, run
+from harness import INTERVALS, output, text_of
 from server import server
 
 # The first is too small for some objects, and the last is never collected.
@@ -93,18 +93,12 @@ def rows_of(table, headings):
     return [[int(cell) if cell.isdigit() else cell for cell in row] for row in rows]
 
 
-def output(trace, *options):
-    result = run(trace, *options)
-    assert (result.returncode, result.stderr) == (0, ""), (options, result.stderr)
-    return result.stdout
-
-
 if __name__ == "__main__":
-    trace = "".join(line + "\n" for line in server(1_000_000))
-    annotated, report = output(trace, "--annotate", "-"), output(trace, *OPTIONS)
+    trace = text_of(server(1_000_000))
+    annotated, report = output("--annotate", "-", input=trace), output(*OPTIONS, input=trace)
     for every in INTERVALS:
         for each in [trace, annotated]:
-            assert output(each, *OPTIONS, *every) == report, f"the report differs with {every}"
+            assert output(*OPTIONS, *every, input=each) == report, f"the report differs with {every}"
 
     sections = report.split("\n\n")
     tables = [rows_of(table, 2) for table in sections[-4:]]

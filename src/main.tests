@@ -72,6 +72,22 @@ const sample_report = """
 
   """
 
+const samples = embed "command/samples/"
+
+fn sample_file(name: Str) -> Text {
+  (_, contents) = samples.first_where(file => file.0 == name) else panic("there's no such sample")
+  contents.utf8_lossy()
+}
+
+// Checks that samples/NAME.trace gets samples/NAME.report, from a pipe and from a file.
+fn expect_report(name: Str, options: Str) {
+  input = sample_file("{name}.trace")
+  expected = CommandResult { stdout: sample_file("{name}.report") }
+  write_file("app.trace", input)
+  expect run_command(options, input: input) == expected
+  expect run_command("app.trace {options}") == expected
+}
+
 fn with_tool(scene: fn()) {
   scenarios.run(main, autostart: false, files: [("in", sample)], scene)
 }
@@ -517,61 +533,7 @@ test "the death that the workers name agrees with the model" (seed: u64) with sc
 }
 
 test "--nursery has a row for each size, in the order given" with scenarios {
-  input = """
-    alloc 1 40 r0
-    alloc 2 30 r1
-    alloc 3 30 r1
-    alloc 4 50 r1
-    alloc 5 200 r2
-    store 1 0 4
-    alloc 6 20 r1
-    root r1 null
-    alloc 7 10 r1
-
-    """
-
-  stdout = """
-    9 events: 7 allocations, 1 store, 1 root change
-
-                      objects  bytes
-    allocated               7    380
-    died                    3     80
-    alive at the end        4    300
-
-    Lifetimes in events
-    from  to  objects  bytes  so far
-       1   1        3     80  100.0%  ##############################
-
-    Lifetimes in bytes allocated
-    from  to  objects  bytes  so far
-       0   0        1     20   33.3%  ##############################
-       1   1        0      0   33.3%
-       2   3        0      0   33.3%
-       4   7        0      0   33.3%
-       8  15        0      0   33.3%
-      16  31        1     30   66.6%  ##############################
-      32  63        1     30  100.0%  ##############################
-
-    Stores that killed the most bytes: none
-
-    Root changes that killed the most bytes
-    line  objects  bytes  event
-       3        1     30  alloc 3 30 r1
-       4        1     30  alloc 4 50 r1
-       8        1     20  root r1 null
-
-    Nurseries, in bytes
-     size  collections  died young  promoted  too large  still young  worst  survival
-      100            1          50        70        200           60     70     58.3%
-    1,024            0          80         0          0          300      0      0.0%
-       40            3          50        70        250           10     40     58.3%
-
-    """
-
-  with_tool(() => {
-    expect run_command("--nursery 100 --nursery 1K --nursery 40", input: input)
-      == CommandResult { stdout }
-  })
+  with_tool(() => expect_report("three_nurseries", "--nursery 100 --nursery 1K --nursery 40"))
 }
 
 test "a wrong size is a wrong option" with scenarios {
@@ -584,74 +546,7 @@ test "a wrong size is a wrong option" with scenarios {
 }
 
 test "--sites adds up the events by their comments" with scenarios {
-  input = """
-    # start
-    alloc 1 64 r0 # Cache#init
-    alloc 2 32 r1 #  new \t Entry 
-    store 1 0 2 # Cache#put
-    alloc 3 32 r1 # new Entry # dead: 9
-    store 1 0 3 # Cache#put
-    alloc 4 8 r1 # dead: 7 # Log.java:5
-    alloc 5 9 r1 #
-    store 1 0 null # Cache#put
-    alloc 2 0 r1 # Log.java:5
-    root r1 null
-
-    """
-
-  stdout = """
-    10 events: 6 allocations, 3 stores, 1 root change
-
-                      objects  bytes
-    allocated               6    145
-    died                    5     81
-    alive at the end        1     64
-
-    Lifetimes in events
-    from  to  objects  bytes  so far
-       1   1        2      8   40.0%  ##############################
-       2   3        2     41   80.0%  ##############################
-       4   7        1     32  100.0%  ###############
-
-    Lifetimes in bytes allocated
-    from  to  objects  bytes  so far
-       0   0        2      9   40.0%  ##############################
-       1   1        0      0   40.0%
-       2   3        0      0   40.0%
-       4   7        0      0   40.0%
-       8  15        1      8   60.0%  ###############
-      16  31        1     32   80.0%  ###############
-      32  63        1     32  100.0%  ###############
-
-    Stores that killed the most bytes
-    line  objects  bytes  event
-       6        1     32  store 1 0 3 # Cache#put
-       9        1     32  store 1 0 null # Cache#put
-
-    Root changes that killed the most bytes
-    line  objects  bytes  event
-      10        1      9  alloc 2 0 r1 # Log.java:5
-       8        1      8  alloc 5 9 r1 #
-      11        1      0  root r1 null
-
-    Sites that allocated the most bytes
-    objects  bytes  alive  mean life  site
-          1     64     64          -  Cache#init
-          2     64      0         24  new Entry
-          1      9      0          0  (none)
-          2      8      0          4  Log.java:5
-
-    Sites that killed the most bytes
-    events  objects  bytes  site
-         2        2     64  Cache#put
-         1        1      9  Log.java:5
-         2        2      8  (none)
-
-    """
-
-  with_tool(() => {
-    expect run_command("--sites", input: input) == CommandResult { stdout }
-  })
+  with_tool(() => expect_report("sites", "--sites"))
 }
 
 test "-a - prints only the annotated trace, whatever else is asked for" with scenarios {
@@ -673,181 +568,17 @@ test "a rejected trace has no nurseries or sites, whatever follows that line" wi
 }
 
 test "both options list the sites that were promoted from the first nursery" with scenarios {
-  input = """
-    alloc 1 16 r0 # Main:1
-    alloc 2 48 r1 # Session:7
-    store 1 0 2 # Main:2
-    alloc 3 24 r1 # Buffer:3
-    root r1 null # Main:3
-    alloc 3 48 r1 # Session:7
-    store 2 0 3 # Session:9
-    store 3 0 2 # Session:10
-    alloc 4 24 r1 # Buffer:3
-    store 1 0 null # Logout:4
-    alloc 5 24 r2 # Buffer:3
-    root r2 null # Main:3
-    alloc 6 16 r2 # Buffer:3
-
-    """
-
-  stdout = """
-    13 events: 7 allocations, 4 stores, 2 root changes
-
-                      objects  bytes
-    allocated               7    200
-    died                    4    144
-    alive at the end        3     56
-
-    Lifetimes in events
-    from  to  objects  bytes  so far
-       1   1        2     48   50.0%  ##############################
-       2   3        0      0   50.0%
-       4   7        1     48   75.0%  ###############
-       8  15        1     48  100.0%  ###############
-
-    Lifetimes in bytes allocated
-    from   to  objects  bytes  so far
-       0    0        2     48   50.0%  ##############################
-       1    1        0      0   50.0%
-       2    3        0      0   50.0%
-       4    7        0      0   50.0%
-       8   15        0      0   50.0%
-      16   31        1     48   75.0%  ###############
-      32   63        0      0   75.0%
-      64  127        1     48  100.0%  ###############
-
-    Stores that killed the most bytes
-    line  objects  bytes  event
-      10        2     96  store 1 0 null # Logout:4
-
-    Root changes that killed the most bytes
-    line  objects  bytes  event
-       5        1     24  root r1 null # Main:3
-      12        1     24  root r2 null # Main:3
-
-    Nurseries, in bytes
-    size  collections  died young  promoted  too large  still young  worst  survival
-      96            2          96        88          0           16     64     47.8%
-      64            3          48       112          0           40     64     70.0%
-
-    Sites that allocated the most bytes
-    objects  bytes  alive  mean life  site
-          2     96      0         60  Session:7
-          4     88     40          0  Buffer:3
-
-    Sites that killed the most bytes
-    events  objects  bytes  site
-         1        2     96  Logout:4
-         2        2     48  Main:3
-
-    Sites that had the most bytes promoted from a nursery of 96
-    promoted  survival  site
-          48     50.0%  Session:7
-          24     33.3%  Buffer:3
-
-    """
-
-  with_tool(() => {
-    write_file("app.trace", input)
-    expect run_command("app.trace --sites --nursery 96 --nursery 64 --top 2 --every 3")
-      == CommandResult { stdout }
-  })
+  with_tool(
+    () => expect_report("promoted_sites", "--sites --nursery 96 --nursery 64 --top 2 --every 3")
+  )
 }
 
 test "an empty table of sites is one line" with scenarios {
-  input = """
-    # nothing yet
-
-    """
-
-  stdout = """
-    0 events: 0 allocations, 0 stores, 0 root changes
-
-                      objects  bytes
-    allocated               0      0
-    died                    0      0
-    alive at the end        0      0
-
-    Lifetimes in events: nothing died
-
-    Lifetimes in bytes allocated: nothing died
-
-    Stores that killed the most bytes: none
-
-    Root changes that killed the most bytes: none
-
-    Nurseries, in bytes
-         size  collections  died young  promoted  too large  still young  worst  survival
-    4,194,304            0           0         0          0            0      0         -
-
-    Sites that allocated the most bytes: none
-
-    Sites that killed the most bytes: none
-
-    Sites that had the most bytes promoted from a nursery of 4,194,304: none
-
-    """
-
-  with_tool(() => {
-    expect run_command("--sites --nursery 4M", input: input) == CommandResult { stdout }
-  })
+  with_tool(() => expect_report("no_events", "--sites --nursery 4M"))
 }
 
 test "a mean life is exact, though the lifetimes add up to more than 64 bits" with scenarios {
-  input = """
-    alloc 1 1 r0 # small
-    alloc 2 1 r1 # small
-    store 1 0 2
-    alloc 3 1 r1 # small
-    store 2 0 3
-    alloc 4 9000000000000000000 r1 # huge
-    root r0 null # drop
-
-    """
-
-  stdout = """
-    7 events: 4 allocations, 2 stores, 1 root change
-
-                      objects                      bytes
-    allocated               4  9,000,000,000,000,000,003
-    died                    3                          3
-    alive at the end        1  9,000,000,000,000,000,000
-
-    Lifetimes in events
-    from  to  objects  bytes  so far
-       2   3        1      1   33.3%  ###############
-       4   7        2      2  100.0%  ##############################
-
-    Lifetimes in bytes allocated
-                         from                         to  objects  bytes  so far
-    4,611,686,018,427,387,904  9,223,372,036,854,775,807        3      3  100.0%  ##############################
-
-    Stores that killed the most bytes: none
-
-    Root changes that killed the most bytes
-    line  objects  bytes  event
-       7        3      3  root r0 null # drop
-
-    Nurseries, in bytes
-             size  collections  died young  promoted                  too large  still young  worst  survival
-    2,147,483,648            0           3         0  9,000,000,000,000,000,000            0      0      0.0%
-
-    Sites that allocated the most bytes
-    objects                      bytes                      alive                  mean life  site
-          1  9,000,000,000,000,000,000  9,000,000,000,000,000,000                          -  huge
-          3                          3                          0  9,000,000,000,000,000,001  small
-
-    Sites that killed the most bytes
-    events  objects  bytes  site
-         1        3      3  drop
-
-    Sites that had the most bytes promoted from a nursery of 2,147,483,648: none
-
-    """
-
-  with_tool(() => {
-    expect run_command("--nursery 2G --sites", input: input) == CommandResult { stdout }
-  })
+  with_tool(() => expect_report("long_lives", "--nursery 2G --sites"))
 }
 
 test "the workers' nurseries and sites agree with the model" (seed: u64) with scenarios {
@@ -899,116 +630,9 @@ test "a malformed line is rejected before a later misuse" with scenarios {
 }
 
 test "of two events that killed as many bytes, --top keeps the earlier" with scenarios {
-  input = """
-    alloc 1 8 r0
-    alloc 2 32 r1
-    store 1 0 2
-    alloc 3 32 r1
-    store 1 0 3
-    root r1 null
-    store 1 0 null # second
-    alloc 4 8 r0
-    root r0 null
-
-    """
-
-  stdout = """
-    9 events: 4 allocations, 3 stores, 2 root changes
-
-                      objects  bytes
-    allocated               4     80
-    died                    4     80
-    alive at the end        0      0
-
-    Lifetimes in events
-    from  to  objects  bytes  so far
-       1   1        1      8   25.0%  ###############
-       2   3        2     64   75.0%  ##############################
-       4   7        1      8  100.0%  ###############
-
-    Lifetimes in bytes allocated
-    from   to  objects  bytes  so far
-       0    0        2     40   50.0%  ##############################
-       1    1        0      0   50.0%
-       2    3        0      0   50.0%
-       4    7        0      0   50.0%
-       8   15        0      0   50.0%
-      16   31        0      0   50.0%
-      32   63        1     32   75.0%  ###############
-      64  127        1      8  100.0%  ###############
-
-    Stores that killed the most bytes
-    line  objects  bytes  event
-       5        1     32  store 1 0 3
-
-    Root changes that killed the most bytes
-    line  objects  bytes  event
-       8        1      8  alloc 4 8 r0
-
-    """
-
-  with_tool(() => {
-    expect run_command("--top 1", input: input) == CommandResult { stdout }
-  })
+  with_tool(() => expect_report("tied_killers", "--top 1"))
 }
 
 test "a size that's given twice has two rows, and (none) is the site of no comment" with scenarios {
-  input = """
-    alloc 1 10 r0 # A
-    alloc 2 0 r1 # (none)
-    alloc 3 0 r1
-    alloc 4 1 r0 # A
-
-    """
-
-  stdout = """
-    4 events: 4 allocations, 0 stores, 0 root changes
-
-                      objects  bytes
-    allocated               4     11
-    died                    2     10
-    alive at the end        2      1
-
-    Lifetimes in events
-    from  to  objects  bytes  so far
-       1   1        1      0   50.0%  ##############################
-       2   3        1     10  100.0%  ##############################
-
-    Lifetimes in bytes allocated
-    from  to  objects  bytes  so far
-       0   0        1      0   50.0%  ##############################
-       1   1        1     10  100.0%  ##############################
-
-    Stores that killed the most bytes: none
-
-    Root changes that killed the most bytes
-    line  objects  bytes  event
-       4        1     10  alloc 4 1 r0 # A
-       3        1      0  alloc 3 0 r1
-
-    Nurseries, in bytes
-    size  collections  died young  promoted  too large  still young  worst  survival
-      10            1           0        10          0            1     10    100.0%
-      10            1           0        10          0            1     10    100.0%
-
-    Sites that allocated the most bytes
-    objects  bytes  alive  mean life  site
-          2     11      1          1  A
-          2      0      0          0  (none)
-
-    Sites that killed the most bytes
-    events  objects  bytes  site
-         1        1     10  A
-         1        1      0  (none)
-
-    Sites that had the most bytes promoted from a nursery of 10
-    promoted  survival  site
-          10    100.0%  A
-
-    """
-
-  with_tool(() => {
-    expect run_command("--nursery 10 --nursery 10 --sites", input: input)
-      == CommandResult { stdout }
-  })
+  with_tool(() => expect_report("repeated_nursery", "--nursery 10 --nursery 10 --sites"))
 }

@@ -5,77 +5,51 @@ import ./model_misuse { misused_trace }
 import ./model_report { Output, expected_output, lines_for, rows_of }
 import ./model_tuning { expected_tuning, lines_with_sites }
 
-fn Analyzer.read_lines(edit self, lines: [Text]) -> List<u8> {
-  var batch = @settings.new_batch()
-  for line in lines { batch.window.text.extend("{line}\n") }
-  @read(edit batch)
-  if batch.rejection is some(e) { fail e }
-  batch.annotated
+// An analyzer with one batch, which it uses for every window, as the command does.
+type Rig { analyzer: Analyzer, batch: Batch, annotated: List<u8> = [] }
+
+fn Rig.new(settings: Settings) -> Rig {
+  Rig { analyzer: Analyzer(settings), batch: settings.new_batch() }
 }
 
-fn lines_until_collection(edit analyzer: Analyzer, line: fn(Int) -> Text) -> Int {
-  count = analyzer.wanted_lines() else 10_000
-  _ = analyzer.read_lines(List.filled_by(count, n => line(analyzer.report.lines + n)))
+fn Rig.read_window(edit self, lines: [Text]) fails Rejection {
+  @batch.window.text.clear()
+  for line in lines { @batch.window.text.extend("{line}\n") }
+  @analyzer.read(edit @batch)
+  @annotated.extend(@batch.annotated)
+  if @batch.rejection is some(rejection) { fail rejection }
+}
+
+// Collects after every so many lines, and stops at a rejected one.
+fn Rig.read(edit self, lines: [Text], interval: Interval) fails Rejection {
+  for window in lines.chunks(interval) { @read_window(window) }
+}
+
+// Reads as many lines as the analyzer asks for, and returns that count.
+fn Rig.read_wanted(edit self, line: fn(Int) -> Text) -> Int {
+  count = @analyzer.wanted_lines() else 10_000
+  @read_window(List.filled_by(count, n => line(@analyzer.report.lines + n)))
   count
 }
 
-test "it collects as often as it's told to" {
-  var analyzer = Analyzer(Settings { interval: 3 })
-  for _ in 0..2 {
-    expect lines_until_collection(edit analyzer, n => "alloc {n} 8 r{n}") == 3
-  }
-}
-
-test "by default, it collects less often as the heap grows, once collections are costly" {
-  for size in [10_000, 20_000] {
-    var analyzer = Analyzer(Settings {})
-    _ = analyzer.read_lines(["alloc 0 8 r0"])
-
-    // Each push leaves the rest of the stack with no support, and then its bottom is used.
-    pushes = List.filled_by(size, i => i + 1).flat_map(n => {
-      lines: List<Text> = ["alloc {n} 8 r{n % 2}", "store {n} 0 {n - 1}", "store 0 0 null"]
-      lines
-    })
-
-    _ = analyzer.read_lines(pushes)
-    expect analyzer.wanted_lines() == size + 1
-  }
-}
-
-test "garbage doesn't pile up" {
-  var analyzer = Analyzer(Settings {})
-  for _ in 0..3 {
-    _ = lines_until_collection(edit analyzer, n => "alloc {n} 8 r0")
-    expect analyzer.wanted_lines() is none and analyzer.tracker.heap_size() == 1
-  }
-}
-
 // Returns the annotated trace and the report.
-fn analyze(lines: [Text], interval: Interval, top: Limit = default_top) -> (Text, Text) {
-  analyze_with(Settings { top }, lines, interval)
+fn analyze(lines: [Text], interval: Interval, settings: Settings = Settings {}) -> (Text, Text) {
+  var rig = Rig(Settings { ..settings, annotates: true })
+  rig.read(lines, interval)
+  (rig.annotated.utf8_lossy(), rig.analyzer.report.text())
 }
 
-fn analyze_with(settings: Settings, lines: [Text], interval: Interval) -> (Text, Text) {
-  var analyzer = Analyzer(Settings { ..settings, interval, annotates: true })
-  var annotated = List<u8>()
-  for run in lines.chunks(interval) { annotated.append(analyzer.read_lines(run)) }
-  (annotated.utf8_lossy(), analyzer.report.text())
+fn message_for(lines: [Text], interval: Interval, settings: Settings = Settings {}) -> Text? {
+  var rig = Rig(settings)
+  rig.read(lines, interval) catch rejection { return rejection.message() }
+  none
 }
 
-test "all that's written agrees with the model, at any interval" (seed: u64) {
-  var rng = random.new(seed)
-  top = [1, 2, 3, default_top, 1000][rng.below(5)]
-  lines = lines_for(random_trace(seed, 100))
-  texts = lines.map(line => line.text)
-  (annotated, report) = analyze(texts, 1, top)
-  expect Output { annotated, report: rows_of(report) } == expected_output(lines, top)
-  for interval in [3, 20, 1000] { expect analyze(texts, interval, top) == (annotated, report) }
+// What someone who reads a line would take from it: its event, and then each of its comments.
+fn parts_of(line: Str) -> List<Text> { line.split('#').map(part => "{part.trim()}") }
 
-  // Its own annotations are dropped and worked out again.
-  expect analyze(annotated.lines().map(line => "{line}"), 20, top) == (annotated, report)
-}
-
-// Some of these are just an object's size, or a sum of a few, and the last holds a whole trace.
+// Sizes for nurseries. Some are just an object's size, or a sum of a few, and the last holds a
+// whole trace.
 const capacities: List<Capacity> = [
   1,
   8,
@@ -91,6 +65,55 @@ const capacities: List<Capacity> = [
   1 << 50,
 ]
 
+// When it collects.
+
+test "it collects as often as it's told to" {
+  var rig = Rig(Settings { interval: 3 })
+  for _ in 0..2 { expect rig.read_wanted(n => "alloc {n} 8 r{n}") == 3 }
+}
+
+test "by default, it collects less often as the heap grows, once collections are costly" {
+  for size in [10_000, 20_000] {
+    var rig = Rig(Settings {})
+    rig.read_window(["alloc 0 8 r0"])
+
+    // Each push leaves the rest of the stack with no support, and then its bottom is used.
+    pushes = List.filled_by(size, i => i + 1).flat_map(n => {
+      lines: List<Text> = ["alloc {n} 8 r{n % 2}", "store {n} 0 {n - 1}", "store 0 0 null"]
+      lines
+    })
+
+    rig.read_window(pushes)
+    expect rig.analyzer.wanted_lines() == size + 1
+  }
+}
+
+test "garbage doesn't pile up" {
+  var rig = Rig(Settings {})
+  for _ in 0..3 {
+    _ = rig.read_wanted(n => "alloc {n} 8 r0")
+    expect rig.analyzer.wanted_lines() is none and rig.analyzer.tracker.heap_size() == 1
+  }
+}
+
+// What it writes.
+
+test "all that's written agrees with the model, at any interval" (seed: u64) {
+  var rng = random.new(seed)
+  top = [1, 2, 3, default_top, 1000][rng.below(5)]
+  settings = Settings { top }
+  lines = lines_for(random_trace(seed, 100))
+  texts = lines.map(line => line.text)
+  (annotated, report) = analyze(texts, 1, settings)
+  expect Output { annotated, report: rows_of(report) } == expected_output(lines, top)
+  for interval in [3, 20, 1000] {
+    expect analyze(texts, interval, settings) == (annotated, report)
+  }
+
+  // Its own annotations are dropped and worked out again.
+  expect analyze(annotated.lines().map(line => "{line}"), 20, settings) == (annotated, report)
+}
+
 test "the tables for tuning agree with the model, and change nothing else" (seed: u64) {
   var rng = random.new(seed)
   nurseries = List.filled_by(rng.below(4), _ => capacities[rng.below(capacities.size)])
@@ -99,20 +122,28 @@ test "the tables for tuning agree with the model, and change nothing else" (seed
   settings = Settings { top, nurseries, lists_sites }
   lines = lines_with_sites(random_trace(seed, 100), seed)
   texts = lines.map(line => line.text)
-  (annotated, report) = analyze_with(settings, texts, 1)
-  (usual_annotated, usual_report) = analyze(texts, 1000, top)
+  (annotated, report) = analyze(texts, 1, settings)
+  (usual_annotated, usual_report) = analyze(texts, 1000, Settings { top })
   expect annotated == usual_annotated
   expect rows_of(report)
     == rows_of(usual_report) + expected_tuning(lines, nurseries, lists_sites, top)
   for interval in [3, 20, 1000] {
-    expect analyze_with(settings, texts, interval) == (annotated, report)
+    expect analyze(texts, interval, settings) == (annotated, report)
   }
 
-  expect analyze_with(settings, annotated.lines().map(line => "{line}"), 20) == (annotated, report)
+  expect analyze(annotated.lines().map(line => "{line}"), 20, settings) == (annotated, report)
 }
 
-// What someone who reads a line would take from it: its event, and then each of its comments.
-fn parts_of(line: Str) -> List<Text> { line.split('#').map(part => "{part.trim()}") }
+test "the largest numbers get through to the output" {
+  (annotated, report) = analyze(
+    ["alloc 18446744073709551615 0 r0", "alloc 0 9223372036854775807 r0", "root r0 null"],
+    9,
+  )
+  expect annotated.contains("r0 # dead: 18446744073709551615\n")
+  expect report.contains("1  9,223,372,036,854,775,807  root r0 null")
+}
+
+// Comments and CRs.
 
 test "the only deaths in the output are true, and the other comments are kept" (seed: u64) {
   var rng = random.new(seed), model = Model(), lines = List<Text>(), expected = List<List<Text>>()
@@ -152,13 +183,13 @@ test "no event is ignored, whichever of the lines end in CR alone" (seed: u64) {
     }
   }
 
-  var analyzer = Analyzer(Settings {})
-  _ = analyzer.read_lines([text]) catch rejection {
+  var rig = Rig(Settings {})
+  rig.read_window([text]) catch rejection {
     expect rejection.reason is :mistake(_) and text.replace("\r\n", "").has('\r')
     return
   }
 
-  expect analyzer.report.text().starts_with("{events.size} event")
+  expect rig.analyzer.report.text().starts_with("{events.size} event")
 }
 
 // The second line kills an object, so its copy gains an annotation.
@@ -174,6 +205,8 @@ test "the annotated copy of a trace is accepted with the same deaths, wherever i
   }
 }
 
+// Rejections.
+
 test "a trace is rejected at its first misuse, and annotated up to there" (seed: u64) {
   var rng = random.new(seed), model = Model()
   events = random_trace(seed, 120)
@@ -185,29 +218,12 @@ test "a trace is rejected at its first misuse, and annotated up to there" (seed:
   lines = lines_for(events[..cut].list() + [repeat] + events[cut..].list())
   before = lines[..lines_for(events[..cut].list() + [repeat]).size - 1]
   for interval in [1, 3, 20, 1000] {
-    var analyzer = Analyzer(Settings { interval, annotates: true })
-    var batch = analyzer.settings.new_batch()
-    var annotated = List<u8>()
-    for run in lines.chunks(interval) {
-      batch.window.text = concat([run.map(line => line.text).join("\n"), "\n"])
-      analyzer.read(edit batch)
-      annotated.extend(batch.annotated)
-      if batch.rejection is not none { break }
-    }
-
+    var rig = Rig(Settings { annotates: true })
+    expect rig.read(lines.map(line => line.text), interval) fails Rejection { .. }
     reason = Reason.misuse(try model.misuse(repeat))
-    expect batch.rejection == Rejection { line: before.size + 1, reason }
-    expect annotated == expected_output(before, default_top).annotated.bytes
+    expect rig.batch.rejection == Rejection { line: before.size + 1, reason }
+    expect rig.annotated == expected_output(before, default_top).annotated.bytes
   }
-}
-
-fn message_for(lines: [Text], interval: Interval, settings: Settings = Settings {}) -> Text? {
-  var analyzer = Analyzer(settings)
-  for run in lines.chunks(interval) {
-    _ = analyzer.read_lines(run) catch e { return e.message() }
-  }
-
-  none
 }
 
 test "each misuse has its line and its reason" {
@@ -224,15 +240,6 @@ test "a log names just the deaths that few have followed, at any interval" (seed
     expect message_for(misused.lines, interval, Settings { death_log: DeathLog(limit) })
       == misused.message(is_remembered: misused.later_deaths < limit)
   }
-}
-
-test "the largest numbers get through to the output" {
-  (annotated, report) = analyze(
-    ["alloc 18446744073709551615 0 r0", "alloc 0 9223372036854775807 r0", "root r0 null"],
-    9,
-  )
-  expect annotated.contains("r0 # dead: 18446744073709551615\n")
-  expect report.contains("1  9,223,372,036,854,775,807  root r0 null")
 }
 
 // For src/memory.tests.

@@ -35,7 +35,7 @@ pub fn Tuning.of(capacities: [Capacity], lists_sites: Bool, top: Limit) -> Tunin
 }
 
 // A window's killings have to come latest first. `killed` is the sum of this one's victims.
-pub inline fn Tuning.add_killing(edit self, window: Window, killing: Killing, killed: Tally) {
+pub fn Tuning.add_killing(edit self, window: Window, killing: Killing, killed: Tally) {
   if edit @sites is some(sites) { sites.add_killing(window.comment_of(killing.event), killed) }
   Killing { time, victims, dead, origins, .. } = killing
   for position in victims {

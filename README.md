@@ -1,16 +1,97 @@
 # merlin
 
-Reads a trace of allocations, stores and root changes, and finds the exact event at which each
-object became unreachable. It writes an annotated trace, histograms of lifetimes, and the single
-stores that killed the most bytes.
+merlin finds the exact moment at which each object in a program's heap died. It's for people who
+tune garbage collectors, and need to know when objects really become unreachable, which is usually
+long before anything frees them.
 
-    stet build -o tmp/merlin
-    tmp/merlin examples/cache.trace                       # prints the report
-    tmp/merlin examples/cache.trace -a tmp/cache.deaths   # saves the annotated trace too
-    tmp/merlin -a - < examples/cache.trace                # prints only the annotated trace
+You give it a *trace*, which is a text file of a program's allocations, stores and root changes.
+Each of those is an *event*. A *root* is a place outside the heap that holds an object, such as a
+local variable, and an object dies at the first event after which no root leads to it. merlin prints
+a report of how long objects lived, and of the single events that killed the most bytes. It can also
+copy the trace with each death written in, try sizes for a collector's young generation, and add up
+the bytes by source location.
 
-The last of those prints:
+Its main steps are proved one at a time, including the one that finds the dead objects. No proof
+goes all the way from the trace to the output, so the death times themselves are only tested,
+against a slow model. [What's proved and what's tested](#whats-proved-and-whats-tested) has the
+details.
 
+## Getting started
+
+Build it from this folder, with `stet build -o tmp/merlin`. In the examples, a line that begins with
+`$` is a command to run here, and the lines after it are what it prints.
+
+This small trace builds a cache, object 1, and then clears it:
+
+    $ cat examples/cache.trace
+    # A cache with two entries that refer to each other.
+    alloc 1 16 r0
+    alloc 2 4096 r1
+    store 1 0 2
+    alloc 3 512 r1
+    store 2 0 3
+    store 3 0 2
+    alloc 4 24 r1
+    alloc 5 24 r1
+    store 1 0 null  # cache.clear()
+
+`alloc 2 4096 r1` makes object 2, of 4,096 bytes, and puts it in the root r1. `store 1 0 2` points
+field 0 of object 1 at it. To get the report, name the trace, or give it on standard input:
+
+    $ tmp/merlin examples/cache.trace
+    9 events: 5 allocations, 4 stores, 0 root changes
+
+                      objects  bytes
+    allocated               5  4,672
+    died                    3  4,632
+    alive at the end        2     40
+
+    Lifetimes in events
+    from  to  objects  bytes  so far
+       1   1        1     24   33.3%  ###############
+       2   3        0      0   33.3%
+       4   7        2  4,608  100.0%  ##############################
+
+    Lifetimes in bytes allocated
+    from     to  objects  bytes  so far
+      16     31        1     24   33.3%  ##############################
+      32     63        1    512   66.6%  ##############################
+      64    127        0      0   66.6%
+     128    255        0      0   66.6%
+     256    511        0      0   66.6%
+     512  1,023        1  4,096  100.0%  ##############################
+
+    Stores that killed the most bytes
+    line  objects  bytes  event
+      10        2  4,608  store 1 0 null # cache.clear()
+
+    Root changes that killed the most bytes
+    line  objects  bytes  event
+       9        1     24  alloc 5 24 r1
+
+### Reading the report
+
+- **The totals** count the events, and say how many objects and bytes were allocated, died, and were
+  still alive at the end. The objects that were still alive aren't in the histograms or lists below.
+- **The two histograms** measure each dead object's lifetime, up to and including the event that
+  killed it. The first counts the events after its allocation, and the second counts the bytes that
+  those events allocated. A row has the `objects` whose lifetimes are between `from` and `to`, and
+  their `bytes`. `so far` is the share of the dead objects in that row or above it, and the bar
+  compares the rows' objects. Here object 4 lived for one event, and objects 2 and 3 for four to
+  seven.
+- **The stores that killed the most bytes** come with their lines and their comments, so the
+  *tracer* that writes the trace can put a source location there. Here the store on line 10 cut off
+  both of the cache's entries. They refer to each other, so they died together.
+- **The root changes that killed the most bytes** include any allocation that killed something by
+  replacing what a root held. Here line 9 put object 5 in r1, which was all that held object 4.
+
+### Seeing each death
+
+The *annotated trace* has the same lines as the trace, and `# dead:` after each event that killed
+something, with those objects oldest first. It's a valid trace too, and its old annotations are
+dropped and worked out again when it's read. `-a -` prints it in place of the report:
+
+    $ tmp/merlin examples/cache.trace -a -
     # A cache with two entries that refer to each other.
     alloc 1 16 r0
     alloc 2 4096 r1
@@ -22,44 +103,44 @@ The last of those prints:
     alloc 5 24 r1 # dead: 4
     store 1 0 null  # cache.clear() # dead: 2 3
 
-`--top N` sets how many stores, root changes and sites are listed.
+`-a FILE` saves it, and prints the report as well:
 
-`--every N` collects after every N lines, which changes the time and the memory, and never the
-output. By default it collects after about each 256 KB of the trace. With an N below 256 it uses
-only one core.
+    $ tmp/merlin examples/cache.trace -a tmp/cache.deaths > tmp/cache.report
+    $ grep dead: tmp/cache.deaths
+    alloc 5 24 r1 # dead: 4
+    store 1 0 null  # cache.clear() # dead: 2 3
 
-The exit code is 1 if the trace is rejected, and 2 for a wrong option or a file that can't be read
-or written.
+Never redirect the output onto the trace, which can destroy it (see [Saving](#saving)).
 
-`--annotate` can't name the trace's own file, by any name. That's a wrong option, even if the file
-is standard input. To tell, the command may look at /dev/stdin.
+### Options and exit codes
 
-Two warnings about the annotated file:
-- Don't send the report to the same file. `-a FILE > FILE` saves the annotated trace and exits with
-  0, and the report is lost.
-- A run that's stopped, as by Ctrl-C, leaves FILE as it was. But a hidden `.FILE.*.saving~` stays
-  beside it, with all that had been written, until FILE is next saved.
+| Option | What it does |
+|-|-|
+| `-a FILE` or `--annotate FILE` | It saves the annotated trace, or with `-`, prints only that. |
+| `--top N` | It sets how many stores, root changes and sites are listed, which is 10 by default. |
+| `--nursery SIZE` | It adds a table of what a nursery would have done ([Sizing a nursery](#sizing-a-nursery)). |
+| `--sites` | It adds up the events by their comments ([Reporting by site](#reporting-by-site)). |
+| `--every N` | It looks for dead objects after every N lines. |
 
-## The trace
+Each look for dead objects is called a *collection*. By default there's one after about each 256 KB
+of the trace. `--every` changes the time and the memory that a run takes, and never its output. With
+an N below 256, the command uses only one core.
+
+The exit code is 0 for success, 1 if the trace is rejected, and 2 for a wrong option or a file that
+can't be read or written.
+
+## Writing a trace
+
+Each line has at most one event.
 
 | Line | Event |
 |-|-|
-| `alloc OBJECT BYTES ROOT` | Makes an object whose fields are null, and puts it in a root in place of what was there |
-| `store OBJECT FIELD TARGET` | Points one of an object's fields at the target |
-| `root ROOT TARGET` | Points a root at the target |
+| `alloc OBJECT BYTES ROOT` | It makes an object whose fields are null, and puts it in a root in place of what was there. |
+| `store OBJECT FIELD TARGET` | It points one of an object's fields at the target. |
+| `root ROOT TARGET` | It points a root at the target. |
 
 Objects and fields are decimal numbers of up to 64 bits, such as addresses and offsets. A root is an
 `r` and such a number, and a target is an object or `null`. A `#` starts a comment.
-
-A line ends with LF or CR LF, and a CR alone doesn't end one. So that no event can hide in a
-comment, a line is malformed if its comment has a CR with anything after it but spaces, tabs and
-CRs. That goes for a line with no event too. An event's old `# dead:` annotations are dropped first.
-
-A last line without LF is taken as whole, since nothing shows whether it was cut. So if a tracer
-crashed or is still writing, that line can give a wrong death: `root r1 12` that has lost its last
-digit is `root r1 1`, which may kill 12. To drop such a line, keep only those that end in LF:
-
-    head -n "$(wc -l < app.trace)" app.trace > whole.trace
 
 The trace is rejected at the first line that's malformed, uses an object that isn't alive, allocates
 a live object's number, or takes the bytes allocated past 2^63 - 1. A dead object's number is free
@@ -68,59 +149,43 @@ to be allocated again.
 A use of a dead object is rejected with the line that killed it, which is the one that lists it in
 the annotated trace. A tracer that missed a root usually went wrong near there.
 
-    merlin: line 9: object 2 died at line 5
+    $ printf 'alloc 1 8 r0\nalloc 2 8 r0\nstore 2 0 1\n' | tmp/merlin
+    merlin: line 3: object 1 died at line 2
 
 If the number was allocated more than once, that's its latest death. If neither of a store's objects
-is alive, the message is about the one that's stored into. Where there's no line to give, it's:
+is alive, the message is about the one that's stored into. There's no line to give for a number that
+was never allocated, or for a very old death in a pipe (see [Files and pipes](#files-and-pipes)):
 
-    merlin: line 9: object 2 is dead, or was never allocated
-
-A file is read again to find the death, however long ago it was. If that fails, or the file has
-changed so that it's no longer rejected there for that object, no line is given. A pipe can't be
-read again, and no temporary copy is made, so its death is only named if fewer than 250,000 objects
-have died on later lines. For an older one, save the trace to a file first.
-
-### Files that are read like a pipe
-
-That second reading is for a TRACE, or for a plain `< FILE`. These files are read once, in order,
-just as a pipe is:
-- A standard input that isn't at its file's start, as in `{ read -r header; merlin; } < FILE`. The
-  trace is the rest of the file, and its lines are counted from there.
-- A standard input that's open for writing too, as by `<> FILE` or Python's `TemporaryFile()`.
-- A file that gives its size as 0, as the kernel's files do.
-
-With those you lose two things. An old death isn't named, as above. And a change of size isn't
-noticed: the trace ends wherever the file then does, so one that shrinks during the run can give
-exit code 0, with the results for a part of it. Any other file is read up to the size that it had at
-the start, and gives exit code 2 if it shrinks before that's been read. To get both back, give the
-file as TRACE, or first save the rest of it with `cat > rest.trace`.
-
-## The output
-
-- **The annotated trace** has the same lines as the trace, and `# dead:` after each event that
-  killed something, with those objects oldest first. It's a valid trace too.
-- **The histograms** measure each dead object's lifetime in two ways: by the events after its
-  allocation, and by the bytes that those events allocated, up to and including the one that killed
-  it. Objects that are alive at the end are only in the totals.
-- **The stores that killed the most bytes** are listed with their comments, so a tracer can put a
-  source location there. Root changes have a list of their own, which includes any allocation that
-  killed something by replacing a root.
+    $ printf 'alloc 1 8 r0\nstore 1 0 2\n' | tmp/merlin
+    merlin: line 2: object 2 is dead, or was never allocated
 
 ## Sizing a nursery
+
+A *nursery* is the space where a generational collector puts new objects. When it's full, the
+collector *promotes* the live ones to the old generation, and the less it has to promote the better.
 
 `--nursery SIZE` adds a table of what a nursery of that size would have done. SIZE is from 1 to
 2^63 - 1 bytes, in decimal, and may end in K, M or G, which are powers of 1,024. Repeat the option
 to try several sizes in one pass. Each has a row, in the order given, and doesn't affect the others.
+The table comes after the usual report, which `sed` leaves out here:
 
-    tmp/merlin app.trace --nursery 512K --nursery 4M
+    $ tmp/merlin examples/sessions.trace --nursery 64 --nursery 1K | sed -n '/^Nurseries/,$p'
+    Nurseries, in bytes
+     size  collections  died young  promoted  too large  still young  worst  survival
+       64            2          64        64          0           32     64     50.0%
+    1,024            0         112         0          0           48      0      0.0%
+
+So a nursery of 64 bytes was collected twice, and half of the bytes that left it were promoted. One
+of 1,024 bytes never filled up.
 
 Each allocation takes room in the nursery, which only a collection frees. If an object doesn't fit
 in what's left, the nursery is first collected: its objects that are alive just before that event
 are promoted, and it's empty again. Nothing is collected at the end. These collections have nothing
 to do with the command's own, which `--every` sets.
 
-| Column | What it says |
+| Column | What it gives |
 |-|-|
+| `collections` | How many times the nursery was collected |
 | `died young` | The bytes that died while they were in the nursery |
 | `promoted` | The bytes that a collection found alive in it |
 | `too large` | The bytes of objects larger than SIZE, which bypass it and cause no collection |
@@ -137,6 +202,23 @@ the old generation as alive until it collects that too.
 site is all the text after its first `#`, without any old annotations. It's trimmed, and each run of
 blanks becomes one space. If nothing is left, the site is `(none)`.
 
+    $ tmp/merlin examples/sessions.trace --sites --nursery 64 | sed -n '/^Sites/,$p'
+    Sites that allocated the most bytes
+    objects  bytes  alive  mean life  site
+          3     96     32          0  Buffer.new
+          1     48      0         64  Session.open
+          1     16     16          -  Server.start
+
+    Sites that killed the most bytes
+    events  objects  bytes  site
+         2        2     64  Request.end
+         1        1     48  Server.logout
+
+    Sites that had the most bytes promoted from a nursery of 64
+    promoted  survival  site
+          48    100.0%  Session.open
+          16    100.0%  Server.start
+
 - **Sites that allocated the most bytes** has each site's `objects` and `bytes`, and the bytes that
   are `alive` at the end. `mean life` is the mean of its dead objects' lifetimes in bytes allocated,
   rounded down, or `-` if none died.
@@ -149,32 +231,95 @@ A table leaves out the sites that did nothing of its kind. The most bytes come f
 the byte order of their sites, and `--top` limits each table. Memory grows with the number of
 different sites, so keep counters and times out of the comments.
 
+## The finer points
+
+### Line ends and the byte order mark
+
+A byte order mark at the start of a trace is dropped, and isn't copied to the annotated trace.
+
+A line ends with LF or CR LF, and a CR alone doesn't end one. So that no event can hide in a
+comment, a line is malformed if its comment has a CR with anything after it but spaces, tabs and
+CRs. That goes for a line with no event too. An event's old `# dead:` annotations are dropped first.
+
+A last line without LF is taken as whole, since nothing shows whether it was cut. So if a tracer
+crashed or is still writing, that line can give a wrong death: `root r1 12` that has lost its last
+digit is `root r1 1`, which may kill 12. To drop such a line, keep only those that end in LF:
+
+    $ printf 'alloc 1 8 r0\nalloc 12 8 r1\nroot r1 1' > tmp/cut.trace
+    $ head -n "$(wc -l < tmp/cut.trace)" tmp/cut.trace | tmp/merlin -a -
+    alloc 1 8 r0
+    alloc 12 8 r1
+
+### Files and pipes
+
+When a trace uses a dead object, a file is read again to find the death, however long ago it was. If
+that fails, or the file has changed so that it's no longer rejected there for that object, no line
+is given.
+
+A pipe can't be read again, and no temporary copy is made. The command keeps a log of the latest
+deaths instead, so a death is only named if fewer than 250,000 objects have died on later lines. For
+an older one, save the trace to a file first.
+
+The second reading is for a file that's named as the command's TRACE, or given by a plain `< FILE`.
+These files are read once, in order, just as a pipe is:
+- A standard input that isn't at its file's start, as in `{ read -r header; tmp/merlin; } < FILE`.
+  The trace is the rest of the file, and its lines are counted from there.
+- A standard input that's open for writing too, as by `<> FILE` or Python's `TemporaryFile()`.
+- A file that gives its size as 0, as the kernel's files do.
+
+With those you lose two things. An old death isn't named, as above. And a change of size isn't
+noticed: the trace ends wherever the file then does, so one that shrinks during the run can give
+exit code 0, with the results for a part of it. Any other file is read up to the size that it had at
+the start, and gives exit code 2 if it shrinks before that's been read. To get both back, give the
+file as TRACE, or first save the rest of it with `cat > rest.trace`.
+
+### Saving
+
+`--annotate` can't name the trace's own file, by any name. That's a wrong option, even if the file
+is standard input. To tell, the command may look at /dev/stdin.
+
+That rule doesn't cover standard output, which the command doesn't examine. So a shell's redirection
+onto the trace can destroy it. If the trace is T, `> T` empties it before the command starts, and
+`1<> T` lets the command write over it.
+
+There are two more things to know about the annotated file:
+- Don't send the report to the same file. `-a FILE > FILE` saves the annotated trace and exits with
+  0, and the report is lost.
+- A run that's stopped, as by Ctrl-C, leaves FILE as it was. But a hidden `.FILE.*.saving~` stays
+  beside it, with all that had been written, until FILE is next saved.
+
 ## How it works
 
-An object is stamped whenever it loses a reference. A collection finds the dead objects and pushes
-their stamps along their references, latest first (src/merlin.stet).
+Tracing the heap from its roots after every event would find each death, but far too slowly. The
+Merlin method gets the same answers from occasional collections. Whenever an object loses a
+reference, it gets a *stamp*, which is a note of that event. A collection finds the dead objects and
+pushes their stamps along their references, latest first. The latest stamp that reaches a dead
+object is the event that killed it (src/merlin.stet).
 
-The trace is taken a window at a time, with a collection after each. A window goes through these
-stages (src/batch.stet), and four cores work on different windows at once (src/pipeline.stet).
+The trace is taken a *window* at a time. A window is a run of whole lines, with a collection after
+it. Each goes through these stages (src/batch.stet), and four *workers*, on a core each, deal with
+different windows at once (src/pipeline.stet).
 
 | Stage | What it does | In src/ |
 |-|-|-|
-| read | Cuts the input into runs of whole lines | cutter |
+| read | Cuts the input into runs of whole lines | source, cutter |
 | scan | Reads the usual lines with vector code, and the rest with a plain parser | scanner, trace |
 | resolve | Finds the object that each number stands for | names, id_table |
 | replay | Applies the events to a heap, stamps objects, and finds the dead | tracker, heap, sweep |
 | release | Frees the dead objects' numbers and places | names |
-| settle | Dates each death, and adds it to the report | ledger, origins, merlin, report, tuning, nursery, sites, death_log |
+| settle | Dates each death, and adds it to the report | ledger, origins, merlin, report, killers, tuning, nursery, sites, death_log |
 | annotate | Adds the deaths to the lines | annotation |
-| write | Prints or saves those lines, or reports a rejected one | main, early_sync |
+| write | Prints or saves those lines, or reports a rejected one | runner, early_sync |
 
-A collection doesn't trace the live heap. It sweeps outward from the objects that may have lost
-their last path from a root, and puts back any that turn out to have another (src/sweep.stet).
+A collection doesn't trace the live heap. It *sweeps* instead: it works outward from the objects
+that may have lost their last path from a root, and puts back any that turn out to have another
+(src/sweep.stet).
 
 Stamps can't catch a trace that brings a dead object back before the next collection. So a use of an
-object that isn't surely alive makes it sweep first. If sweeps keep putting back a large structure,
-it checks each use against a forest of known paths from the roots instead, and collects less often
-(src/liveness.stet).
+object that isn't surely alive makes the command sweep first. If sweeps keep putting back a large
+structure, it changes to a *forest of paths*, and collects less often. The forest gives each object
+a parent that refers to it, so that following the parents up to a root shows that the object is
+alive, with no sweep (src/liveness.stet).
 
 ## Speed
 
@@ -200,7 +345,7 @@ bytes for each.
 
 Finding a death in a file is a second reading, on one core, so a use of a dead object at the end of
 the server trace is rejected in 2.7 s. From a pipe there's no second reading, and every trace pays
-for the log of deaths instead: up to an eighth more time, about 6 MB, and about 50 bytes for each
+for the log of deaths instead: up to an eighth more time, about 6 MB, and about 30 bytes for each
 object of an event that kills many at once.
 
 ### What's slow or large
@@ -238,7 +383,8 @@ below:
 
 ### Proved
 
-Reading (src/trace.stet, src/scanner.stet, src/window.stet):
+Reading lines, by the vector scanner and the plain parser (src/trace.stet, src/scanner.stet,
+src/window.stet):
 - No line can crash the scanner or the plain parser. That assumes that a window has at most 2^30
   lines. Windows are cut at that size, which isn't proved.
 - The plain parser returns an event for exactly the lines that spell one in the format above. It
@@ -277,7 +423,7 @@ Nurseries and sites (src/nursery.stet, src/sites.stet, src/tuning.stet):
 - Only those sums are proved of the sites, so each site's own row is only tested. So are `survival`,
   reading SIZE, and choosing and ordering the rows.
 
-Saying where an object died (src/death_log.stet, src/main.stet):
+Saying where an object died (src/death_log.stet, src/second_reading.stet):
 - Asked about a number, the log of deaths gives that number's latest death or nothing.
 - It gives nothing only if the number never died, or its death is forgotten. A death is forgotten
   just when a set count of objects have died on later lines. That the count for a pipe is 250,000 is
@@ -310,8 +456,8 @@ It stops with a panic if any of these is false:
   collections, on random traces, at several intervals and for the annotated copy. For a server trace
   of a million events, they match the annotated trace's deaths and add up to the report's totals
   (test/tuning.py).
-- Death times, and which objects can be used, also match it with the forest of paths in use, on a
-  heap of 1,400 objects, and on every three events that can follow a small ring.
+- Death times, and which objects can be used, also match the model with the forest of paths in use,
+  on a heap of 1,400 objects, and on every three events that can follow a small ring.
 - A misuse in a random trace is rejected at its line, and the lines before it are annotated.
 - The death in a message is the model's, for each kind of use in random traces, from a file and from
   a pipe. With 249,999 later deaths the built program names it from both, and with 250,000 only from
@@ -320,8 +466,8 @@ It stops with a panic if any of these is false:
   writing. That's tried with an old death, and with a file that shrinks or grows
   (test/old_deaths.py and test/resizing.py).
 - Memory doesn't grow with the length of the trace. The test counts the items in the stages'
-  collections, over twelve traces with a small heap, with and without nurseries, sites and a log of
-  deaths (src/memory.tests). A new collection has to be added to those counts by hand. The sizes
+  containers, over twelve traces with a small heap, with and without nurseries, sites and a log of
+  deaths (src/memory.tests). A new container has to be added to those counts by hand. The sizes
   under "Speed" were measured by hand.
 - An object whose fields are cleared gives back their room. How much room a Map keeps can't be seen,
   so the test estimates that.
@@ -337,3 +483,26 @@ It stops with a panic if any of these is false:
 - The ranking matches a sort.
 - The annotated file is saved whole or not at all. It isn't saved over the trace, under any name,
   whether that's TRACE or standard input, and however that was opened (test/overwriting.py).
+
+## Changing it
+
+NOTES.md has the rules that must always hold. A change has to pass `stet prove --thorough`, and then
+`stet test --thorough --scripts`. A new test goes in one of these places:
+
+- A module's own tests are beside it, in a .tests file of the same name. src/analyzer.tests compares
+  all the stages together with the slow models, which are in src/model*.tests.
+- The tests in src/command/ run the whole command on a simulated machine, with a file for each
+  subject. Their long traces and reports are in src/command/samples/.
+- The scripts in test/ run the built program, for what a simulation can't show. The Python ones run
+  it through test/harness.py, and test/server.py and test/shapes.py make their large traces.
+
+| Script | What it checks |
+|-|-|
+| run.sh | Exit codes, and use from a shell's pipes |
+| readme.py | The examples on this page |
+| overwriting.py | The refusal to save over the trace |
+| old_deaths.py | Which old deaths are named, from files and pipes |
+| resizing.py | A file on standard input that shrinks or grows |
+| scale.py | Deaths in large traces of many shapes |
+| documents.py | Speed and deaths in large document trees |
+| tuning.py | Nurseries and sites in a large trace |

@@ -22,7 +22,7 @@ Result = namedtuple("Result", "code stdout stderr")
 
 
 def start(*arguments, stdin=subprocess.PIPE, cpu_seconds=None):
-    """Starts the program, and leaves it to `finish`. With cpu_seconds, it's killed after so many."""
+    """Starts a run for `finish` to end. It may have a limit on its processor time."""
 
     def limit_time():
         resource.setrlimit(resource.RLIMIT_CPU, (cpu_seconds, cpu_seconds))

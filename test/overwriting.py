@@ -1,5 +1,5 @@
 #!/usr/bin/env python3
-"""Checks that the built program's --annotate refuses every name for the trace, and no other file."""
+"""Checks that --annotate refuses every name for the trace, and no other file."""
 import itertools
 import os
 import subprocess

@@ -5,3 +5,5 @@ limits src/main.stet
   may read $1, /dev/stdin
   may edit $--annotate
   only src/source, src/overwriting, src/runner, src/early_sync may use files
+  only src/main may use src/source.Source.open, src/overwriting.stet, src/runner.stet
+  only src/runner may use src/early_sync.stet

@@ -38,7 +38,7 @@ type Entry {
   // Whether the search that's under way has met this object.
   is_queued: Bool = false,
 
-  // The object's own field by which a backward search met it, which leads toward that one's start.
+  // If a backward search met this object, its field that leads toward the search's start.
   route: FieldRef? = none,
 }
 
